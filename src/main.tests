@@ -1,0 +1,72 @@
+// These tests run the real main on a simulated disk, network and clock.
+import server/scenarios { run_command, write_bytes }
+
+with scenarios
+
+const nyse = "1000000000 IBM a\n3000000000 IBM c\n3000000000 GE d\n"
+const arca = "2000000000 GE b\n3000000000 IBM e\n11000000000 IBM f\n"
+
+fn with_feeds(operands: [Str], files: [(Str, [u8])], scene: fn()) {
+  scenarios.run(main, settings: ["--listen", "127.0.0.1:8090"] + operands, files: files, scene)
+}
+
+fn with_server(scene: fn()) {
+  with_feeds(["nyse", "arca"], [("nyse", nyse), ("arca", arca)], scene)
+}
+
+// Sends text on the named connection, which stays open, and returns what arrives straight away.
+fn send(connection: Str, text: Str) -> Text {
+  write_bytes(connection, text, 100ms).bytes().utf8_lossy()
+}
+
+test "a subscriber gets its instruments in order, with ties in the order of the command line" {
+  with_server(() => {
+    expect send("ann", "SUBSCRIBE IBM\n") == """
+      MSG 1 nyse 1000000000 IBM a
+      MSG 2 nyse 3000000000 IBM c
+      MSG 3 arca 3000000000 IBM e
+      MSG 4 arca 11000000000 IBM f
+      END 4
+
+      """
+  })
+}
+
+test "a folder stands for its own visible files, in order of name" {
+  files: List<(Str, [u8])> = [
+    ("day/b c", "1 X\n"),
+    ("day/a", "1 X\n"),
+    ("day/.notes", "not a feed"),
+    ("day/old/a", "not a feed"),
+    ("more/first", "1 X\n"),
+  ]
+  with_feeds(["more/first", "day"], files, () => {
+    expect send("ann", "SUBSCRIBE *\n") == "MSG 1 first 1 X\nMSG 2 a 1 X\nMSG 3 b%20c 1 X\nEND 3\n"
+  })
+}
+
+test "a bad request is refused, and its connection is closed" {
+  (request, reason) = each(
+    ("HELLO", "bad request"),
+    ("", "bad request"),
+    ("SUBSCRIBE", "bad request"),
+    ("SUBSCRIBE IBM IMB", "unknown instrument IMB"),
+  )
+  with_server(() => {
+    reply = write_bytes("ann", "{request}\n", 1s)
+    expect reply.bytes() == "ERROR {reason}\n" and reply.is_closed()
+  })
+}
+
+test "the server doesn't start without good feeds" {
+  (operands, exit_code, complaint) = each(
+    ("bad", 1, "line 2 of"),
+    ("empty", 1, "no messages"),
+    ("absent", 1, "absent"),
+    ("", 2, "FEED"),
+  )
+  scenarios.run(main, autostart: false, files: [("bad", "1 A\nB\n"), ("empty", "")], () => {
+    outcome = run_command("--listen 127.0.0.1:8090 {operands}")
+    expect outcome.exit_code == exit_code and outcome.stderr.contains(complaint)
+  })
+}
