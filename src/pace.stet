@@ -1,0 +1,54 @@
+// A replay clock, which says how far into the recorded day one subscriber has got.
+import ./tape { Timestamp }
+
+// How many times faster than real time the replay runs.
+pub type Speed = Thousandths where 0.001 <= it <= 1_000_000
+pub type Thousandths = Decimal(3)
+
+pub fn parse_speed(text: Str) -> Speed? { Speed.of(try Thousandths.read(text)) }
+
+pub type Pace {
+  pub readonly reading: Timestamp,  // The recorded time that the replay had reached at `read_at`.
+  pub readonly read_at: MonotonicTime,
+  pub readonly speed: Speed,
+  pub readonly is_paused: Bool,
+}
+
+pub fn Pace.new(start: Timestamp, now: MonotonicTime, speed: Speed, is_paused: Bool) -> Pace {
+  Pace { reading: start, read_at: now, speed, is_paused }
+}
+
+// Brings the reading up to date.
+pub fn Pace.advance(edit self, now: MonotonicTime) {
+  if now <= @read_at { return }
+  if not @is_paused {
+    // Microseconds times thousandths are nanoseconds, so nothing is rounded and nothing drifts.
+    reached = i128(@reading) + i128((now - @read_at).micros()) * i128(@speed.units)
+
+    // The clock stops at the last timestamp that there can be, by which time everything is due.
+    @reading = Int(min(reached, i128(Int.max_value())))
+  }
+
+  @read_at = now
+}
+
+pub fn Pace.set_paused(edit self, is_paused: Bool, now: MonotonicTime) {
+  @advance(now)
+  @is_paused = is_paused
+}
+
+pub fn Pace.set_speed(edit self, speed: Speed, now: MonotonicTime) {
+  @advance(now)
+  @speed = speed
+}
+
+// Whether the time has come for a message. One that a paused clock stands exactly on has to wait,
+// or a subscriber that joined during a pause would get the first message of the day.
+pub fn Pace.is_due(self, time: Timestamp) -> Bool {
+  time < @reading or (time == @reading and not @is_paused)
+}
+
+// Returns how long after `read_at` a message becomes due, if nothing is changed meanwhile.
+pub fn Pace.time_until(self, time: Timestamp) -> Duration {
+  if @is_paused { forever } else { (time - @reading).ceil_div(@speed.units) * 1us }
+}

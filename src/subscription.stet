@@ -1,0 +1,84 @@
+// One subscriber's place in the tape, and the rules for what it's sent next.
+import ./pace { Pace, Speed }
+import ./tape { Selection, Tape }
+
+const batch_size = 32 << 10  // A batch ends with the message that takes it to this many bytes.
+
+// The selected messages before `next` have been sent. Those from there to `due_end` are the
+// backlog, and the rest aren't known to be due.
+pub type Subscription {
+  tape: Frozen<Tape>,
+  selection: Selection,
+  pace: Pace,
+  next: Size = 0,
+  due_end: Size = 0,
+  backlog: Size = 0,  // How many messages are due and haven't been sent.
+  sequence: Int = 0,  // The number of the last message that was sent.
+  was_told_of_end: Bool = false,
+}
+
+// What a subscriber's connection has to do next.
+pub type Step =
+  | send(first_sequence: Int, positions: List<Size>)
+  | announce_end(last_sequence: Int)
+  | wait(Duration)
+
+pub fn Subscription.new(
+  take tape: Frozen<Tape>,
+  take selection: Selection,
+  speed: Speed,
+  now: MonotonicTime,
+) -> Subscription {
+  pace = Pace(tape.messages[0].time, now, speed, false)
+  Subscription { tape, selection, pace }
+}
+
+// Returns the next step, and counts it as done.
+pub fn Subscription.pull(edit self, now: MonotonicTime) -> Step {
+  @find_due(now)
+  if @backlog > 0 {
+    first_sequence = @sequence + 1
+    return :send(first_sequence, @take_batch())
+  }
+
+  if @tape.messages.get(@due_end) is some(upcoming) {
+    return :wait(@pace.time_until(upcoming.time))
+  }
+
+  if @was_told_of_end { return :wait(forever) }
+  @was_told_of_end = true
+  :announce_end(@sequence)
+}
+
+// Adds the messages that have become due to the backlog. That leaves `due_end` at a selected
+// message that isn't due, or at the end of the tape.
+fn Subscription.find_due(edit self, now: MonotonicTime) {
+  @pace.advance(now)
+  while @due_end < @tape.messages.size {
+    message = @tape.messages[@due_end]
+    if @selection.has(message) {
+      if not @pace.is_due(message.time) { break }
+      @backlog += 1
+    }
+
+    @due_end += 1
+  }
+}
+
+// Removes the oldest messages from the backlog, and returns their positions in the tape.
+fn Subscription.take_batch(edit self) -> List<Size> {
+  var positions = List<Size>(), size = 0
+  while @next < @due_end and size < batch_size {
+    message = @tape.messages[@next]
+    if @selection.has(message) {
+      positions.push(@next)
+      size += message.end - message.start
+    }
+
+    @next += 1
+  }
+
+  @backlog -= positions.size
+  @sequence += positions.size
+  positions
+}

@@ -1,0 +1,25 @@
+import ./helpers { tape_of }
+
+// Subscribes at real-time speed to instrument A.
+fn subscribe(feed: Str, now: MonotonicTime) -> Subscription {
+  tape = Frozen.of(tape_of([feed]))
+  Subscription(tape, tape.select(["A"]), 1.0, now)
+}
+
+test "offsets count from the first timestamp, even if its instrument wasn't picked" {
+  start = Clock.monotonic()
+  var subscription = subscribe("5000 B\n7000 A\n7000 B\n7000 A\n9500 A\n99000 B\n", start)
+  expect subscription.pull(start) == :wait(2us)
+  expect subscription.pull(start + 2us) == :send(1, [1, 3])
+  expect subscription.pull(start + 4us) == :wait(1us)
+  expect subscription.pull(start + 5us) == :send(3, [4])
+  expect subscription.pull(start + 5us) == :announce_end(3)
+  expect subscription.pull(start + 1s) == :wait(forever)
+}
+
+test "large messages are sent a few at a time" {
+  start = Clock.monotonic()
+  var subscription = subscribe("1 A {"x".repeat(20_000)}\n".repeat(3), start)
+  expect subscription.pull(start) == :send(1, [0, 1])
+  expect subscription.pull(start) == :send(3, [2])
+}
