@@ -3,7 +3,6 @@ import cli
 import logging
 import net
 import tasks
-import server/listener
 import ./feed_files
 import ./talk
 import ./tape
@@ -20,16 +19,12 @@ Options is cli.Cli { feeds as "FEED" }
 
 fn main() {
   Options { feeds, listen: address } = cli.read<Options>("replayer")
-  merged = tape.merge(feed_files.read_all(feeds))
+  merged = Frozen.of(tape.merge(feed_files.read_all(feeds)))
   logging.info("merged the feeds", [("messages", "{merged.messages.size}")])
 
-  has_listened = listener.serve(
-    address.host,
-    address.port,
-    talk.options,
-    port => Console.line("listening on {address.line_with_port(port)}"),
-    connection => talk.handle_connection(edit connection, merged),
-    talk.send_goodbye,
-  )
+  has_listened = talk.serve(address.host, address.port, merged, port => {
+    Console.line("listening on {address.line_with_port(port)}")
+  })
+
   if not has_listened { tasks.quit(1) }
 }

@@ -1,5 +1,5 @@
 // These tests run the real main on a simulated disk, network and clock.
-import server/scenarios { run_command, write_bytes }
+import server/scenarios { checkpoint, run_command, send_sigterm, write_bytes, write_bytes_until }
 
 with scenarios
 
@@ -19,9 +19,19 @@ fn send(connection: Str, text: Str) -> Text {
   write_bytes(connection, text, 100ms).bytes().utf8_lossy()
 }
 
+// Sends text, and returns what arrives up to the end of the next line that contains `awaited`.
+fn send_until(connection: Str, text: Str, awaited: Str) -> Text {
+  reply = write_bytes_until(connection, text, 60s, so_far => {
+    so_far.bytes().contains(awaited) and so_far.bytes().ends_with("\n")
+  })
+
+  reply.bytes().utf8_lossy()
+}
+
 test "a subscriber gets its instruments in order, with ties in the order of the command line" {
   with_server(() => {
-    expect send("ann", "SUBSCRIBE IBM\n") == """
+    expect send("ann", "SUBSCRIBE 1000 IBM\n") == """
+      OK
       MSG 1 nyse 1000000000 IBM a
       MSG 2 nyse 3000000000 IBM c
       MSG 3 arca 3000000000 IBM e
@@ -41,7 +51,8 @@ test "a folder stands for its own visible files, in order of name" {
     ("more/first", "1 X\n"),
   ]
   with_feeds(["more/first", "day"], files, () => {
-    expect send("ann", "SUBSCRIBE *\n") == "MSG 1 first 1 X\nMSG 2 a 1 X\nMSG 3 b%20c 1 X\nEND 3\n"
+    expect send("ann", "SUBSCRIBE 1 *\n")
+      == "OK\nMSG 1 first 1 X\nMSG 2 a 1 X\nMSG 3 b%20c 1 X\nEND 3\n"
   })
 }
 
@@ -49,8 +60,9 @@ test "a bad request is refused, and its connection is closed" {
   (request, reason) = each(
     ("HELLO", "bad request"),
     ("", "bad request"),
-    ("SUBSCRIBE", "bad request"),
-    ("SUBSCRIBE IBM IMB", "unknown instrument IMB"),
+    ("SUBSCRIBE 1", "bad request"),
+    ("SUBSCRIBE 0 IBM", "bad request"),
+    ("SUBSCRIBE 1 IBM IMB", "unknown instrument IMB"),
   )
   with_server(() => {
     reply = write_bytes("ann", "{request}\n", 1s)
@@ -68,5 +80,22 @@ test "the server doesn't start without good feeds" {
   scenarios.run(main, autostart: false, files: [("bad", "1 A\nB\n"), ("empty", "")], () => {
     outcome = run_command("--listen 127.0.0.1:8090 {operands}")
     expect outcome.exit_code == exit_code and outcome.stderr.contains(complaint)
+  })
+}
+
+test "whatever a subscriber sends later is ignored" {
+  with_server(() => {
+    expect send("ann", "SUBSCRIBE 1 GE\nPAUSE\n") == "OK\n"
+    expect send_until("ann", "PAUSE\n", "END").ends_with("END 2\n")
+  })
+}
+
+test "a shutdown tells subscribers, and doesn't wait for their replays" {
+  with_server(() => {
+    expect send("ann", "SUBSCRIBE 0.001 GE\n") == "OK\n"
+    since = checkpoint()
+    send_sigterm()
+    expect since.exit_codes() == [0] and checkpoint().at - since.at < 1000
+    expect send("ann", "") == "ERROR the server is stopping\n"
   })
 }

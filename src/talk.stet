@@ -1,36 +1,64 @@
-// Handles a new connection, whose first line says what the client wants.
+// Accepts connections, each of whose first line says what the client wants.
 import net
-import server/listener
+import server/listener { Connection }
+import server/mailbox
+import ./clock_task { Calls }
+import ./pace { Speed, parse_speed }
+import ./subscriber
 import ./tape { Tape }
 
 const max_line_size = 1 << 20  // A subscriber may list a great many instruments.
 
-pub const options: listener.Options = listener.Options {
-  shutdown_timeout: 4s,
-  files_per_connection: 0,
+const options: listener.Options = listener.Options { shutdown_timeout: 4s, files_per_connection: 0 }
+
+// Serves until the process is told to stop. Returns false if it couldn't listen.
+pub fn serve(
+  host: net.Host,
+  port: net.Port,
+  tape: Frozen<Tape>,
+  on_ready: concurrent fn(Int),
+) -> Bool {
+  with Calls = mailbox.new() {
+    listener.serve(
+      host,
+      port,
+      options,
+      on_ready,
+      connection => handle_connection(edit connection, tape.value),
+      send_goodbye,
+      background: () => clock_task.run(tape),
+    )
+  }
 }
 
-pub fn handle_connection(edit connection: listener.Connection, tape: Tape) {
+type Greeting = subscribe(speed: Speed, instruments: List<Text>)
+
+fn parse_greeting(line: [u8]) -> Greeting? {
+  words = (try line.utf8()).words().list()
+  match words {
+    ["SUBSCRIBE", speed, _, ..] =>
+      :subscribe(try parse_speed(speed), words[2..].map(word => copy word))
+    else => none
+  }
+}
+
+fn handle_connection(edit connection: Connection, tape: Tape) {
   connection.mark_idle()
-  line = connection.read_line(max_line_size).utf8_lossy()
-  words: List<Text> = line.words().map(word => copy word)
-  if words.size < 2 or words[0] != "SUBSCRIBE" { return connection.send("ERROR bad request\n") }
-  selection = tape.select(words[1..]) catch e {
-    return connection.send("ERROR unknown instrument {e.name}\n")
-  }
+  greeting = parse_greeting(connection.read_line(max_line_size))
+    else return connection.send("ERROR bad request\n")
+  match greeting {
+    :subscribe(speed, instruments) => {
+      selection = tape.select(instruments) catch e {
+        return connection.send("ERROR unknown instrument {e.name}\n")
+      }
 
-  var sequence = 0
-  for message in tape.messages {
-    if not selection.has(message) { continue }
-    sequence += 1
-    connection.send(concat(["MSG {sequence} {tape.feed_name(message)} ", tape.line(message), "\n"]))
+      subscriber.serve(edit connection, tape, clock_task.subscribe(selection, speed))
+    }
   }
-
-  connection.send("END {sequence}\n")
 }
 
 // The listener calls this whenever a connection ends, unless handle_connection returned normally.
-pub fn send_goodbye(socket: net.Conn, reason: listener.EndReason) {
+fn send_goodbye(socket: net.Conn, reason: listener.EndReason) {
   match reason {
     :full => _ = Net.write(socket, "ERROR the server is full\n")
     :draining => _ = Net.write(socket, "ERROR the server is stopping\n")

@@ -1,0 +1,57 @@
+// The task that owns the Replay, and the calls that connections make to it. It handles one call at
+// a time and never waits for a socket, so no subscriber can hold up another.
+import tasks
+import server/listener { EndReason }
+import server/mailbox { Mailbox }
+import ./pace { Speed }
+import ./replay { Replay, Seat }
+import ./subscription { Step }
+import ./tape { Selection, Tape }
+
+pub shared port Calls = Mailbox<Request, Reply>
+
+pub type Request = subscribe(Selection, Speed) | pull(Seat) | leave(Seat)
+pub type Reply = seated(Seat) | step(Step) | done
+
+// Answers calls until it's canceled.
+pub fn run(tape: Frozen<Tape>) {
+  var replay = Replay(tape)
+  mailbox.serve(Calls, request => answer(edit replay, request, Clock.monotonic()))
+}
+
+fn answer(edit replay: Replay, take request: Request, now: MonotonicTime) -> Reply {
+  match take request {
+    :subscribe(selection, speed) => :seated(replay.subscribe(selection, speed, now))
+    :pull(seat) => :step(replay.pull(seat, now))
+    :leave(seat) => {
+      replay.leave(seat)
+      :done
+    }
+  }
+}
+
+// The task outlives every connection, so a call only fails if its own connection is being ended.
+fn call(take request: Request) -> Reply fails EndReason {
+  mailbox.call(Calls, request) catch _ {
+    fail if listener.is_draining() { :draining } else { :aborted }
+  }
+}
+
+// However a connection ends, even in a panic, its Holder is dropped and its seat is left.
+pub unique type Holder { pub readonly seat: Seat } cleanup leave(seat)
+
+// A cleanup isn't canceled, so this only fails if the task has ended, and its seats with it.
+fn leave(seat: Seat) {
+  _ = call(:leave(seat)) catch _ {}
+}
+
+pub fn subscribe(take selection: Selection, speed: Speed) -> Holder fails EndReason {
+  :seated(seat) =
+    call(:subscribe(selection, speed)) else panic("that's how a subscribe is answered")
+  Holder { seat }
+}
+
+pub fn pull(seat: Seat) -> Step fails EndReason {
+  :step(step) = call(:pull(seat)) else panic("that's how a pull is answered")
+  step
+}

@@ -1,0 +1,40 @@
+// Streams a subscription to its connection.
+import tasks
+import server/listener { Connection, EndReason }
+import ./clock_task { Holder }
+import ./tape { Tape }
+
+const never_woken = tasks.Notify.new()
+
+pub fn serve(edit connection: Connection, tape: Tape, holder: Holder) fails EndReason {
+  connection.idle_timeout = forever  // A subscriber only listens. TCP keepalive drops a dead one.
+  connection.send("OK\n")
+  loop {
+    connection.mark_idle()
+    if listener.is_draining() { fail :draining }
+    match clock_task.pull(holder.seat) {
+      :send(first_sequence, positions) =>
+        connection.send(message_lines(tape, first_sequence, positions))
+      :announce_end(last_sequence) => connection.send("END {last_sequence}\n")
+      :wait(time) => {
+        // The input is only watched to notice that the subscriber has left.
+        _ = connection.wait_for_input_or(never_woken, time, () => false)
+        connection.skip(connection.buffered_size())
+      }
+    }
+
+    connection.flush()
+  }
+}
+
+fn message_lines(tape: Tape, first_sequence: Int, positions: [Size]) -> List<u8> {
+  var lines = List<u8>()
+  for offset, position in positions {
+    message = tape.messages[position]
+    lines.extend("MSG {first_sequence + offset} {tape.feed_name(message)} ")
+    lines.extend(tape.line(message))
+    lines.push('\n')
+  }
+
+  lines
+}

@@ -1,0 +1,85 @@
+// These tests script clients on a simulated network, and check the millisecond at which each line
+// reaches them.
+import fake_net { Faults, Network }
+import test_peers { Client, PeerEvent, Step, send, with_peers }
+import ./helpers { tape_of }
+
+with fake_net
+
+const port: net.Port = 9000
+
+// After its first message, this feed has one at each second from 1 to 4, and then one at 10.
+const day = "0 A\n1000000000 B\n2000000000 A\n3000000000 B\n4000000000 A\n10000000000 B\n"
+
+data Heard { client: Text, at_ms: Int, line: Text }
+
+// Runs the server with the clients, and returns each line that they got. The end of a connection
+// counts as a line too.
+fn run(feed: Str, clients: [Client], faults: Faults = fake_net.no_faults) -> List<Heard> {
+  Network.set_faults(faults)
+  tape = Frozen.of(tape_of([feed]))
+  var heard = List<Heard>()
+  outcome = with_peers(
+    60s,
+    [],
+    clients,
+    (event, input) => {
+      for line in take_lines(event, edit input) {
+        heard.push(Heard { client: event.peer, at_ms: event.at_ms, line })
+      }
+
+      []
+    },
+    () => serve("127.0.0.1", port, tape, _ => {}),
+  )
+  expect outcome.unfinished_steps.is_empty()
+  heard
+}
+
+fn take_lines(event: PeerEvent, edit input: List<u8>) -> List<Text> {
+  var lines = List<Text>()
+  while test_peers.read_line(edit input) is some(line) { lines.push(line.utf8_lossy()) }
+
+  if event.kind is :ended | :reset { lines.push("({event.kind})") }
+  lines
+}
+
+fn dial(after_ms: Int) -> Step { Step { after_ms, action: :dial(port.number()) } }
+
+fn subscriber(name: Str, at_ms: Int, request: Str) -> Client {
+  Client { name, steps: [dial(at_ms), send(0, "SUBSCRIBE {request}\n")] }
+}
+
+// Returns what one client got, as lines that each begin with their time.
+fn timeline(heard: [Heard], client: Str) -> List<Text> {
+  heard.filter(each => each.client == client).map(each => "{each.at_ms} {each.line}")
+}
+
+test "each subscriber's replay starts when it subscribes, and runs at its own speed" {
+  heard = run(day, [
+    subscriber("half", 100, "0.5 A"),
+    subscriber("real", 200, "1 B"),
+    subscriber("twenty", 5000, "20 A"),
+  ])
+  expect timeline(heard, "half") == [
+    "100 OK",
+    "100 MSG 1 feed0 0 A",
+    "4100 MSG 2 feed0 2000000000 A",
+    "8100 MSG 3 feed0 4000000000 A",
+    "8100 END 3",
+  ]
+  expect timeline(heard, "real") == [
+    "200 OK",
+    "1200 MSG 1 feed0 1000000000 B",
+    "3200 MSG 2 feed0 3000000000 B",
+    "10200 MSG 3 feed0 10000000000 B",
+    "10200 END 3",
+  ]
+  expect timeline(heard, "twenty") == [
+    "5000 OK",
+    "5000 MSG 1 feed0 0 A",
+    "5100 MSG 2 feed0 2000000000 A",
+    "5200 MSG 3 feed0 4000000000 A",
+    "5200 END 3",
+  ]
+}
