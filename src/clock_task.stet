@@ -5,12 +5,15 @@ import server/listener { EndReason }
 import server/mailbox { Mailbox }
 import ./pace { Speed }
 import ./replay { Replay, Seat }
-import ./subscription { Step }
+import ./subscription { Control, Step }
 import ./tape { Selection, Tape }
 
 pub shared port Calls = Mailbox<Request, Reply>
 
-pub type Request = subscribe(Selection, Speed) | pull(Seat) | leave(Seat)
+// This is woken when a subscription's next step may have changed for a reason other than time.
+pub const changed = tasks.Notify.new()
+
+pub type Request = subscribe(Selection, Speed) | pull(Seat) | leave(Seat) | control(Control)
 pub type Reply = seated(Seat) | step(Step) | done
 
 // Answers calls until it's canceled.
@@ -25,6 +28,11 @@ fn answer(edit replay: Replay, take request: Request, now: MonotonicTime) -> Rep
     :pull(seat) => :step(replay.pull(seat, now))
     :leave(seat) => {
       replay.leave(seat)
+      :done
+    }
+    :control(command) => {
+      replay.obey(command, now)
+      changed.wake_all()
       :done
     }
   }
@@ -55,3 +63,5 @@ pub fn pull(seat: Seat) -> Step fails EndReason {
   :step(step) = call(:pull(seat)) else panic("that's how a pull is answered")
   step
 }
+
+pub fn control(command: Control) fails EndReason { _ = call(:control(command)) }

@@ -2,7 +2,9 @@
 import cli
 import logging
 import net
+import settings
 import tasks
+import server/config
 import ./feed_files
 import ./talk
 import ./tape
@@ -19,12 +21,19 @@ Options is cli.Cli { feeds as "FEED" }
 
 fn main() {
   Options { feeds, listen: address } = cli.read<Options>("replayer")
+  operator_tokens = read_operator_tokens()
   merged = Frozen.of(tape.merge(feed_files.read_all(feeds)))
   logging.info("merged the feeds", [("messages", "{merged.messages.size}")])
 
-  has_listened = talk.serve(address.host, address.port, merged, port => {
+  has_listened = talk.serve(address.host, address.port, merged, operator_tokens, port => {
     Console.line("listening on {address.line_with_port(port)}")
   })
 
   if not has_listened { tasks.quit(1) }
+}
+
+fn read_operator_tokens() -> config.Tokens {
+  if settings.has("OPERATOR_TOKENS") { return config.tokens_from_env("OPERATOR_TOKENS") }
+  logging.warn("OPERATOR_TOKENS isn't set, so no operator can connect")
+  config.empty_tokens()
 }

@@ -3,11 +3,13 @@ import server/scenarios { checkpoint, run_command, send_sigterm, write_bytes, wr
 
 with scenarios
 
+const token = "0123456789abcdef"
 const nyse = "1000000000 IBM a\n3000000000 IBM c\n3000000000 GE d\n"
 const arca = "2000000000 GE b\n3000000000 IBM e\n11000000000 IBM f\n"
 
 fn with_feeds(operands: [Str], files: [(Str, [u8])], scene: fn()) {
-  scenarios.run(main, settings: ["--listen", "127.0.0.1:8090"] + operands, files: files, scene)
+  options: List<Str> = ["OPERATOR_TOKENS=olga:0123456789abcdef", "--listen", "127.0.0.1:8090"]
+  scenarios.run(main, settings: options + operands, files: files, scene)
 }
 
 fn with_server(scene: fn()) {
@@ -60,6 +62,9 @@ test "a bad request is refused, and its connection is closed" {
   (request, reason) = each(
     ("HELLO", "bad request"),
     ("", "bad request"),
+    ("PAUSE", "bad request"),
+    ("OPERATOR", "bad request"),
+    ("OPERATOR 0123456789abcdeF\nPAUSE", "wrong token"),
     ("SUBSCRIBE 1", "bad request"),
     ("SUBSCRIBE 0 IBM", "bad request"),
     ("SUBSCRIBE 1 IBM IMB", "unknown instrument IMB"),
@@ -67,6 +72,7 @@ test "a bad request is refused, and its connection is closed" {
   with_server(() => {
     reply = write_bytes("ann", "{request}\n", 1s)
     expect reply.bytes() == "ERROR {reason}\n" and reply.is_closed()
+    expect send("bob", "SUBSCRIBE 1 IBM\n") == "OK\nMSG 1 nyse 1000000000 IBM a\n"
   })
 }
 
@@ -98,4 +104,30 @@ test "a shutdown tells subscribers, and doesn't wait for their replays" {
     expect since.exit_codes() == [0] and checkpoint().at - since.at < 1000
     expect send("ann", "") == "ERROR the server is stopping\n"
   })
+}
+
+test "an operator's commands are logged, and a mistyped one changes nothing" {
+  with_server(() => {
+    since = checkpoint()
+    expect send("olga", "OPERATOR {token}\nSPEED 0\nPAUSE now\n")
+      == "OK\n" + "ERROR bad command\n".repeat(2)
+    expect since.log_lines().is_empty()
+    expect send("olga", "PAUSE\nSPEED 2.5\nRESUME\n") == "OK\nOK\nOK\n"
+    expect since.log_lines() == [
+      `info: paused operator="olga"`,
+      `info: changed speed operator="olga" speed=2.500`,
+      `info: resumed operator="olga"`,
+    ]
+  })
+}
+
+test "without tokens, nobody is an operator" {
+  scenarios.run(
+    main,
+    settings: ["--listen", "127.0.0.1:8090", "nyse"],
+    files: [("nyse", nyse)],
+    () => {
+      expect send("olga", "OPERATOR {token}\n") == "ERROR wrong token\n"
+    },
+  )
 }

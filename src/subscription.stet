@@ -23,14 +23,26 @@ pub type Step =
   | announce_end(last_sequence: Int)
   | wait(Duration)
 
+// An operator's command.
+pub type Control = pause | resume | set_speed(Speed)
+
 pub fn Subscription.new(
   take tape: Frozen<Tape>,
   take selection: Selection,
   speed: Speed,
+  is_paused: Bool,
   now: MonotonicTime,
 ) -> Subscription {
-  pace = Pace(tape.messages[0].time, now, speed, false)
+  pace = Pace(tape.messages[0].time, now, speed, is_paused)
   Subscription { tape, selection, pace }
+}
+
+pub fn Subscription.obey(edit self, control: Control, now: MonotonicTime) {
+  match control {
+    :pause => @pace.set_paused(true, now)
+    :resume => @pace.set_paused(false, now)
+    :set_speed(speed) => @pace.set_speed(speed, now)
+  }
 }
 
 // Returns the next step, and counts it as done.

@@ -3,7 +3,7 @@ import ./helpers { tape_of }
 // Subscribes at real-time speed to instrument A.
 fn subscribe(feed: Str, now: MonotonicTime) -> Subscription {
   tape = Frozen.of(tape_of([feed]))
-  Subscription(tape, tape.select(["A"]), 1.0, now)
+  Subscription(tape, tape.select(["A"]), 1.0, false, now)
 }
 
 test "offsets count from the first timestamp, even if its instrument wasn't picked" {
@@ -22,4 +22,14 @@ test "large messages are sent a few at a time" {
   var subscription = subscribe("1 A {"x".repeat(20_000)}\n".repeat(3), start)
   expect subscription.pull(start) == :send(1, [0, 1])
   expect subscription.pull(start) == :send(3, [2])
+}
+
+test "a subscriber can work off its backlog during a pause, and gets nothing newer" {
+  start = Clock.monotonic()
+  var subscription = subscribe("0 A\n1000 A\n3000 A\n", start)
+  subscription.obey(:pause, start + 2us)
+  expect subscription.pull(start + 1s) == :send(1, [0, 1])
+  expect subscription.pull(start + 1s) == :wait(forever)
+  subscription.obey(:resume, start + 1s)
+  expect subscription.pull(start + 1s) == :wait(1us)
 }

@@ -1,8 +1,10 @@
 // Accepts connections, each of whose first line says what the client wants.
 import net
+import server/config { Tokens }
 import server/listener { Connection }
 import server/mailbox
 import ./clock_task { Calls }
+import ./operator
 import ./pace { Speed, parse_speed }
 import ./subscriber
 import ./tape { Tape }
@@ -16,6 +18,7 @@ pub fn serve(
   host: net.Host,
   port: net.Port,
   tape: Frozen<Tape>,
+  operator_tokens: Tokens,
   on_ready: concurrent fn(Int),
 ) -> Bool {
   with Calls = mailbox.new() {
@@ -24,25 +27,26 @@ pub fn serve(
       port,
       options,
       on_ready,
-      connection => handle_connection(edit connection, tape.value),
+      connection => handle_connection(edit connection, tape.value, operator_tokens),
       send_goodbye,
       background: () => clock_task.run(tape),
     )
   }
 }
 
-type Greeting = subscribe(speed: Speed, instruments: List<Text>)
+type Greeting = subscribe(speed: Speed, instruments: List<Text>) | operator(token: Text)
 
 fn parse_greeting(line: [u8]) -> Greeting? {
   words = (try line.utf8()).words().list()
   match words {
     ["SUBSCRIBE", speed, _, ..] =>
       :subscribe(try parse_speed(speed), words[2..].map(word => copy word))
+    ["OPERATOR", token] => :operator(token)
     else => none
   }
 }
 
-fn handle_connection(edit connection: Connection, tape: Tape) {
+fn handle_connection(edit connection: Connection, tape: Tape, operator_tokens: Tokens) {
   connection.mark_idle()
   greeting = parse_greeting(connection.read_line(max_line_size))
     else return connection.send("ERROR bad request\n")
@@ -54,6 +58,7 @@ fn handle_connection(edit connection: Connection, tape: Tape) {
 
       subscriber.serve(edit connection, tape, clock_task.subscribe(selection, speed))
     }
+    :operator(token) => operator.serve(edit connection, token, operator_tokens)
   }
 }
 

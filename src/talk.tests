@@ -1,10 +1,14 @@
 // These tests script clients on a simulated network, and check the millisecond at which each line
 // reaches them.
 import fake_net { Faults, Network }
+import system { FakeEnv }
 import test_peers { Client, PeerEvent, Step, send, with_peers }
+import server/config
 import ./helpers { tape_of }
 
-with fake_net
+const token = "0123456789abcdef"
+
+with fake_net, Env = FakeEnv { vars: Map.of_pairs([("TOKENS", "olga:{token}")]) }
 
 const port: net.Port = 9000
 
@@ -18,6 +22,7 @@ data Heard { client: Text, at_ms: Int, line: Text }
 fn run(feed: Str, clients: [Client], faults: Faults = fake_net.no_faults) -> List<Heard> {
   Network.set_faults(faults)
   tape = Frozen.of(tape_of([feed]))
+  tokens = config.tokens_from_env("TOKENS")
   var heard = List<Heard>()
   outcome = with_peers(
     60s,
@@ -30,7 +35,7 @@ fn run(feed: Str, clients: [Client], faults: Faults = fake_net.no_faults) -> Lis
 
       []
     },
-    () => serve("127.0.0.1", port, tape, _ => {}),
+    () => serve("127.0.0.1", port, tape, tokens, _ => {}),
   )
   expect outcome.unfinished_steps.is_empty()
   heard
@@ -50,9 +55,26 @@ fn subscriber(name: Str, at_ms: Int, request: Str) -> Client {
   Client { name, steps: [dial(at_ms), send(0, "SUBSCRIBE {request}\n")] }
 }
 
+// Returns an operator that sends each command at its time in milliseconds.
+fn operator_sending(commands: [(Int, Str)]) -> Client {
+  var steps: List<Step> = [dial(1), send(0, "OPERATOR {token}\n")], now = 1
+  for (at_ms, command) in commands {
+    steps.push(send(at_ms - now, "{command}\n"))
+    now = at_ms
+  }
+
+  Client { name: "operator", steps }
+}
+
 // Returns what one client got, as lines that each begin with their time.
 fn timeline(heard: [Heard], client: Str) -> List<Text> {
   heard.filter(each => each.client == client).map(each => "{each.at_ms} {each.line}")
+}
+
+fn times_of_messages(heard: [Heard], client: Str) -> List<Int> {
+  heard
+    .filter(each => each.client == client and each.line.starts_with("MSG"))
+    .map(each => each.at_ms)
 }
 
 test "each subscriber's replay starts when it subscribes, and runs at its own speed" {
@@ -82,4 +104,38 @@ test "each subscriber's replay starts when it subscribes, and runs at its own sp
     "5200 MSG 3 feed0 4000000000 A",
     "5200 END 3",
   ]
+}
+
+test "a pause holds every subscriber, even one that joins during it" {
+  heard = run(day, [
+    subscriber("ann", 100, "1 A"),
+    subscriber("bob", 2000, "2 A"),
+    operator_sending([(1100, "PAUSE"), (3000, "PAUSE"), (6100, "RESUME"), (6200, "RESUME")]),
+  ])
+  expect timeline(heard, "ann") == [
+    "100 OK",
+    "100 MSG 1 feed0 0 A",
+    "7100 MSG 2 feed0 2000000000 A",
+    "9100 MSG 3 feed0 4000000000 A",
+    "9100 END 3",
+  ]
+  expect timeline(heard, "bob") == [
+    "2000 OK",
+    "6100 MSG 1 feed0 0 A",
+    "7100 MSG 2 feed0 2000000000 A",
+    "8100 MSG 3 feed0 4000000000 A",
+    "8100 END 3",
+  ]
+}
+
+test "a new speed applies from where each subscriber has got to" {
+  heard = run(day, [
+    subscriber("faster", 100, "0.5 B"),
+    subscriber("slower", 100, "8 B"),
+    subscriber("later", 2000, "1 B"),
+    operator_sending([(1100, "SPEED 2")]),
+  ])
+  expect times_of_messages(heard, "faster") == [1350, 2350, 5850]
+  expect times_of_messages(heard, "slower") == [225, 475, 2100]
+  expect times_of_messages(heard, "later") == [3000, 5000, 12_000]
 }
