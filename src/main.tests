@@ -109,13 +109,14 @@ test "a shutdown tells subscribers, and doesn't wait for their replays" {
 test "an operator's commands are logged, and a mistyped one changes nothing" {
   with_server(() => {
     since = checkpoint()
-    expect send("olga", "OPERATOR {token}\nSPEED 0\nPAUSE now\n")
-      == "OK\n" + "ERROR bad command\n".repeat(2)
+    expect send("olga", "OPERATOR {token}\nSPEED 0\nPAUSE now\nSEEK -1\n")
+      == "OK\n" + "ERROR bad command\n".repeat(3)
     expect since.log_lines().is_empty()
-    expect send("olga", "PAUSE\nSPEED 2.5\nRESUME\n") == "OK\nOK\nOK\n"
+    expect send("olga", "PAUSE\nSPEED 2.5\nSEEK 7\nRESUME\n") == "OK\n".repeat(4)
     expect since.log_lines() == [
       `info: paused operator="olga"`,
       `info: changed speed operator="olga" speed=2.500`,
+      `info: moved the replay operator="olga" to=7`,
       `info: resumed operator="olga"`,
     ]
   })

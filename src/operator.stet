@@ -6,6 +6,7 @@ import server/listener { Connection, EndReason }
 import ./clock_task
 import ./pace { parse_speed }
 import ./subscription { Control }
+import ./tape { parse_timestamp }
 
 const max_line_size = 256
 
@@ -35,6 +36,7 @@ fn parse_control(line: [u8]) -> Control? {
     ["PAUSE"] => :pause
     ["RESUME"] => :resume
     ["SPEED", speed] => :set_speed(try parse_speed(speed))
+    ["SEEK", time] => :seek(try parse_timestamp(time))
     else => none
   }
 }
@@ -45,5 +47,6 @@ fn log_control(control: Control, name: Str) {
     :resume => logging.info("resumed", [("operator", "{name}")])
     :set_speed(speed) =>
       logging.info("changed speed", [("operator", "{name}"), ("speed", "{speed}")])
+    :seek(time) => logging.info("moved the replay", [("operator", "{name}"), ("to", "{time}")])
   }
 }

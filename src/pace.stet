@@ -42,6 +42,11 @@ pub fn Pace.set_speed(edit self, speed: Speed, now: MonotonicTime) {
   @speed = speed
 }
 
+pub fn Pace.jump_to(edit self, time: Timestamp, now: MonotonicTime) {
+  @advance(now)
+  @reading = time
+}
+
 // Whether the time has come for a message. One that a paused clock stands exactly on has to wait,
 // or a subscriber that joined during a pause would get the first message of the day.
 pub fn Pace.is_due(self, time: Timestamp) -> Bool {

@@ -15,6 +15,7 @@ pub fn serve(edit connection: Connection, tape: Tape, holder: Holder) fails EndR
     clock_task.changed.watch(watch => match clock_task.pull(holder.seat) {
       :send(first_sequence, positions) =>
         connection.send(message_lines(tape, first_sequence, positions))
+      :announce_seek(time) => connection.send("SEEK {time}\n")
       :announce_end(last_sequence) => connection.send("END {last_sequence}\n")
       :wait(time) => wait(edit connection, time, watch)
     })

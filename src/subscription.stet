@@ -1,6 +1,6 @@
 // One subscriber's place in the tape, and the rules for what it's sent next.
 import ./pace { Pace, Speed }
-import ./tape { Selection, Tape }
+import ./tape { Selection, Tape, Timestamp }
 
 const batch_size = 32 << 10  // A batch ends with the message that takes it to this many bytes.
 
@@ -14,17 +14,19 @@ pub type Subscription {
   due_end: Size = 0,
   backlog: Size = 0,  // How many messages are due and haven't been sent.
   sequence: Int = 0,  // The number of the last message that was sent.
+  unannounced_seek: Timestamp? = none,
   was_told_of_end: Bool = false,
 }
 
 // What a subscriber's connection has to do next.
 pub type Step =
   | send(first_sequence: Int, positions: List<Size>)
+  | announce_seek(Timestamp)
   | announce_end(last_sequence: Int)
   | wait(Duration)
 
 // An operator's command.
-pub type Control = pause | resume | set_speed(Speed)
+pub type Control = pause | resume | set_speed(Speed) | seek(Timestamp)
 
 pub fn Subscription.new(
   take tape: Frozen<Tape>,
@@ -33,7 +35,7 @@ pub fn Subscription.new(
   is_paused: Bool,
   now: MonotonicTime,
 ) -> Subscription {
-  pace = Pace(tape.messages[0].time, now, speed, is_paused)
+  pace = Pace(tape.first_time(), now, speed, is_paused)
   Subscription { tape, selection, pace }
 }
 
@@ -42,11 +44,24 @@ pub fn Subscription.obey(edit self, control: Control, now: MonotonicTime) {
     :pause => @pace.set_paused(true, now)
     :resume => @pace.set_paused(false, now)
     :set_speed(speed) => @pace.set_speed(speed, now)
+    :seek(time) => @seek(time, now)
   }
+}
+
+fn Subscription.seek(edit self, time: Timestamp, now: MonotonicTime) {
+  // Otherwise `SEEK 0` would wait out all the years from the epoch to the recorded day.
+  start = max(time, @tape.first_time())
+  @pace.jump_to(start, now)
+  @next = @tape.position_of(start)
+  @due_end = @next
+  @backlog = 0
+  @unannounced_seek = start
+  @was_told_of_end = false
 }
 
 // Returns the next step, and counts it as done.
 pub fn Subscription.pull(edit self, now: MonotonicTime) -> Step {
+  if @unannounced_seek.take() is some(time) { return :announce_seek(time) }
   @find_due(now)
   if @backlog > 0 {
     first_sequence = @sequence + 1

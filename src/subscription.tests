@@ -33,3 +33,20 @@ test "a subscriber can work off its backlog during a pause, and gets nothing new
   subscription.obey(:resume, start + 1s)
   expect subscription.pull(start + 1s) == :wait(1us)
 }
+
+test "a seek replaces the backlog, and lands on the first of several equal timestamps" {
+  start = Clock.monotonic()
+  var subscription = subscribe("10 A\n20 A\n5000 A\n5000 A\n", start)
+  subscription.obey(:seek(5000), start + 1us)
+  expect subscription.pull(start + 1us) == :announce_seek(5000)
+  expect subscription.pull(start + 1us) == :send(1, [2, 3])
+}
+
+test "a seek to before the first timestamp starts the day again" {
+  start = Clock.monotonic()
+  var subscription = subscribe("1800000000000000000 A\n", start)
+  expect subscription.pull(start) == :send(1, [0])
+  subscription.obey(:seek(0), start)
+  expect subscription.pull(start) == :announce_seek(1_800_000_000_000_000_000)
+  expect subscription.pull(start) == :send(2, [0])
+}

@@ -139,3 +139,27 @@ test "a new speed applies from where each subscriber has got to" {
   expect times_of_messages(heard, "slower") == [225, 475, 2100]
   expect times_of_messages(heard, "later") == [3000, 5000, 12_000]
 }
+
+test "sequence numbers carry on through seeks forward, back and past the end" {
+  heard = run(day, [
+    subscriber("ann", 100, "1 A"),
+    operator_sending([
+      (500, "SEEK 3500000000"),
+      (5000, "PAUSE"),
+      (5500, "SEEK 2000000000"),
+      (6000, "RESUME"),
+      (7000, "SEEK 99000000000"),
+    ]),
+  ])
+  expect timeline(heard, "ann") == [
+    "100 OK",
+    "100 MSG 1 feed0 0 A",
+    "500 SEEK 3500000000",
+    "1000 MSG 2 feed0 4000000000 A",
+    "1000 END 2",
+    "5500 SEEK 2000000000",
+    "6000 MSG 3 feed0 2000000000 A",
+    "7000 SEEK 99000000000",
+    "7000 END 3",
+  ]
+}

@@ -79,6 +79,13 @@ fn parse_line(line: [u8]) -> (Timestamp, Str)? {
   (try parse_timestamp(digits), try name.utf8())
 }
 
+pub fn Tape.first_time(self) -> Timestamp { @messages[0].time }
+
+// Returns the position of the first message at or after a time, or the tape's size if there's none.
+pub fn Tape.position_of(self, time: Timestamp) -> Size {
+  @messages.partition_point(message => message.time < time)
+}
+
 pub fn Tape.feed_name(self, message: Message) -> Str { @feeds[message.feed].name }
 
 // Returns the message as it was recorded, without its line ending.
