@@ -5,7 +5,7 @@ import server/listener { EndReason }
 import server/mailbox { Mailbox }
 import ./pace { Speed }
 import ./replay { Replay, Seat }
-import ./subscription { Control, Step }
+import ./subscription { BacklogLimits, Control, Step, Verdict }
 import ./tape { Selection, Tape }
 
 pub shared port Calls = Mailbox<Request, Reply>
@@ -13,12 +13,18 @@ pub shared port Calls = Mailbox<Request, Reply>
 // This is woken when a subscription's next step may have changed for a reason other than time.
 pub const changed = tasks.Notify.new()
 
-pub type Request = subscribe(Selection, Speed) | pull(Seat) | leave(Seat) | control(Control)
-pub type Reply = seated(Seat) | step(Step) | done
+pub type Request =
+  | subscribe(Selection, Speed)
+  | pull(Seat)
+  | judge_stall(Seat)
+  | leave(Seat)
+  | control(Control)
+
+pub type Reply = seated(Seat) | step(Step) | verdict(Verdict) | done
 
 // Answers calls until it's canceled.
-pub fn run(tape: Frozen<Tape>) {
-  var replay = Replay(tape)
+pub fn run(tape: Frozen<Tape>, limits: BacklogLimits) {
+  var replay = Replay(tape, limits)
   mailbox.serve(Calls, request => answer(edit replay, request, Clock.monotonic()))
 }
 
@@ -26,6 +32,7 @@ fn answer(edit replay: Replay, take request: Request, now: MonotonicTime) -> Rep
   match take request {
     :subscribe(selection, speed) => :seated(replay.subscribe(selection, speed, now))
     :pull(seat) => :step(replay.pull(seat, now))
+    :judge_stall(seat) => :verdict(replay.judge_stall(seat, now))
     :leave(seat) => {
       replay.leave(seat)
       :done
@@ -62,6 +69,11 @@ pub fn subscribe(take selection: Selection, speed: Speed) -> Holder fails EndRea
 pub fn pull(seat: Seat) -> Step fails EndReason {
   :step(step) = call(:pull(seat)) else panic("that's how a pull is answered")
   step
+}
+
+pub fn judge_stall(seat: Seat) -> Verdict fails EndReason {
+  :verdict(verdict) = call(:judge_stall(seat)) else panic("that's how a stall is answered")
+  verdict
 }
 
 pub fn control(command: Control) fails EndReason { _ = call(:control(command)) }

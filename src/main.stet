@@ -6,6 +6,7 @@ import settings
 import tasks
 import server/config
 import ./feed_files
+import ./subscription { BacklogLimits }
 import ./talk
 import ./tape
 
@@ -13,19 +14,22 @@ type FeedPaths = List<cli.File> where it.size > 0
 
 // Replays recorded market feeds to subscribers, merged by timestamp.
 data Options {
-  feeds: FeedPaths,     // feed files, or folders of them, in the order that breaks ties
+  feeds: FeedPaths,  // feed files, or folders of them, in the order that breaks ties
   listen: net.Address,  // where clients connect
-}
+  max_backlog: Size = 100_000,  // cut off a subscriber that's behind by more messages than this
+  warn_backlog: Size?,  // warn one that's behind by more than this (default: a tenth of the limit)
+} where (warn_backlog else 0) <= max_backlog, "--warn-backlog is above --max-backlog"
 
 Options is cli.Cli { feeds as "FEED" }
 
 fn main() {
-  Options { feeds, listen: address } = cli.read<Options>("replayer")
+  Options { feeds, listen: address, max_backlog, warn_backlog } = cli.read<Options>("replayer")
+  limits = BacklogLimits { warn: warn_backlog else max_backlog / 10, max: max_backlog }
   operator_tokens = read_operator_tokens()
   merged = Frozen.of(tape.merge(feed_files.read_all(feeds)))
   logging.info("merged the feeds", [("messages", "{merged.messages.size}")])
 
-  has_listened = talk.serve(address.host, address.port, merged, operator_tokens, port => {
+  has_listened = talk.serve(address.host, address.port, merged, limits, operator_tokens, port => {
     Console.line("listening on {address.line_with_port(port)}")
   })
 

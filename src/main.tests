@@ -1,5 +1,7 @@
 // These tests run the real main on a simulated disk, network and clock.
-import server/scenarios { checkpoint, run_command, send_sigterm, write_bytes, write_bytes_until }
+import server/scenarios {
+  checkpoint, run_command, send_sigterm, wait, write_bytes, write_bytes_until,
+}
 
 with scenarios
 
@@ -76,12 +78,14 @@ test "a bad request is refused, and its connection is closed" {
   })
 }
 
-test "the server doesn't start without good feeds" {
+test "the server doesn't start without good feeds and options" {
   (operands, exit_code, complaint) = each(
     ("bad", 1, "line 2 of"),
     ("empty", 1, "no messages"),
     ("absent", 1, "absent"),
     ("", 2, "FEED"),
+    ("--max-backlog -1 bad", 2, "--max-backlog"),
+    ("--max-backlog 5 --warn-backlog 6 bad", 2, "--warn-backlog is above"),
   )
   scenarios.run(main, autostart: false, files: [("bad", "1 A\nB\n"), ("empty", "")], () => {
     outcome = run_command("--listen 127.0.0.1:8090 {operands}")
@@ -131,4 +135,18 @@ test "without tokens, nobody is an operator" {
       expect send("olga", "OPERATOR {token}\n") == "ERROR wrong token\n"
     },
   )
+}
+
+test "the limits come from the command line, and a slow subscriber is logged" {
+  feed = List.filled_by(40, i => "{i * 1_000_000_000} A {"x".repeat(100_000)}\n").join("")
+  with_feeds(["--max-backlog", "20", "feed"], [("feed", feed)], () => {
+    since = checkpoint()
+    _ = send("ann", "SUBSCRIBE 1 A\n")
+    wait(30s)
+    expect since.log_lines() == [
+      `warn: warned a slow subscriber connection=1 backlog=3`,
+      `warn: cut off a slow subscriber connection=1 backlog=21`,
+    ]
+    expect send("ann", "").ends_with("x\nSLOW 3\nCUT 2\n")
+  })
 }

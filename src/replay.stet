@@ -1,10 +1,11 @@
 // Every subscription. Nothing here waits or reads a clock.
 import ./pace { Speed }
-import ./subscription { Control, Step, Subscription }
+import ./subscription { BacklogLimits, Control, Step, Subscription, Verdict }
 import ./tape { Selection, Tape }
 
 pub type Replay {
   tape: Frozen<Tape>,
+  limits: BacklogLimits,
   subscriptions: Map<Int, Subscription> = Map(),
   is_paused: Bool = false,
   seat_count: Int = 0,
@@ -13,7 +14,9 @@ pub type Replay {
 // Identifies one connection's hold on a subscription.
 pub data Seat { number: Int }
 
-pub fn Replay.new(take tape: Frozen<Tape>) -> Replay { Replay { tape } }
+pub fn Replay.new(take tape: Frozen<Tape>, limits: BacklogLimits) -> Replay {
+  Replay { tape, limits }
+}
 
 pub fn Replay.subscribe(
   edit self,
@@ -29,6 +32,11 @@ pub fn Replay.subscribe(
 pub fn Replay.pull(edit self, seat: Seat, now: MonotonicTime) -> Step {
   edit subscription = @subscriptions.get(seat.number) else panic("a seat is kept until it's left")
   subscription.pull(now)
+}
+
+pub fn Replay.judge_stall(edit self, seat: Seat, now: MonotonicTime) -> Verdict {
+  edit subscription = @subscriptions.get(seat.number) else panic("a seat is kept until it's left")
+  subscription.judge_stall(@limits, now)
 }
 
 // Applies a command to every subscription. A pause also holds those that are made during it.

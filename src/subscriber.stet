@@ -1,33 +1,54 @@
 // Streams a subscription to its connection.
+import logging
+import net
 import tasks
 import server/listener { Connection, EndReason }
 import ./clock_task { Holder }
+import ./replay { Seat }
 import ./tape { Tape }
 
+const stall_check_interval = 100ms
+const last_lines_timeout = 10m  // How long a subscriber that's been cut off has to read why.
+
 pub fn serve(edit connection: Connection, tape: Tape, holder: Holder) fails EndReason {
-  connection.idle_timeout = forever  // A subscriber only listens. TCP keepalive drops a dead one.
-  connection.send("OK\n")
+  // Only its backlog gets a subscriber cut off, however long it goes without sending or reading.
+  // TCP itself drops a dead one.
+  connection.idle_timeout = forever
+  connection.write_timeout = forever
+
+  seat = holder.seat
+  deliver(edit connection, seat, "OK\n")
   loop {
     connection.mark_idle()
     if listener.is_draining() { fail :draining }
 
     // The watch begins before the pull, so that a command that comes just after it isn't missed.
-    clock_task.changed.watch(watch => match clock_task.pull(holder.seat) {
-      :send(first_sequence, positions) =>
-        connection.send(message_lines(tape, first_sequence, positions))
-      :announce_seek(time) => connection.send("SEEK {time}\n")
-      :announce_end(last_sequence) => connection.send("END {last_sequence}\n")
-      :wait(time) => wait(edit connection, time, watch)
-    })
-
-    connection.flush()
+    is_open = clock_task.changed.watch(watch => take_step(edit connection, tape, seat, watch))
+    if not is_open { return }
   }
 }
 
-fn wait(edit connection: Connection, time: Duration, watch: tasks.Watch) fails EndReason {
-  // The input is only read to notice that the subscriber has left.
-  _ = connection.wait_for_input_or(clock_task.changed, time, () => watch.was_woken())
-  connection.skip(connection.buffered_size())
+// Returns false after the connection's last line.
+fn take_step(edit connection: Connection, tape: Tape, seat: Seat, watch: tasks.Watch) -> Bool
+    fails EndReason {
+  match clock_task.pull(seat) {
+    :send(first_sequence, positions) =>
+      deliver(edit connection, seat, message_lines(tape, first_sequence, positions))
+    :announce_seek(time) => deliver(edit connection, seat, "SEEK {time}\n")
+    :announce_end(last_sequence) => deliver(edit connection, seat, "END {last_sequence}\n")
+    :warn(backlog) => deliver(edit connection, seat, "SLOW {backlog}\n")
+    :cut_off(last_sequence) => {
+      deliver(edit connection, seat, "CUT {last_sequence}\n")
+      return false
+    }
+    :wait(time) => {
+      // The input is only read to notice that the subscriber has left.
+      _ = connection.wait_for_input_or(clock_task.changed, time, () => watch.was_woken())
+      connection.skip(connection.buffered_size())
+    }
+  }
+
+  true
 }
 
 fn message_lines(tape: Tape, first_sequence: Int, positions: [Size]) -> List<u8> {
@@ -40,4 +61,42 @@ fn message_lines(tape: Tape, first_sequence: Int, positions: [Size]) -> List<u8>
   }
 
   lines
+}
+
+// Sends whole lines. A subscriber is only judged while its socket is full, so it isn't blamed for a
+// burst that it reads as fast as it's sent, or for a backlog that's the server's own fault.
+fn deliver(edit connection: Connection, seat: Seat, lines: [u8]) fails EndReason {
+  :sent(count) = Net.write_some(connection.socket, lines) else fail :aborted
+  if count == lines.size { return }
+  tasks.cancel_when(
+    () => {
+      connection.send(lines[count..])
+      connection.flush()
+    },
+    () => supervise_stall(seat) catch _ {},  // If the clock task has ended, so does the connection.
+  )
+}
+
+// Has the backlog judged again and again. If this returns, the write that's stalled is abandoned.
+fn supervise_stall(seat: Seat) fails EndReason {
+  loop {
+    // A slow reader's stalls may all be brief, so the end of one mustn't cancel its verdict.
+    match tasks.uncanceled(forever, () => clock_task.judge_stall(seat)) {
+      :tolerated => {}
+      :warned(backlog) => log_lag("warned a slow subscriber", seat, backlog)
+      :cut_off(backlog) => {
+        log_lag("cut off a slow subscriber", seat, backlog)
+        break
+      }
+      :already_over => break
+    }
+
+    if tasks.sleep(stall_check_interval) is not :woke { return }
+  }
+
+  _ = tasks.sleep(last_lines_timeout)
+}
+
+fn log_lag(message: LogLine, seat: Seat, backlog: Size) {
+  logging.warn(message, [("connection", "{seat.number}"), ("backlog", "{backlog}")])
 }

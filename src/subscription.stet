@@ -14,15 +14,26 @@ pub type Subscription {
   due_end: Size = 0,
   backlog: Size = 0,  // How many messages are due and haven't been sent.
   sequence: Int = 0,  // The number of the last message that was sent.
+  standing: Standing = :keeping_up,
+  unannounced_warning: Size? = none,
   unannounced_seek: Timestamp? = none,
   was_told_of_end: Bool = false,
 }
+
+type Standing = keeping_up | slow | cut_off
+
+// A subscriber is warned once its backlog is over `warn`, and cut off once it's over `max`.
+pub data BacklogLimits { warn: Size, max: Size } where warn <= max
+
+pub type Verdict = tolerated | warned(backlog: Size) | cut_off(backlog: Size) | already_over
 
 // What a subscriber's connection has to do next.
 pub type Step =
   | send(first_sequence: Int, positions: List<Size>)
   | announce_seek(Timestamp)
   | announce_end(last_sequence: Int)
+  | warn(backlog: Size)
+  | cut_off(last_sequence: Int)
   | wait(Duration)
 
 // An operator's command.
@@ -59,8 +70,28 @@ fn Subscription.seek(edit self, time: Timestamp, now: MonotonicTime) {
   @was_told_of_end = false
 }
 
+// Judges a subscriber whose socket is full.
+pub fn Subscription.judge_stall(edit self, limits: BacklogLimits, now: MonotonicTime) -> Verdict {
+  if @standing is :cut_off { return :already_over }
+  @find_due(now)
+  is_first_offense = @standing is :keeping_up and @backlog > limits.warn
+  if is_first_offense {
+    @standing = :slow
+    @unannounced_warning = @backlog
+  }
+
+  if @backlog > limits.max {
+    @standing = :cut_off
+    return :cut_off(@backlog)
+  }
+
+  if is_first_offense { :warned(@backlog) } else { :tolerated }
+}
+
 // Returns the next step, and counts it as done.
 pub fn Subscription.pull(edit self, now: MonotonicTime) -> Step {
+  if @unannounced_warning.take() is some(backlog) { return :warn(backlog) }
+  if @standing is :cut_off { return :cut_off(@sequence) }
   if @unannounced_seek.take() is some(time) { return :announce_seek(time) }
   @find_due(now)
   if @backlog > 0 {
@@ -68,6 +99,7 @@ pub fn Subscription.pull(edit self, now: MonotonicTime) -> Step {
     return :send(first_sequence, @take_batch())
   }
 
+  @standing = :keeping_up  // It has caught up, so it will be warned again if it falls behind.
   if @tape.messages.get(@due_end) is some(upcoming) {
     return :wait(@pace.time_until(upcoming.time))
   }

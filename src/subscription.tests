@@ -50,3 +50,39 @@ test "a seek to before the first timestamp starts the day again" {
   expect subscription.pull(start) == :announce_seek(1_800_000_000_000_000_000)
   expect subscription.pull(start) == :send(2, [0])
 }
+
+// Returns a feed with a message at each microsecond.
+fn steady_feed(count: Size) -> Text { List.filled_by(count, i => "{i * 1000} A\n").join("") }
+
+const limits = BacklogLimits { warn: 2, max: 4 }
+
+test "a backlog may reach each limit, but not pass it" {
+  start = Clock.monotonic()
+  var subscription = subscribe(steady_feed(9), start)
+  expect subscription.pull(start) == :send(1, [0])
+  expect subscription.judge_stall(limits, start + 2us) == :tolerated
+  expect subscription.judge_stall(limits, start + 3us) == :warned(3)
+  expect subscription.judge_stall(limits, start + 4us) == :tolerated
+  expect subscription.judge_stall(limits, start + 5us) == :cut_off(5)
+  expect subscription.judge_stall(limits, start + 6us) == :already_over
+  expect subscription.pull(start + 6us) == :warn(3)
+  expect subscription.pull(start + 6us) == :cut_off(1)
+}
+
+test "a subscriber that passes both limits at once is still warned first" {
+  start = Clock.monotonic()
+  var subscription = subscribe(steady_feed(9), start)
+  expect subscription.judge_stall(limits, start + 1s) == :cut_off(9)
+  expect subscription.pull(start + 1s) == :warn(9)
+  expect subscription.pull(start + 1s) == :cut_off(0)
+}
+
+test "a subscriber that catches up is warned again when it next falls behind" {
+  start = Clock.monotonic()
+  var subscription = subscribe(steady_feed(9), start)
+  expect subscription.judge_stall(limits, start + 2us) == :warned(3)
+  expect subscription.pull(start + 2us) == :warn(3)
+  expect subscription.pull(start + 2us) == :send(1, [0, 1, 2])
+  expect subscription.pull(start + 2us) == :wait(1us)
+  expect subscription.judge_stall(limits, start + 5us) == :warned(3)
+}

@@ -7,17 +7,23 @@ import ./clock_task { Calls }
 import ./operator
 import ./pace { Speed, parse_speed }
 import ./subscriber
+import ./subscription { BacklogLimits }
 import ./tape { Tape }
 
 const max_line_size = 1 << 20  // A subscriber may list a great many instruments.
 
-const options: listener.Options = listener.Options { shutdown_timeout: 4s, files_per_connection: 0 }
+const options: listener.Options = listener.Options {
+  shutdown_timeout: 4s,
+  files_per_connection: 0,
+  memory_per_connection: 128 << 10,  // That allows for a batch that's waiting to be sent.
+}
 
 // Serves until the process is told to stop. Returns false if it couldn't listen.
 pub fn serve(
   host: net.Host,
   port: net.Port,
   tape: Frozen<Tape>,
+  limits: BacklogLimits,
   operator_tokens: Tokens,
   on_ready: concurrent fn(Int),
 ) -> Bool {
@@ -29,7 +35,7 @@ pub fn serve(
       on_ready,
       connection => handle_connection(edit connection, tape.value, operator_tokens),
       send_goodbye,
-      background: () => clock_task.run(tape),
+      background: () => clock_task.run(tape, limits),
     )
   }
 }

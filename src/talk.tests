@@ -1,16 +1,31 @@
 // These tests script clients on a simulated network, and check the millisecond at which each line
 // reaches them.
 import fake_net { Faults, Network }
+import net { Signal }
 import system { FakeEnv }
+import tasks
 import test_peers { Client, PeerEvent, Step, send, with_peers }
 import server/config
 import ./helpers { tape_of }
 
 const token = "0123456789abcdef"
 
-with fake_net, Env = FakeEnv { vars: Map.of_pairs([("TOKENS", "olga:{token}")]) }
+// Without this, a test's server is told to stop after 100 seconds.
+data NoSignal {}
+
+NoSignal is Signal {
+  fn wait_for_term(self) -> Signal.wait_for_term {
+    _ = tasks.sleep(forever)
+    :canceled
+  }
+}
+
+with fake_net,
+  Signal = NoSignal {},
+  Env = FakeEnv { vars: Map.of_pairs([("TOKENS", "olga:{token}")]) }
 
 const port: net.Port = 9000
+const limits = BacklogLimits { warn: 100, max: 500 }
 
 // After its first message, this feed has one at each second from 1 to 4, and then one at 10.
 const day = "0 A\n1000000000 B\n2000000000 A\n3000000000 B\n4000000000 A\n10000000000 B\n"
@@ -25,7 +40,7 @@ fn run(feed: Str, clients: [Client], faults: Faults = fake_net.no_faults) -> Lis
   tokens = config.tokens_from_env("TOKENS")
   var heard = List<Heard>()
   outcome = with_peers(
-    60s,
+    30m,
     [],
     clients,
     (event, input) => {
@@ -35,7 +50,7 @@ fn run(feed: Str, clients: [Client], faults: Faults = fake_net.no_faults) -> Lis
 
       []
     },
-    () => serve("127.0.0.1", port, tape, tokens, _ => {}),
+    () => serve("127.0.0.1", port, tape, limits, tokens, _ => {}),
   )
   expect outcome.unfinished_steps.is_empty()
   heard
@@ -162,4 +177,71 @@ test "sequence numbers carry on through seeks forward, back and past the end" {
     "7000 SEEK 99000000000",
     "7000 END 3",
   ]
+}
+
+// Returns a feed of 1 KB messages, of which the simulated network can hold about 64.
+fn bulky_feed(count: Size, interval: Duration) -> Text {
+  List.filled_by(count, i => "{i * interval.micros() * 1000} A {i} {"x".repeat(1000)}\n").join("")
+}
+
+// Returns a subscriber that reads nothing for a while.
+fn stalling_subscriber(name: Str, stall_ms: Int) -> Client {
+  Client {
+    name,
+    steps: [
+      dial(1),
+      Step { action: :limit_reads(0, 1) },
+      send(0, "SUBSCRIBE 1 A\n"),
+      Step { after_ms: stall_ms, action: :limit_reads(1 << 20, 1) },
+    ],
+  }
+}
+
+// Checks that a client got the start of a bulky feed, with no gap or repeat, and returns how much.
+fn count_in_order(heard: [Heard], client: Str) -> Int {
+  messages = heard.filter(each => each.client == client and each.line.starts_with("MSG"))
+  for i, message in messages {
+    words = message.line.words().list()
+    expect words[1] == "{i + 1}" and words[5] == "{i}" and words[6].size == 1000
+  }
+
+  messages.size
+}
+
+// Returns the lines that a client got, other than messages. A backlog's size is left out.
+fn notices(heard: [Heard], client: Str) -> List<Text> {
+  heard
+    .filter(each => each.client == client and not each.line.starts_with("MSG"))
+    .map(each => if each.line.starts_with("SLOW ") { "SLOW" } else { each.line })
+}
+
+test "a subscriber that stops reading is warned and then cut off, and holds up nobody else" {
+  heard = run(bulky_feed(1000, 10ms), [
+    subscriber("prompt", 1, "1 A"),
+    stalling_subscriber("late", 1000),
+    stalling_subscriber("slow", 5000),
+    stalling_subscriber("stuck", 8000),
+  ])
+  expect times_of_messages(heard, "prompt") == List.filled_by(1000, i => 1 + 10 * i)
+  expect count_in_order(heard, "late") == 1000 and notices(heard, "late") == ["OK", "END 1000"]
+  expect count_in_order(heard, "slow") == 1000
+  expect notices(heard, "slow") == ["OK", "SLOW", "END 1000"]
+  expect notices(heard, "stuck")
+    == ["OK", "SLOW", "CUT {count_in_order(heard, "stuck")}", "(ended)"]
+}
+
+test "a subscriber that reads steadily but too slowly is cut off" {
+  steps: List<Step> = [dial(1), Step { action: :limit_reads(5000, 10) }, send(0, "SUBSCRIBE 1 A\n")]
+  heard = run(bulky_feed(2000, 1ms), [Client { name: "ann", steps }])
+  expect notices(heard, "ann") == ["OK", "SLOW", "CUT {count_in_order(heard, "ann")}", "(ended)"]
+}
+
+test "no stall is too long while the backlog is within the limit" {
+  heard = run(bulky_feed(400, 1ms), [stalling_subscriber("ann", 25 * 60_000)])
+  expect count_in_order(heard, "ann") == 400 and notices(heard, "ann") == ["OK", "SLOW", "END 400"]
+}
+
+test "a subscriber that's cut off and still doesn't read loses its connection" {
+  heard = run(bulky_feed(1000, 1ms), [stalling_subscriber("ann", 11 * 60_000)])
+  expect timeline(heard, "ann").last()?.ends_with("(reset)") == true
 }
