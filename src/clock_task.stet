@@ -1,10 +1,11 @@
 // The task that owns the Replay, and the calls that connections make to it. It handles one call at
 // a time and never waits for a socket, so no subscriber can hold up another.
+import codec
 import tasks
 import server/listener { EndReason }
 import server/mailbox { Mailbox }
 import ./pace { Speed }
-import ./replay { Replay, Seat }
+import ./replay { Replay, ResumeError, Seat }
 import ./subscription { BacklogLimits, Control, Step, Verdict }
 import ./tape { Selection, Tape }
 
@@ -15,12 +16,13 @@ pub const changed = tasks.Notify.new()
 
 pub type Request =
   | subscribe(Selection, Speed)
+  | resume(id: Text, last_sequence: Size)
   | pull(Seat)
   | judge_stall(Seat)
   | leave(Seat)
   | control(Control)
 
-pub type Reply = seated(Seat) | step(Step) | verdict(Verdict) | done
+pub type Reply = seated(Seat) | refused(ResumeError) | step(Step?) | verdict(Verdict) | done
 
 // Answers calls until it's canceled.
 pub fn run(tape: Frozen<Tape>, limits: BacklogLimits) {
@@ -30,7 +32,13 @@ pub fn run(tape: Frozen<Tape>, limits: BacklogLimits) {
 
 fn answer(edit replay: Replay, take request: Request, now: MonotonicTime) -> Reply {
   match take request {
-    :subscribe(selection, speed) => :seated(replay.subscribe(selection, speed, now))
+    :subscribe(selection, speed) =>
+      :seated(replay.subscribe(codec.hex(Random.bytes(16)), selection, speed, now))
+    :resume(id, last_sequence) => {
+      seat = replay.resume(id, last_sequence, now) catch e { return :refused(e) }
+      changed.wake_all()  // The connection that had it may still be open.
+      :seated(seat)
+    }
     :pull(seat) => :step(replay.pull(seat, now))
     :judge_stall(seat) => :verdict(replay.judge_stall(seat, now))
     :leave(seat) => {
@@ -66,7 +74,16 @@ pub fn subscribe(take selection: Selection, speed: Speed) -> Holder fails EndRea
   Holder { seat }
 }
 
-pub fn pull(seat: Seat) -> Step fails EndReason {
+pub fn resume(id: Str, last_sequence: Size) -> Holder fails EndReason | ResumeError {
+  match call(:resume(id, last_sequence)) {
+    :seated(seat) => Holder { seat }
+    :refused(reason) => fail reason
+    else => panic("that's not how a resume is answered")
+  }
+}
+
+// Returns none if another connection has resumed the subscription.
+pub fn pull(seat: Seat) -> Step? fails EndReason {
   :step(step) = call(:pull(seat)) else panic("that's how a pull is answered")
   step
 }

@@ -7,3 +7,8 @@ pub fn tape_of(texts: [Text]) -> Tape {
     contents: copy texts[i].bytes,
   }))
 }
+
+// Leaves out the random id from a text that begins with the reply to a SUBSCRIBE.
+pub fn without_id(text: Str) -> Text {
+  if text.starts_with("OK ") { "OK{text["OK ".size + 32..]}" } else { text }
+}

@@ -1,7 +1,9 @@
 // These tests run the real main on a simulated disk, network and clock.
+import tasks
 import server/scenarios {
   checkpoint, run_command, send_sigterm, wait, write_bytes, write_bytes_until,
 }
+import ./helpers { without_id }
 
 with scenarios
 
@@ -19,9 +21,11 @@ fn with_server(scene: fn()) {
 }
 
 // Sends text on the named connection, which stays open, and returns what arrives straight away.
-fn send(connection: Str, text: Str) -> Text {
+fn exchange(connection: Str, text: Str) -> Text {
   write_bytes(connection, text, 100ms).bytes().utf8_lossy()
 }
+
+fn send(connection: Str, text: Str) -> Text { without_id(exchange(connection, text)) }
 
 // Sends text, and returns what arrives up to the end of the next line that contains `awaited`.
 fn send_until(connection: Str, text: Str, awaited: Str) -> Text {
@@ -65,6 +69,8 @@ test "a bad request is refused, and its connection is closed" {
     ("HELLO", "bad request"),
     ("", "bad request"),
     ("PAUSE", "bad request"),
+    ("RESUME 00 -1", "bad request"),
+    ("RESUME 00 0", "unknown subscription"),
     ("OPERATOR", "bad request"),
     ("OPERATOR 0123456789abcdeF\nPAUSE", "wrong token"),
     ("SUBSCRIBE 1", "bad request"),
@@ -140,13 +146,53 @@ test "without tokens, nobody is an operator" {
 test "the limits come from the command line, and a slow subscriber is logged" {
   feed = List.filled_by(40, i => "{i * 1_000_000_000} A {"x".repeat(100_000)}\n").join("")
   with_feeds(["--max-backlog", "20", "feed"], [("feed", feed)], () => {
-    since = checkpoint()
     _ = send("ann", "SUBSCRIBE 1 A\n")
+    since = checkpoint()
     wait(30s)
     expect since.log_lines() == [
       `warn: warned a slow subscriber connection=1 backlog=3`,
       `warn: cut off a slow subscriber connection=1 backlog=21`,
     ]
     expect send("ann", "").ends_with("x\nSLOW 3\nCUT 2\n")
+  })
+}
+
+// Subscribes to IBM at real-time speed, reads the first message, and returns the id.
+fn subscribe_for_id(connection: Str) -> Text {
+  exchange(connection, "SUBSCRIBE 1 IBM\n").words().list()[1]
+}
+
+test "a resume takes over from a connection that's still open, and its id isn't logged" {
+  with_server(() => {
+    since = checkpoint()
+    id = subscribe_for_id("old")
+    expect send("ahead", "RESUME {id} 2\n") == "ERROR that sequence number hasn't been sent\n"
+    expect exchange("new", "RESUME {id} 0\n") == "OK {id}\nMSG 1 nyse 1000000000 IBM a\n"
+    reply = write_bytes("old", "", 100ms)
+    expect reply.bytes() == "ERROR resumed on another connection\n" and reply.is_closed()
+    expect since.was_logged("a subscriber connected") and not since.was_logged(id)
+  })
+}
+
+test "commands reach a subscriber that's away" {
+  with_server(() => {
+    id = subscribe_for_id("ann")
+    scenarios.close("ann")
+    _ = send("olga", "OPERATOR {token}\nPAUSE\nSPEED 1000\nSEEK 4000000000\n")
+    expect send("ann", "RESUME {id} 1\n") == "OK\nSEEK 4000000000\n"
+    _ = send("olga", "RESUME\n")
+    expect send("ann", "") == "MSG 2 arca 11000000000 IBM f\nEND 2\n"
+  })
+}
+
+test "of several clients that resume at once, exactly one gets the rest of the stream" {
+  with_server(() => {
+    id = subscribe_for_id("ann")
+    replies = simulate(only: [], () => {
+      tasks.map_index(3, i => without_id(send_until("client-{i}", "RESUME {id} 1\n", "END")))
+    })
+
+    expect replies.count(reply => reply == "OK\nERROR resumed on another connection\n") == 2
+    expect replies.count(reply => reply.ends_with("MSG 4 arca 11000000000 IBM f\nEND 4\n")) == 1
   })
 }

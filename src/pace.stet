@@ -47,6 +47,12 @@ pub fn Pace.jump_to(edit self, time: Timestamp, now: MonotonicTime) {
   @reading = time
 }
 
+// Turns the clock back to a time, if it's past it.
+pub fn Pace.hold_back_to(edit self, time: Timestamp, now: MonotonicTime) {
+  @advance(now)
+  @reading = min(@reading, time)
+}
+
 // Whether the time has come for a message. One that a paused clock stands exactly on has to wait,
 // or a subscriber that joined during a pause would get the first message of the day.
 pub fn Pace.is_due(self, time: Timestamp) -> Bool {

@@ -1,48 +1,84 @@
-// Every subscription. Nothing here waits or reads a clock.
+// Every subscription, and which connection holds it. Nothing here waits or reads a clock.
 import ./pace { Speed }
 import ./subscription { BacklogLimits, Control, Step, Subscription, Verdict }
 import ./tape { Selection, Tape }
 
+const max_departed = 10_000
+
 pub type Replay {
   tape: Frozen<Tape>,
   limits: BacklogLimits,
-  subscriptions: Map<Int, Subscription> = Map(),
+  entries: Map<Text, Entry> = Map(),
+  departed: List<Text> = [],  // The subscriptions that no connection holds, oldest first.
   is_paused: Bool = false,
   seat_count: Int = 0,
 }
 
-// Identifies one connection's hold on a subscription.
-pub data Seat { number: Int }
+data Entry { subscription: Subscription, seat_number: Int }
+
+// One connection's hold on a subscription. It lapses when another connection resumes that.
+pub data Seat { id: Text, number: Int }
+
+pub type ResumeError = unknown_subscription | not_sent
 
 pub fn Replay.new(take tape: Frozen<Tape>, limits: BacklogLimits) -> Replay {
   Replay { tape, limits }
 }
 
+// Starts a subscription. Whoever knows its id can take it over, so that has to be random.
 pub fn Replay.subscribe(
   edit self,
+  id: Str,
   take selection: Selection,
   speed: Speed,
   now: MonotonicTime,
 ) -> Seat {
   @seat_count += 1
-  @subscriptions[@seat_count] = Subscription(@tape, selection, speed, @is_paused, now)
-  Seat { number: @seat_count }
+  subscription = Subscription(@tape, selection, speed, @is_paused, now)
+  @entries[id] = Entry { subscription, seat_number: @seat_count }
+  Seat { id, number: @seat_count }
 }
 
-pub fn Replay.pull(edit self, seat: Seat, now: MonotonicTime) -> Step {
-  edit subscription = @subscriptions.get(seat.number) else panic("a seat is kept until it's left")
+// Gives a subscription to a new connection. It doesn't wait for the old one to end, since a broken
+// connection can take minutes to be noticed.
+pub fn Replay.resume(edit self, id: Str, last_sequence: Size, now: MonotonicTime) -> Seat
+    fails ResumeError {
+  edit entry = @entries.get(id) else fail :unknown_subscription
+  if not entry.subscription.resume_after(last_sequence, now) { fail :not_sent }
+  @seat_count += 1
+  entry.seat_number = @seat_count
+  @departed.retain(other => other != id)
+  Seat { id, number: @seat_count }
+}
+
+// Returns none if the seat has lapsed.
+fn Replay.held_by(self, seat: Seat) -> edit Subscription? {
+  edit entry = @entries.get(seat.id) else return none
+  if entry.seat_number == seat.number { entry.subscription } else { none }
+}
+
+// Returns none if the seat has lapsed.
+pub fn Replay.pull(edit self, seat: Seat, now: MonotonicTime) -> Step? {
+  edit subscription = @held_by(seat) else return none
   subscription.pull(now)
 }
 
 pub fn Replay.judge_stall(edit self, seat: Seat, now: MonotonicTime) -> Verdict {
-  edit subscription = @subscriptions.get(seat.number) else panic("a seat is kept until it's left")
-  subscription.judge_stall(@limits, now)
+  limits = @limits
+  edit subscription = @held_by(seat) else return :already_over
+  subscription.judge_stall(limits, now)
 }
 
-// Applies a command to every subscription. A pause also holds those that are made during it.
+// Applies a command to every subscription, even one that's waiting to be resumed. A pause also
+// holds those that are made during it.
 pub fn Replay.obey(edit self, control: Control, now: MonotonicTime) {
   if control is :pause | :resume { @is_paused = control is :pause }
-  for _, edit subscription in @subscriptions { subscription.obey(control, now) }
+  for _, edit entry in @entries { entry.subscription.obey(control, now) }
 }
 
-pub fn Replay.leave(edit self, seat: Seat) { @subscriptions.swap_remove(seat.number) }
+// Keeps the seat's subscription for a later resume. It's safe to repeat, as a cleanup may be.
+pub fn Replay.leave(edit self, seat: Seat) {
+  if @held_by(seat) is none { return }
+  @departed.push_unique(seat.id)
+  if @departed.size > max_departed { @entries.swap_remove(@departed.remove(0)) }
+}

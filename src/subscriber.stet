@@ -17,7 +17,8 @@ pub fn serve(edit connection: Connection, tape: Tape, holder: Holder) fails EndR
   connection.write_timeout = forever
 
   seat = holder.seat
-  deliver(edit connection, seat, "OK\n")
+  log_arrival(connection, seat)
+  deliver(edit connection, seat, "OK {seat.id}\n")
   loop {
     connection.mark_idle()
     if listener.is_draining() { fail :draining }
@@ -31,7 +32,12 @@ pub fn serve(edit connection: Connection, tape: Tape, holder: Holder) fails EndR
 // Returns false after the connection's last line.
 fn take_step(edit connection: Connection, tape: Tape, seat: Seat, watch: tasks.Watch) -> Bool
     fails EndReason {
-  match clock_task.pull(seat) {
+  step = clock_task.pull(seat) else {
+    deliver(edit connection, seat, "ERROR resumed on another connection\n")
+    return false
+  }
+
+  match step {
     :send(first_sequence, positions) =>
       deliver(edit connection, seat, message_lines(tape, first_sequence, positions))
     :announce_seek(time) => deliver(edit connection, seat, "SEEK {time}\n")
@@ -95,6 +101,15 @@ fn supervise_stall(seat: Seat) fails EndReason {
   }
 
   _ = tasks.sleep(last_lines_timeout)
+}
+
+// The log names a connection by its seat's number, since a subscription's id is a secret.
+fn log_arrival(connection: Connection, seat: Seat) {
+  address = connection.address() else return
+  logging.info("a subscriber connected", [
+    ("connection", "{seat.number}"),
+    ("address", "{address}"),
+  ])
 }
 
 fn log_lag(message: LogLine, seat: Seat, backlog: Size) {

@@ -4,16 +4,19 @@ import ./tape { Selection, Tape, Timestamp }
 
 const batch_size = 32 << 10  // A batch ends with the message that takes it to this many bytes.
 
-// The selected messages before `next` have been sent. Those from there to `due_end` are the
-// backlog, and the rest aren't known to be due.
+// The selected messages from `origin` to `next` have been sent. Those from there to `due_end` are
+// the backlog, and the rest aren't known to be due.
 pub type Subscription {
   tape: Frozen<Tape>,
   selection: Selection,
   pace: Pace,
+  origin: Size = 0,  // Where the latest seek landed.
   next: Size = 0,
   due_end: Size = 0,
-  backlog: Size = 0,  // How many messages are due and haven't been sent.
-  sequence: Int = 0,  // The number of the last message that was sent.
+  backlog: Size = 0,         // How many messages are due and haven't been sent.
+  sequence: Int = 0,         // The number of the last message that was sent.
+  origin_sequence: Int = 0,  // The number of the last one before that seek.
+  last_seek: Timestamp? = none,
   standing: Standing = :keeping_up,
   unannounced_warning: Size? = none,
   unannounced_seek: Timestamp? = none,
@@ -63,11 +66,44 @@ fn Subscription.seek(edit self, time: Timestamp, now: MonotonicTime) {
   // Otherwise `SEEK 0` would wait out all the years from the epoch to the recorded day.
   start = max(time, @tape.first_time())
   @pace.jump_to(start, now)
-  @next = @tape.position_of(start)
-  @due_end = @next
+  @origin = @tape.position_of(start)
+  @origin_sequence = @sequence
+  @next = @origin
+  @due_end = @origin
   @backlog = 0
+  @last_seek = start
   @unannounced_seek = start
   @was_told_of_end = false
+}
+
+// Goes back to just after the last message that the subscriber got, which may be before the last
+// one that was sent. Returns false if that number hasn't been reached.
+pub fn Subscription.resume_after(edit self, last_sequence: Size, now: MonotonicTime) -> Bool {
+  if last_sequence > @sequence { return false }
+  if last_sequence <= @origin_sequence {
+    // It has had nothing since the seek, which skips whatever it missed before that.
+    @next = @origin
+    @origin_sequence = last_sequence
+    @sequence = last_sequence
+    @unannounced_seek = @last_seek
+  }
+
+  while @sequence > last_sequence {
+    @next -= 1
+    if @selection.has(@tape.messages[@next]) { @sequence -= 1 }
+  }
+
+  // Its clock waits for it, or it would come back to the same backlog that got it cut off.
+  if @tape.messages[@next..].first_where(message => @selection.has(message)) is some(upcoming) {
+    @pace.hold_back_to(upcoming.time, now)
+  }
+
+  @due_end = @next
+  @backlog = 0
+  @standing = :keeping_up
+  @unannounced_warning = none
+  @was_told_of_end = false
+  true
 }
 
 // Judges a subscriber whose socket is full.

@@ -86,3 +86,38 @@ test "a subscriber that catches up is warned again when it next falls behind" {
   expect subscription.pull(start + 2us) == :wait(1us)
   expect subscription.judge_stall(limits, start + 5us) == :warned(3)
 }
+
+test "a resume repeats what was lost on the way, at its recorded pace" {
+  start = Clock.monotonic()
+  var subscription = subscribe("0 A\n1000 B\n2000 A\n3000 B\n5000 A\n", start)
+  expect subscription.pull(start + 1s) == :send(1, [0, 2, 4])
+  expect subscription.pull(start + 1s) == :announce_end(3)
+  expect not subscription.resume_after(4, start + 2s)
+  expect subscription.resume_after(1, start + 2s)
+  expect subscription.pull(start + 2s) == :send(2, [2])
+  expect subscription.pull(start + 2s) == :wait(3us)
+  expect subscription.pull(start + 3s) == :send(3, [4])
+  expect subscription.pull(start + 3s) == :announce_end(3)
+}
+
+test "a resume doesn't bring the next message forward" {
+  start = Clock.monotonic()
+  var subscription = subscribe("0 A\n9000 A\n", start)
+  expect subscription.pull(start) == :send(1, [0])
+  expect subscription.resume_after(1, start + 4us)
+  expect subscription.pull(start + 4us) == :wait(5us)
+}
+
+test "a subscriber that missed a seek is told of it when it resumes" {
+  start = Clock.monotonic()
+  var subscription = subscribe(steady_feed(9), start)
+  expect subscription.pull(start + 2us) == :send(1, [0, 1, 2])
+  subscription.obey(:seek(7000), start + 2us)
+  expect subscription.pull(start + 2us) == :announce_seek(7000)
+  expect subscription.pull(start + 2us) == :send(4, [7])
+
+  last_sequence = each(0..=3)
+  expect subscription.resume_after(last_sequence, start + 1s)
+  expect subscription.pull(start + 1s) == :announce_seek(7000)
+  expect subscription.pull(start + 1s) == :send(last_sequence + 1, [7])
+}

@@ -6,6 +6,7 @@ import server/mailbox
 import ./clock_task { Calls }
 import ./operator
 import ./pace { Speed, parse_speed }
+import ./replay { ResumeError }
 import ./subscriber
 import ./subscription { BacklogLimits }
 import ./tape { Tape }
@@ -40,13 +41,17 @@ pub fn serve(
   }
 }
 
-type Greeting = subscribe(speed: Speed, instruments: List<Text>) | operator(token: Text)
+type Greeting =
+  | subscribe(speed: Speed, instruments: List<Text>)
+  | resume(id: Text, last_sequence: Size)
+  | operator(token: Text)
 
 fn parse_greeting(line: [u8]) -> Greeting? {
   words = (try line.utf8()).words().list()
   match words {
     ["SUBSCRIBE", speed, _, ..] =>
       :subscribe(try parse_speed(speed), words[2..].map(word => copy word))
+    ["RESUME", id, number] => :resume(id, try Size.of(try number.parse_digits(10)))
     ["OPERATOR", token] => :operator(token)
     else => none
   }
@@ -58,11 +63,22 @@ fn handle_connection(edit connection: Connection, tape: Tape, operator_tokens: T
     else return connection.send("ERROR bad request\n")
   match greeting {
     :subscribe(speed, instruments) => {
+      if not config.has_memory_for_growth() { fail listener.EndReason.full }
       selection = tape.select(instruments) catch e {
         return connection.send("ERROR unknown instrument {e.name}\n")
       }
 
       subscriber.serve(edit connection, tape, clock_task.subscribe(selection, speed))
+    }
+    :resume(id, last_sequence) => {
+      holder = clock_task.resume(id, last_sequence) catch ResumeError(reason) {
+        return connection.send(match reason {
+          :unknown_subscription => "ERROR unknown subscription\n"
+          :not_sent => "ERROR that sequence number hasn't been sent\n"
+        })
+      }
+
+      subscriber.serve(edit connection, tape, holder)
     }
     :operator(token) => operator.serve(edit connection, token, operator_tokens)
   }

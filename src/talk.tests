@@ -6,7 +6,7 @@ import system { FakeEnv }
 import tasks
 import test_peers { Client, PeerEvent, Step, send, with_peers }
 import server/config
-import ./helpers { tape_of }
+import ./helpers { tape_of, without_id }
 
 const token = "0123456789abcdef"
 
@@ -45,7 +45,7 @@ fn run(feed: Str, clients: [Client], faults: Faults = fake_net.no_faults) -> Lis
     clients,
     (event, input) => {
       for line in take_lines(event, edit input) {
-        heard.push(Heard { client: event.peer, at_ms: event.at_ms, line })
+        heard.push(Heard { client: event.peer, at_ms: event.at_ms, line: without_id(line) })
       }
 
       []
