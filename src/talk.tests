@@ -32,27 +32,38 @@ const day = "0 A\n1000000000 B\n2000000000 A\n3000000000 B\n4000000000 A\n100000
 
 data Heard { client: Text, at_ms: Int, line: Text }
 
-// Runs the server with the clients, and returns each line that they got. The end of a connection
-// counts as a line too.
-fn run(feed: Str, clients: [Client], faults: Faults = fake_net.no_faults) -> List<Heard> {
+// Runs the server with the clients, which do what `react` returns for each of their events.
+fn run_reacting(
+  feed: Str,
+  clients: [Client],
+  faults: Faults,
+  react: fn(PeerEvent, edit List<u8>) -> List<Step>,
+) {
   Network.set_faults(faults)
   tape = Frozen.of(tape_of([feed]))
   tokens = config.tokens_from_env("TOKENS")
-  var heard = List<Heard>()
   outcome = with_peers(
     30m,
     [],
     clients,
-    (event, input) => {
-      for line in take_lines(event, edit input) {
-        heard.push(Heard { client: event.peer, at_ms: event.at_ms, line: without_id(line) })
-      }
-
-      []
-    },
+    react,
     () => serve("127.0.0.1", port, tape, limits, tokens, _ => {}),
   )
   expect outcome.unfinished_steps.is_empty()
+}
+
+// Runs the server with the clients, and returns each line that they got. The end of a connection
+// counts as a line too.
+fn run(feed: Str, clients: [Client]) -> List<Heard> {
+  var heard = List<Heard>()
+  run_reacting(feed, clients, fake_net.no_faults, (event, input) => {
+    for line in take_lines(event, edit input) {
+      heard.push(Heard { client: event.peer, at_ms: event.at_ms, line: without_id(line) })
+    }
+
+    []
+  })
+
   heard
 }
 
@@ -244,4 +255,82 @@ test "no stall is too long while the backlog is within the limit" {
 test "a subscriber that's cut off and still doesn't read loses its connection" {
   heard = run(bulky_feed(1000, 1ms), [stalling_subscriber("ann", 11 * 60_000)])
   expect timeline(heard, "ann").last()?.ends_with("(reset)") == true
+}
+
+// A subscriber that checks each message, and reconnects whenever its connection ends.
+type Harness { id: Text = "", sequence: Int = 0, cut_count: Int = 0, has_ended: Bool = false }
+
+fn Harness.hear(edit self, line: Str) -> List<Step> {
+  match line.words().list() {
+    ["OK", id] => @id = id
+    ["MSG", sequence, _, _, _, index, payload] => {
+      expect sequence == "{@sequence + 1}" and index == "{@sequence}" and payload.size == 1000
+      @sequence += 1
+    }
+    ["SLOW", _] => {}
+    ["CUT", sequence] => {
+      expect sequence == "{@sequence}"
+      @cut_count += 1
+    }
+    ["END", _] => @has_ended = true
+    ["(ended)"] => return @reconnect()
+    else => panic("the server sent {line}")
+  }
+
+  []
+}
+
+fn Harness.reconnect(self) -> List<Step> { [dial(0), send(0, "RESUME {@id} {@sequence}\n")] }
+
+type Gap = Int where 1 <= it <= 200
+type Command = pause | resume | half_speed | top_speed
+
+table command_line(command: Command) -> Str {
+  :pause      => "PAUSE"
+  :resume     => "RESUME"
+  :half_speed => "SPEED 0.5"
+  :top_speed  => "SPEED 1000000"
+}
+
+test "subscribers that stall and lose their connections get everything once, whatever the operator does" (
+  commands: [(Gap, Command); 6],
+  break_ms: Gap,
+) {
+  set_time_limit(120s)
+  var script = List<(Int, Str)>(), at_ms = 100
+  for (gap, command) in commands {
+    at_ms += gap
+    script.push((at_ms, command_line(command)))
+  }
+
+  // The flaky one reads slowly, so that it abandons its connection with messages on their way.
+  flaky: List<Step> = [
+    dial(1),
+    Step { action: :limit_reads(5000, 10) },
+    send(0, "SUBSCRIBE 1 A\n"),
+    Step { after_ms: 100 + break_ms, action: :wake },
+  ]
+  clients: List<Client> = [
+    subscriber("prompt", 1, "1 A"),
+    stalling_subscriber("stuck", 5000),
+    Client { name: "flaky", steps: flaky },
+    operator_sending(script + [(at_ms + 1, "RESUME")]),
+  ]
+
+  var harnesses = Map<Text, Harness>()
+  choppy = Faults { short_io_per_1000: 200, max_delay_ms: 5, hang_ups_per_1000: 0 }
+  run_reacting(bulky_feed(700, 1ms), clients, choppy, (event, input) => {
+    var steps = List<Step>()
+    if event.peer == "operator" { return steps }
+    edit harness = harnesses.get_or_insert(event.peer, Harness {})
+    for line in take_lines(event, edit input) { steps.append(harness.hear(line)) }
+
+    // It may hold part of a line from the last connection.
+    if event.kind is :opened { input.clear() }
+    if event.kind is :timer { steps.append(harness.reconnect()) }
+    steps
+  })
+
+  expect harnesses.size == 3 and harnesses.all((_, each) => each.sequence == 700 and each.has_ended)
+  expect harnesses.get("stuck")?.cut_count != 0
 }
