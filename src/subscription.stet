@@ -4,6 +4,10 @@ import ./tape { Selection, Tape, Timestamp }
 
 const batch_size = 32 << 10  // A batch ends with the message that takes it to this many bytes.
 
+// One pull looks at no more new messages than this, so that a subscriber that races through the day
+// for a rare instrument doesn't make the others late.
+const max_scan = 4096
+
 // The selected messages from `origin` to `next` have been sent. Those from there to `due_end` are
 // the backlog, and the rest aren't known to be due.
 pub type Subscription {
@@ -109,7 +113,7 @@ pub fn Subscription.resume_after(edit self, last_sequence: Size, now: MonotonicT
 // Judges a subscriber whose socket is full.
 pub fn Subscription.judge_stall(edit self, limits: BacklogLimits, now: MonotonicTime) -> Verdict {
   if @standing is :cut_off { return :already_over }
-  @find_due(now)
+  _ = @find_due(@tape.messages.size, now)
   is_first_offense = @standing is :keeping_up and @backlog > limits.warn
   if is_first_offense {
     @standing = :slow
@@ -129,12 +133,15 @@ pub fn Subscription.pull(edit self, now: MonotonicTime) -> Step {
   if @unannounced_warning.take() is some(backlog) { return :warn(backlog) }
   if @standing is :cut_off { return :cut_off(@sequence) }
   if @unannounced_seek.take() is some(time) { return :announce_seek(time) }
-  @find_due(now)
+
+  // A backlog is sent before any more is looked for.
+  is_caught_up = @backlog == 0 and @find_due(min(@due_end + max_scan, @tape.messages.size), now)
   if @backlog > 0 {
     first_sequence = @sequence + 1
     return :send(first_sequence, @take_batch())
   }
 
+  if not is_caught_up { return :wait(0s) }
   @standing = :keeping_up  // It has caught up, so it will be warned again if it falls behind.
   if @tape.messages.get(@due_end) is some(upcoming) {
     return :wait(@pace.time_until(upcoming.time))
@@ -145,19 +152,21 @@ pub fn Subscription.pull(edit self, now: MonotonicTime) -> Step {
   :announce_end(@sequence)
 }
 
-// Adds the messages that have become due to the backlog. That leaves `due_end` at a selected
-// message that isn't due, or at the end of the tape.
-fn Subscription.find_due(edit self, now: MonotonicTime) {
+// Adds the messages before `limit` that have become due to the backlog. Returns true if there are
+// no more, which leaves `due_end` at a selected message that isn't due, or at the end of the tape.
+fn Subscription.find_due(edit self, limit: Size, now: MonotonicTime) -> Bool {
   @pace.advance(now)
-  while @due_end < @tape.messages.size {
+  while @due_end < limit {
     message = @tape.messages[@due_end]
     if @selection.has(message) {
-      if not @pace.is_due(message.time) { break }
+      if not @pace.is_due(message.time) { return true }
       @backlog += 1
     }
 
     @due_end += 1
   }
+
+  @due_end == @tape.messages.size
 }
 
 // Removes the oldest messages from the backlog, and returns their positions in the tape.

@@ -17,6 +17,14 @@ test "offsets count from the first timestamp, even if its instrument wasn't pick
   expect subscription.pull(start + 1s) == :wait(forever)
 }
 
+test "a long run of other instruments is passed in several pulls" {
+  start = Clock.monotonic()
+  var subscription = subscribe("1 B\n".repeat(2 * max_scan) + "1 A\n", start)
+  expect subscription.pull(start) == :wait(0s)
+  expect subscription.pull(start) == :wait(0s)
+  expect subscription.pull(start) == :send(1, [2 * max_scan])
+}
+
 test "large messages are sent a few at a time" {
   start = Clock.monotonic()
   var subscription = subscribe("1 A {"x".repeat(20_000)}\n".repeat(3), start)

@@ -334,3 +334,8 @@ test "subscribers that stall and lose their connections get everything once, wha
   expect harnesses.size == 3 and harnesses.all((_, each) => each.sequence == 700 and each.has_ended)
   expect harnesses.get("stuck")?.cut_count != 0
 }
+
+test "a subscriber to a rare instrument gets it on time" {
+  heard = run("0 B\n".repeat(20_000) + "1000000000 A\n", [subscriber("ann", 1, "1 A")])
+  expect timeline(heard, "ann") == ["1 OK", "1001 MSG 1 feed0 1000000000 A", "1001 END 1"]
+}
