@@ -17,6 +17,10 @@ const options: listener.Options = listener.Options {
   shutdown_timeout: 4s,
   files_per_connection: 0,
   memory_per_connection: 128 << 10,  // That allows for a batch that's waiting to be sent.
+
+  // The queue suits short requests. Behind busy streams it admits one client every 20 ms, so an
+  // operator could wait for seconds.
+  queues_new_callers: false,
 }
 
 // Serves until the process is told to stop. Returns false if it couldn't listen.

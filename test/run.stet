@@ -1,0 +1,127 @@
+// Checks the built server, for what a simulation can't show: real sockets, clocks and sizes.
+//
+// This runs in an empty folder, with the program's path in PROGRAM and a free port in PORT.
+import exec
+import io
+import net
+import settings
+import streams { LineReader }
+import tasks
+
+const token = "0123456789abcdef"
+const feed_count = 4
+const feed_size = 250_000
+const message_count = feed_count * feed_size
+const interval = 100us  // Between a feed's messages, so the day lasts 25 seconds.
+
+// Every feed has the same timestamps, so each message is in a tie.
+fn recorded_line(feed: Int, index: Int) -> Text {
+  "{1_800_000_000_000_000_000 + index * interval.micros() * 1000} S{index % 1000} trade {feed}.{index}"
+}
+
+fn expected_line(sequence: Int) -> Text {
+  feed = (sequence - 1) % feed_count
+  "MSG {sequence} venue{feed} {recorded_line(feed, (sequence - 1) / feed_count)}"
+}
+
+type Client { socket: net.Conn, lines: LineReader }
+
+fn connect(port: net.Port, request: Str) -> Client {
+  socket = net.connect("127.0.0.1", port)
+  socket.add("{request}\n".bytes)
+  Client { socket, lines: LineReader.new(1024) }
+}
+
+fn Client.read_line(edit self) -> Text {
+  if not @socket.next_line(edit @lines) { panic("the connection ended") }
+  @lines.line().utf8_lossy()
+}
+
+fn Client.read_id(edit self) -> Text { @read_line().strip_prefix("OK ") else panic("no id") }
+
+fn Client.command(edit self, line: Str) {
+  @socket.add("{line}\n".bytes)
+  if @read_line() != "OK" { panic("{line} was refused") }
+}
+
+// Reads the whole day, and resumes whenever it's cut off. Returns how often that was.
+fn read_day(port: net.Port, speed: Int, stall: Duration) -> Int {
+  start = Clock.monotonic()
+  var client = connect(port, "SUBSCRIBE {speed} *")
+  id = client.read_id()
+  _ = tasks.sleep(stall)
+
+  var sequence = 0, cut_count = 0, was_warned = false
+  loop {
+    line = client.read_line()
+    if line == expected_line(sequence + 1) {
+      due = interval * (sequence / feed_count) / speed
+      if Clock.monotonic() - start < due { panic("message {sequence + 1} came early") }
+      sequence += 1
+    } else if line.starts_with("SLOW ") {
+      was_warned = true
+    } else if line == "CUT {sequence}" and was_warned {
+      client = connect(port, "RESUME {id} {sequence}")
+      _ = client.read_id()
+      cut_count += 1
+      was_warned = false
+    } else if line == "END {message_count}" and sequence == message_count {
+      return cut_count
+    } else {
+      panic("after message {sequence} came {line}")
+    }
+  }
+}
+
+fn check_whole_day(port: net.Port) {
+  cut_counts = tasks.map([0s, 0s, 0s, 4s], stall => read_day(port, 10, stall))
+  if cut_counts[3] == 0 { panic("the subscriber that stalled wasn't cut off") }
+}
+
+// Many subscribers join during a pause, and each gets the last message of its instrument from each
+// feed once the operator has moved them all to the end of the day.
+fn check_many_subscribers(port: net.Port) {
+  var operator = connect(port, "OPERATOR {token}")
+  if operator.read_line() != "OK" { panic("the operator was refused") }
+  operator.command("PAUSE")
+  var clients = List.filled_by(500, i => connect(port, "SUBSCRIBE 0.001 S{i}"))
+  for edit client in clients { _ = client.read_id() }
+
+  last_round = feed_size - 1000
+  time = recorded_line(0, last_round).cut(' ').0
+  for command in ["SEEK {time}", "SPEED 1", "RESUME"] { operator.command(command) }
+
+  for i, edit client in clients {
+    messages = List.filled_by(
+      feed_count,
+      feed => "MSG {feed + 1} venue{feed} {recorded_line(feed, last_round + i)}",
+    )
+    for expected in ["SEEK {time}"] + messages + ["END {feed_count}"] {
+      line = client.read_line()
+      if line != expected { panic("{line} came in place of {expected}") }
+    }
+  }
+}
+
+fn main() {
+  program = Env.get("PROGRAM") else panic("PROGRAM isn't set")
+  port = settings.port("PORT") else panic("PORT isn't set")
+  io.make_folders("day")
+  for feed in 0..feed_count {
+    io.save("day/venue{feed}", List.filled_by(feed_size, i => recorded_line(feed, i)).join("\n"))
+  }
+
+  command = exec.any_program(program, ["--listen", "127.0.0.1:{port}", "day"])
+  start = exec.Start {
+    output: :pipe,
+    error: :inherit,
+    env: [exec.Variable { name: "OPERATOR_TOKENS", value: "olga:{token}" }],
+  }
+
+  :started(server) = exec.start(command, start) else panic("the server didn't start")
+  if Exec.stream(server, :output)?.next() is none { panic("the server didn't start") }
+
+  check_whole_day(port)
+  check_many_subscribers(port)
+  if exec.stop(server, :term, 10s) is not :exited(0) { panic("the server didn't stop cleanly") }
+}
