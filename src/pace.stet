@@ -18,8 +18,25 @@ pub fn Pace.new(start: Timestamp, now: MonotonicTime, speed: Speed, is_paused: B
   Pace { reading: start, read_at: now, speed, is_paused }
 }
 
+// Where the replay should have got to by `now`: it runs at its speed, and not at all in a pause.
+pub spec fn Pace.reading_at(self, now: MonotonicTime) -> Int {
+  running_nanoseconds = if @is_paused { 0 } else { max((now - @read_at).micros(), 0) * 1000 }
+  min(@reading + running_nanoseconds * @speed.units / 1000, Int.max_value())
+}
+
+// Whether two clocks run at the same rate from `now` on.
+pub spec fn Pace.runs_like(self, other: Pace, now: MonotonicTime) -> Bool {
+  @speed == other.speed
+    and @is_paused == other.is_paused
+    and max(@read_at, now) == max(other.read_at, now)
+}
+
 // Brings the reading up to date.
 pub fn Pace.advance(edit self, now: MonotonicTime) {
+  claim @reading == (old self).reading_at(now) and @read_at == max(old @read_at, now)
+  claim @reading >= old @reading
+  claim @speed == old @speed and @is_paused == old @is_paused
+
   if now <= @read_at { return }
   if not @is_paused {
     // Microseconds times thousandths are nanoseconds, so nothing is rounded and nothing drifts.

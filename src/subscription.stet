@@ -1,6 +1,6 @@
 // One subscriber's place in the tape, and the rules for what it's sent next.
 import ./pace { Pace, Speed }
-import ./tape { Selection, Tape, Timestamp }
+import ./tape { Message, Selection, Tape, Timestamp }
 
 const batch_size = 32 << 10  // A batch ends with the message that takes it to this many bytes.
 
@@ -25,6 +25,35 @@ pub type Subscription {
   unannounced_warning: Size? = none,
   unannounced_seek: Timestamp? = none,
   was_told_of_end: Bool = false,
+}
+  claim @origin <= @next <= @due_end <= @tape.messages.size
+
+  // Each selected message has the number after that of the one before it.
+  claim @origin_sequence >= 0
+  claim @sequence == @origin_sequence + count_selected(@tape.messages[@origin..@next], @selection)
+
+  // The backlog is the subscriber's own messages, and only those whose time has come.
+  claim @backlog == count_selected(@tape.messages[@next..@due_end], @selection)
+  claim every at in @next..@due_end {
+    if @selection.has(@tape.messages[at]) { @tape.messages[at].time <= @pace.reading }
+  }
+
+spec fn Subscription.has_messages_of(self, other: Subscription) -> Bool {
+  identical(@tape, other.tape) and identical(@selection, other.selection)
+}
+
+// Whether each sequence number stands for the same message in both.
+spec fn Subscription.is_numbered_like(self, other: Subscription) -> Bool {
+  @has_messages_of(other) and @origin == other.origin and @origin_sequence == other.origin_sequence
+}
+
+spec fn count_selected(messages: [Message], selection: Selection) -> Int {
+  messages.count(message => selection.has(message))
+}
+
+spec fn Subscription.selected_between(self, from: Int, to: Int) -> [Int] {
+  range_list(from, to)
+    .filter(at => 0 <= at < @tape.messages.size and @selection.has(@tape.messages[at]))
 }
 
 type Standing = keeping_up | slow | cut_off
@@ -53,11 +82,33 @@ pub fn Subscription.new(
   is_paused: Bool,
   now: MonotonicTime,
 ) -> Subscription {
+  // The replay starts now, at the first timestamp, with nothing sent.
+  claim result.pace.reading == tape.messages[0].time and result.pace.read_at == now
+  claim result.pace.speed == speed and result.pace.is_paused == is_paused
+  claim result.next == 0 and result.sequence == 0 and result.standing is :keeping_up
+
   pace = Pace(tape.first_time(), now, speed, is_paused)
   Subscription { tape, selection, pace }
 }
 
 pub fn Subscription.obey(edit self, control: Control, now: MonotonicTime) {
+  claim @sequence == old @sequence and @standing == old @standing and @has_messages_of(old self)
+
+  // Only a seek moves a subscriber in the tape, or makes its clock jump.
+  claim if control is :seek(time) {
+    @pace.reading == max(time, @tape.messages[0].time)
+      and @origin == @next
+      and every at, message in @tape.messages { (at < @next) == (message.time < time) }
+  } else {
+    @next == old @next
+      and @is_numbered_like(old self)
+      and @pace.reading == (old @pace).reading_at(now)
+  }
+
+  claim @pace.read_at == max(old @pace.read_at, now)
+  claim @pace.is_paused == (control is :pause or (old @pace.is_paused and control is not :resume))
+  claim @pace.speed == if control is :set_speed(speed) { speed } else { old @pace.speed }
+
   match control {
     :pause => @pace.set_paused(true, now)
     :resume => @pace.set_paused(false, now)
@@ -83,6 +134,20 @@ fn Subscription.seek(edit self, time: Timestamp, now: MonotonicTime) {
 // Goes back to just after the last message that the subscriber got, which may be before the last
 // one that was sent. Returns false if that number hasn't been reached.
 pub fn Subscription.resume_after(edit self, last_sequence: Size, now: MonotonicTime) -> Bool {
+  claim result == (last_sequence <= old @sequence)
+  claim if result {
+    @sequence == last_sequence and @standing is :keeping_up
+  } else {
+    identical(self, old self)
+  }
+
+  // Since the latest seek, each number still stands for the same message.
+  claim @has_messages_of(old self)
+  claim @origin == old @origin and @origin_sequence == min(old @origin_sequence, last_sequence)
+
+  // Reconnecting is no way to get ahead of the clock.
+  claim @pace.reading_at(now) <= (old @pace).reading_at(now) and @pace.runs_like(old @pace, now)
+
   if last_sequence > @sequence { return false }
   if last_sequence <= @origin_sequence {
     // It has had nothing since the seek, which skips whatever it missed before that.
@@ -112,6 +177,18 @@ pub fn Subscription.resume_after(edit self, last_sequence: Size, now: MonotonicT
 
 // Judges a subscriber whose socket is full.
 pub fn Subscription.judge_stall(edit self, limits: BacklogLimits, now: MonotonicTime) -> Verdict {
+  claim (@standing is :cut_off) == (old @standing is :cut_off or @backlog > limits.max)
+
+  // Nobody is cut off without a warning.
+  claim if old @standing is :keeping_up and @standing is not :keeping_up {
+    @unannounced_warning is not none
+  }
+
+  claim if @backlog > limits.warn { @standing is not :keeping_up }
+
+  claim @next == old @next and @sequence == old @sequence and @is_numbered_like(old self)
+  claim @pace.reading_at(now) == (old @pace).reading_at(now) and @pace.runs_like(old @pace, now)
+
   if @standing is :cut_off { return :already_over }
   _ = @find_due(@tape.messages.size, now)
   is_first_offense = @standing is :keeping_up and @backlog > limits.warn
@@ -130,6 +207,36 @@ pub fn Subscription.judge_stall(edit self, limits: BacklogLimits, now: Monotonic
 
 // Returns the next step, and counts it as done.
 pub fn Subscription.pull(edit self, now: MonotonicTime) -> Step {
+  // It sends all the selected messages that it passes, in the tape's order, with the next numbers.
+  claim match result {
+    :send(first_sequence, positions) => positions.size > 0
+      and positions == @selected_between(old @next, @next)
+      and first_sequence == old @sequence + 1
+      and @sequence == old @sequence + positions.size
+    else => @next == old @next and @sequence == old @sequence
+  }
+
+  claim @is_numbered_like(old self)
+
+  // None of them is early, and the clock isn't disturbed.
+  claim if result is :send(_, positions) {
+    every at in positions { @tape.messages[at].time <= (old @pace).reading_at(now) }
+  }
+
+  claim @pace.reading_at(now) == (old @pace).reading_at(now) and @pace.runs_like(old @pace, now)
+
+  // A subscriber isn't told that it has everything while it's owed a message.
+  claim if result is :announce_end(last_sequence) {
+    last_sequence == @sequence
+      and every at in @next..@tape.messages.size { not @selection.has(@tape.messages[at]) }
+  }
+
+  // Only `judge_stall` cuts a subscriber off, and its warning comes first.
+  claim (@standing is :cut_off) == (old @standing is :cut_off)
+  claim (result is :cut_off(_)) == (old @standing is :cut_off and old @unannounced_warning is none)
+  claim if old @unannounced_warning is not none { result is :warn(_) }
+  claim if result is :cut_off(last_sequence) { last_sequence == @sequence }
+
   if @unannounced_warning.take() is some(backlog) { return :warn(backlog) }
   if @standing is :cut_off { return :cut_off(@sequence) }
   if @unannounced_seek.take() is some(time) { return :announce_seek(time) }
@@ -155,6 +262,18 @@ pub fn Subscription.pull(edit self, now: MonotonicTime) -> Step {
 // Adds the messages before `limit` that have become due to the backlog. Returns true if there are
 // no more, which leaves `due_end` at a selected message that isn't due, or at the end of the tape.
 fn Subscription.find_due(edit self, limit: Size, now: MonotonicTime) -> Bool {
+  proved require limit <= @tape.messages.size
+  claim identical(self, Subscription {
+    ..old self,
+    pace: @pace,
+    due_end: @due_end,
+    backlog: @backlog,
+  })
+
+  claim @pace.reading == (old @pace).reading_at(now)
+    and @pace.read_at == max(old @pace.read_at, now)
+  claim @pace.speed == old @pace.speed and @pace.is_paused == old @pace.is_paused
+
   @pace.advance(now)
   while @due_end < limit {
     message = @tape.messages[@due_end]
@@ -171,6 +290,20 @@ fn Subscription.find_due(edit self, limit: Size, now: MonotonicTime) -> Bool {
 
 // Removes the oldest messages from the backlog, and returns their positions in the tape.
 fn Subscription.take_batch(edit self) -> List<Size> {
+  claim result == @selected_between(old @next, @next) and @next >= old @next
+  claim @sequence == old @sequence + result.size
+  claim if old @backlog > 0 { result.size > 0 }
+  claim every at in result {
+    at < @tape.messages.size and @tape.messages[at].time <= @pace.reading
+  }
+
+  claim identical(self, Subscription {
+    ..old self,
+    next: @next,
+    sequence: @sequence,
+    backlog: @backlog,
+  })
+
   var positions = List<Size>(), size = 0
   while @next < @due_end and size < batch_size {
     message = @tape.messages[@next]

@@ -22,6 +22,25 @@ pub type Tape {
   feeds: List<Feed>,
   instruments: Map<Text, Size>,
 }
+  claim @messages.size > 0
+  claim every later in 0..@messages.size {
+    every earlier in 0..later { comes_before(@messages[earlier], @messages[later]) }
+  }
+
+// Messages are in timestamp order. Ties go by their files, and then by their places in the file.
+spec fn comes_before(a: Message, b: Message) -> Bool {
+  a.time < b.time or (a.time == b.time and is_recorded_before(a, b))
+}
+
+spec fn is_recorded_before(a: Message, b: Message) -> Bool {
+  a.feed < b.feed or (a.feed == b.feed and a.start < b.start)
+}
+
+spec fn is_in_recorded_order(messages: [Message]) -> Bool {
+  every later in 0..messages.size {
+    every earlier in 0..later { is_recorded_before(messages[earlier], messages[later]) }
+  }
+}
 
 pub type FeedError = bad_line(feed: Text, line_number: Int) | no_messages
 
@@ -39,15 +58,27 @@ pub FeedError is Shown {
 pub fn merge(take feeds: List<Feed>) -> Tape fails FeedError {
   var messages = List<Message>(), instruments = Map<Text, Size>()
   for position, feed in feeds {
+    invariant is_in_recorded_order(messages)
+    invariant every message in messages { message.feed < position }
+
     add_messages(edit messages, edit instruments, feed, position)
   }
 
   if messages.is_empty() { fail :no_messages }
-
-  // The sort is stable, so ties stay in the order in which they were read. Unlike a merge of the
-  // files' first lines, it's also right for a file whose own timestamps are out of order.
-  messages.sort_by_int(message => message.time)
+  sort_by_time(edit messages)
   Tape { messages, feeds, instruments }
+}
+
+// The sort is stable, so ties stay in the order in which they were read. Unlike a merge of the
+// files' first lines, it's also right for a file whose own timestamps are out of order.
+fn sort_by_time(edit messages: List<Message>) {
+  proved require is_in_recorded_order(messages)
+  claim is_permutation(messages, old messages)
+  claim every later in 0..messages.size {
+    every earlier in 0..later { comes_before(messages[earlier], messages[later]) }
+  }
+
+  messages.sort_by_int(message => message.time)
 }
 
 fn add_messages(
@@ -56,8 +87,18 @@ fn add_messages(
   feed: Feed,
   position: Size,
 ) fails FeedError {
+  proved require is_in_recorded_order(messages)
+  proved require every message in messages { message.feed < position }
+  claim is_in_recorded_order(messages)
+  claim every message in messages { message.feed <= position }
+
   var start = 0, line_number = 1
   while start < feed.contents.size {
+    invariant is_in_recorded_order(messages)
+    invariant every message in messages {
+      message.feed < position or (message.feed == position and message.start < start)
+    }
+
     (whole_line, _) = feed.contents[start..].cut('\n')
     line = whole_line.strip_suffix("\r") else whole_line
     if not line.trim().is_empty() {
@@ -79,10 +120,17 @@ fn parse_line(line: [u8]) -> (Timestamp, Str)? {
   (try parse_timestamp(digits), try name.utf8())
 }
 
-pub fn Tape.first_time(self) -> Timestamp { @messages[0].time }
+pub fn Tape.first_time(self) -> Timestamp {
+  claim every message in @messages { result <= message.time }
+
+  @messages[0].time
+}
 
 // Returns the position of the first message at or after a time, or the tape's size if there's none.
 pub fn Tape.position_of(self, time: Timestamp) -> Size {
+  claim result <= @messages.size
+  claim every at, message in @messages { (at < result) == (message.time < time) }
+
   @messages.partition_point(message => message.time < time)
 }
 
