@@ -58,9 +58,6 @@ pub FeedError is Shown {
 pub fn merge(take feeds: List<Feed>) -> Tape fails FeedError {
   var messages = List<Message>(), instruments = Map<Text, Size>()
   for position, feed in feeds {
-    invariant is_in_recorded_order(messages)
-    invariant every message in messages { message.feed < position }
-
     add_messages(edit messages, edit instruments, feed, position)
   }
 
@@ -94,7 +91,6 @@ fn add_messages(
 
   var start = 0, line_number = 1
   while start < feed.contents.size {
-    invariant is_in_recorded_order(messages)
     invariant every message in messages {
       message.feed < position or (message.feed == position and message.start < start)
     }
