@@ -196,3 +196,22 @@ test "of several clients that resume at once, exactly one gets the rest of the s
     expect replies.count(reply => reply.ends_with("MSG 4 arca 11000000000 IBM f\nEND 4\n")) == 1
   })
 }
+
+test "a first line may have up to 1 MiB" {
+  with_server(() => {
+    request = "SUBSCRIBE 1 GE".pad_end(1 << 20)
+    expect send("ann", "{request}\n") == "OK\n"
+    expect send("bob", "{request} \n") == "ERROR the line is too long\n"
+  })
+}
+
+test "a shutdown doesn't pass off its goodbye as the rest of a message" {
+  with_feeds(["feed"], [("feed", "0 A\n1000000000 A {"x".repeat(200_000)}\n")], () => {
+    _ = send("ann", "SUBSCRIBE 1 A\n")
+    wait(2s)
+    since = checkpoint()
+    send_sigterm()
+    expect since.exit_codes() == [0]
+    expect not send("ann", "").contains("\n")
+  })
+}

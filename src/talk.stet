@@ -1,5 +1,6 @@
 // Accepts connections, each of whose first line says what the client wants.
 import net
+import server/auth_throttle
 import server/config { Tokens }
 import server/listener { Connection }
 import server/mailbox
@@ -62,6 +63,11 @@ fn parse_greeting(line: [u8]) -> Greeting? {
 }
 
 fn handle_connection(edit connection: Connection, tape: Tape, operator_tokens: Tokens) {
+  // No connection gives a command until its token has been accepted.
+  claim before clock_task.control(_) {
+    auth_throttle.verify_token_text(_, _, operator_tokens) returned :valid(_)
+  }
+
   connection.mark_idle()
   greeting = parse_greeting(connection.read_line(max_line_size))
     else return connection.send("ERROR bad request\n")
