@@ -22,3 +22,30 @@
    the last sequence number that I was sent.
 6. When I reconnect with the last number that I got, I carry on with the very next message.
 7. Only an operator can pause, resume, change speed or seek.
+
+## Other rules
+- A subscriber's backlog is its messages that are due and that its socket hasn't accepted. What the
+  system has buffered doesn't count, and `SLOW` and `CUT` arrive behind that.
+- A backlog is only judged while the subscriber's socket is full. Within the limit, a subscriber may
+  stop reading for as long as it likes.
+- A subscriber is warned once, and again only after it has caught up.
+- One that's cut off has ten minutes to read each of its last writes, and is then reset. It can still
+  resume.
+- A pause stops more messages from becoming due. A backlog from before it is still sent.
+- A seek skips any backlog. A seek to before the first timestamp goes to the first timestamp.
+- A subscription can be resumed however its connection ended, even if that's still open, in which
+  case the old connection is closed. The number can be any up to the latest one that was sent.
+- On a resume, a clock that has passed the next message is turned back to it, so the subscriber
+  starts without its old backlog.
+- Commands also apply to subscriptions that are waiting to be resumed. A resume from at or before the
+  latest seek starts with that `SEEK`, and numbers what follows from the number that was given.
+- The 10,000 subscriptions that were left most recently can be resumed. None survives a restart.
+- A subscriber that closes its sending side has left. Anything that it sends after its first line is
+  ignored.
+- An instrument that's in no feed is refused, unless `*` is asked for too.
+- A first line may have 1 MiB and has to come within a minute. An operator's later lines may have 256
+  bytes. A pause outlasts the operator's connection.
+- In a folder, hidden files and subfolders are skipped. A feed is named by its file's name,
+  percent-encoded.
+- Blank lines in a feed are skipped, and a line may end with CR LF. The server doesn't start if any
+  other line is malformed, or if there are no messages at all.

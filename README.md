@@ -1,3 +1,84 @@
 # replayer
 
-Replays recorded market feeds to subscribers over TCP, merged by timestamp. SPEC.md says what it's for.
+Replays recorded market feeds to subscribers over TCP, as one stream in timestamp order, at the speed
+that each asks for. An operator can pause, resume, change speed or seek for all of them at once.
+
+    stet build
+    OPERATOR_TOKENS=olga:change-this-token-first tmp/main --listen 127.0.0.1:9000 sample/nyse sample/arca
+
+Then, in bash:
+
+    $ exec 3<>/dev/tcp/127.0.0.1/9000; echo 'SUBSCRIBE 2 IBM' >&3; head -n 6 <&3
+    OK 5a8dcebcda9701d011a10c0c3f01a260
+    MSG 1 nyse 34200000000000 IBM QUOTE 231.10 231.14
+    MSG 2 nyse 34201000000000 IBM TRADE 231.11 100
+    MSG 3 arca 34201000000000 IBM TRADE 231.12 200
+    MSG 4 arca 34206000000000 IBM TRADE 231.15 50
+    END 4
+
+## Feeds and options
+Each line of a feed is `TIMESTAMP INSTRUMENT PAYLOAD`, with single spaces. A timestamp is a whole
+number of nanoseconds, from any epoch that the feeds share. The payload is optional, and is passed on
+untouched. Equal timestamps go in the order of their files on the command line, and then of their
+lines. A folder stands for its files, in order of name.
+
+The feeds are held in memory. Ten million messages (440 MB) load in under two seconds, and take
+850 MB, or 1.2 GB while they load.
+
+| Setting | Meaning |
+|-|-|
+| `--listen HOST:PORT` | Where subscribers and operators connect. Anyone who can reach it can subscribe. |
+| `--max-backlog N` | Cut off a subscriber that's more than N messages behind. The default is 100,000. |
+| `--warn-backlog N` | Warn one that's more than N behind. The default is a tenth of the limit. |
+| `OPERATOR_TOKENS` | `name:token` pairs, with commas between. Without it, there's no operator. |
+
+## Protocol
+Everything is a line of text. A client's first line is one of these:
+
+| Line | Meaning |
+|-|-|
+| `SUBSCRIBE SPEED INSTRUMENT...` | Start a replay. A speed is from 0.001 to 1000000, with up to three decimals. `*` is every instrument. |
+| `RESUME ID SEQUENCE` | Carry on after the last message that arrived whole, or 0 if none did. |
+| `OPERATOR TOKEN` | Sign in to give commands. The reply is `OK`. |
+
+A subscriber is then sent these:
+
+| Line | Meaning |
+|-|-|
+| `OK ID` | The id to resume with. Whoever has it can take the subscription over. |
+| `MSG SEQUENCE FEED TIMESTAMP INSTRUMENT PAYLOAD` | A message. Sequence numbers start at 1. |
+| `SEEK TIMESTAMP` | The operator moved the replay to this time. |
+| `END SEQUENCE` | That was the last message. The connection stays open, in case of a seek. |
+| `SLOW BACKLOG` | A warning: this many messages were due and couldn't be sent. |
+| `CUT SEQUENCE` | The backlog passed the limit, and this was the last message sent. The connection closes. |
+| `ERROR REASON` | The connection closes. |
+
+An operator sends `PAUSE`, `RESUME`, `SPEED SPEED` or `SEEK TIMESTAMP`, and gets `OK` or
+`ERROR bad command`. NOTES.md has the finer points.
+
+## What's proved, and what's tested
+These are proved, of the code that merges the feeds and decides what one subscriber is sent next:
+- The messages are in timestamp order, with ties by file and then by line. Sorting loses none.
+- A subscriber's messages are picked in that order, with none skipped or repeated, and are numbered
+  one after another. A pause, a resume or a change of speed doesn't move its place, and it isn't
+  told of the end while it's owed a message.
+- No message is picked before the subscriber's clock reaches its timestamp. That clock starts at the
+  first timestamp, runs at the speed, stands still in a pause, and jumps ahead only in a seek.
+- A subscriber is cut off only if its backlog is over the limit. It's warned first, and is given the
+  number of the last message that was picked for it.
+- After a reconnect, each number since the latest seek still stands for the same message.
+
+It's also proved that a connection gives no command until its token has been accepted.
+
+The rest is only tested: reading the feeds' lines, matching instruments, passing a command on to every
+subscriber, finding a subscription by its id, noticing a full socket, writing the lines, and that
+messages are sent promptly. The tests compare a subscription with a plain model, script clients on a
+simulated network, and run a million messages and 500 subscribers through the built server.
+
+## The code
+| In src/ | Job |
+|-|-|
+| feed_files, tape | Read the feeds, and merge them |
+| pace, subscription, replay | The rules: a clock, one subscriber's stream, and all the subscriptions |
+| clock_task | The one task that owns that state |
+| talk, subscriber, operator | The connections |
