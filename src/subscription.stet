@@ -86,6 +86,7 @@ pub fn Subscription.new(
   claim result.pace.reading == tape.messages[0].time and result.pace.read_at == now
   claim result.pace.speed == speed and result.pace.is_paused == is_paused
   claim result.next == 0 and result.sequence == 0 and result.standing is :keeping_up
+  claim identical(result.tape, old tape) and identical(result.selection, old selection)
 
   pace = Pace(tape.first_time(), now, speed, is_paused)
   Subscription { tape, selection, pace }
@@ -93,6 +94,7 @@ pub fn Subscription.new(
 
 pub fn Subscription.obey(edit self, control: Control, now: MonotonicTime) {
   claim @sequence == old @sequence and @standing == old @standing and @has_messages_of(old self)
+  claim @unannounced_warning == old @unannounced_warning
 
   // Only a seek moves a subscriber in the tape, or makes its clock jump.
   claim if control is :seek(time) {
@@ -184,6 +186,7 @@ pub fn Subscription.judge_stall(edit self, limits: BacklogLimits, now: Monotonic
     @unannounced_warning is not none
   }
 
+  claim if old @unannounced_warning is not none { @unannounced_warning is not none }
   claim if @backlog > limits.warn { @standing is not :keeping_up }
 
   claim @next == old @next and @sequence == old @sequence and @is_numbered_like(old self)
@@ -233,6 +236,7 @@ pub fn Subscription.pull(edit self, now: MonotonicTime) -> Step {
 
   // Only `judge_stall` cuts a subscriber off, and its warning comes first.
   claim (@standing is :cut_off) == (old @standing is :cut_off)
+  claim if @standing is :slow { old @standing is :slow }
   claim (result is :cut_off(_)) == (old @standing is :cut_off and old @unannounced_warning is none)
   claim if old @unannounced_warning is not none { result is :warn(_) }
   claim if result is :cut_off(last_sequence) { last_sequence == @sequence }
