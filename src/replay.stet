@@ -13,6 +13,8 @@ pub type Replay {
   is_paused: Bool = false,
   seat_count: Int = 0,
 }
+  // A pause holds every subscription, whenever it was made, and nothing else pauses one.
+  claim every _, entry in @entries { entry.subscription.is_paused() == @is_paused }
 
 data Entry { subscription: Subscription, seat_number: Int }
 
@@ -22,6 +24,8 @@ pub data Seat { id: Text, number: Int }
 pub type ResumeError = unknown_subscription | not_sent
 
 pub fn Replay.new(take tape: Frozen<Tape>, limits: BacklogLimits) -> Replay {
+  claim not result.is_paused and result.entries.is_empty() and result.limits == limits
+
   Replay { tape, limits }
 }
 
@@ -33,6 +37,11 @@ pub fn Replay.subscribe(
   speed: Speed,
   now: MonotonicTime,
 ) -> Seat {
+  // It starts as it was asked to, whatever commands came before, except that a pause holds it.
+  claim @entries.get(id) is some(entry)
+    and entry.subscription.is_new(@tape, old selection, speed, now)
+  claim @is_paused == old @is_paused
+
   @seat_count += 1
   subscription = Subscription(@tape, selection, speed, @is_paused, now)
   @entries[id] = Entry { subscription, seat_number: @seat_count }
@@ -72,6 +81,16 @@ pub fn Replay.judge_stall(edit self, seat: Seat, now: MonotonicTime) -> Verdict 
 // Applies a command to every subscription, even one that's waiting to be resumed. A pause also
 // holds those that are made during it.
 pub fn Replay.obey(edit self, control: Control, now: MonotonicTime) {
+  claim @is_paused == (control is :pause or (old @is_paused and control is not :resume))
+  claim every id, before in old @entries {
+    @entries.get(id) is some(entry)
+      and entry.seat_number == before.seat_number
+      and entry.subscription.has_obeyed(before.subscription, control, now)
+  }
+
+  claim @entries.keys() == (old @entries).keys()
+  claim identical(self, Replay { ..old self, entries: @entries, is_paused: @is_paused })
+
   if control is :pause | :resume { @is_paused = control is :pause }
   for _, edit entry in @entries { entry.subscription.obey(control, now) }
 }

@@ -75,6 +75,25 @@ pub type Step =
 // An operator's command.
 pub type Control = pause | resume | set_speed(Speed) | seek(Timestamp)
 
+// Whether the replay starts now, at the first timestamp, with nothing sent and nothing to announce.
+pub spec fn Subscription.is_new(
+  self,
+  tape: Frozen<Tape>,
+  selection: Selection,
+  speed: Speed,
+  now: MonotonicTime,
+) -> Bool {
+  identical(@tape, tape)
+    and identical(@selection, selection)
+    and @pace.reading == tape.messages[0].time
+    and @pace.read_at == now
+    and @pace.speed == speed
+    and @next == 0
+    and @sequence == 0
+    and @standing is :keeping_up
+    and @unannounced_seek is none
+}
+
 pub fn Subscription.new(
   take tape: Frozen<Tape>,
   take selection: Selection,
@@ -82,34 +101,46 @@ pub fn Subscription.new(
   is_paused: Bool,
   now: MonotonicTime,
 ) -> Subscription {
-  // The replay starts now, at the first timestamp, with nothing sent.
-  claim result.pace.reading == tape.messages[0].time and result.pace.read_at == now
-  claim result.pace.speed == speed and result.pace.is_paused == is_paused
-  claim result.next == 0 and result.sequence == 0 and result.standing is :keeping_up
-  claim identical(result.tape, old tape) and identical(result.selection, old selection)
+  claim result.is_new(old tape, old selection, speed, now) and result.is_paused() == is_paused
 
   pace = Pace(tape.first_time(), now, speed, is_paused)
   Subscription { tape, selection, pace }
 }
 
-pub fn Subscription.obey(edit self, control: Control, now: MonotonicTime) {
-  claim @sequence == old @sequence and @standing == old @standing and @has_messages_of(old self)
-  claim @unannounced_warning == old @unannounced_warning
+pub spec fn Subscription.is_paused(self) -> Bool { @pace.is_paused }
+
+// Whether this is `before`, once a command has been carried out.
+pub spec fn Subscription.has_obeyed(
+  self,
+  before: Subscription,
+  control: Control,
+  now: MonotonicTime,
+) -> Bool {
+  is_same_subscriber = @has_messages_of(before)
+    and @sequence == before.sequence
+    and @standing == before.standing
+    and @unannounced_warning == before.unannounced_warning
 
   // Only a seek moves a subscriber in the tape, or makes its clock jump.
-  claim if control is :seek(time) {
+  is_in_place = if control is :seek(time) {
     @pace.reading == max(time, @tape.messages[0].time)
       and @origin == @next
       and every at, message in @tape.messages { (at < @next) == (message.time < time) }
   } else {
-    @next == old @next
-      and @is_numbered_like(old self)
-      and @pace.reading == (old @pace).reading_at(now)
+    @next == before.next
+      and @is_numbered_like(before)
+      and @pace.reading == before.pace.reading_at(now)
   }
 
-  claim @pace.read_at == max(old @pace.read_at, now)
-  claim @pace.is_paused == (control is :pause or (old @pace.is_paused and control is not :resume))
-  claim @pace.speed == if control is :set_speed(speed) { speed } else { old @pace.speed }
+  runs_as_told = @pace.read_at == max(before.pace.read_at, now)
+    and @pace.is_paused == (control is :pause or (before.pace.is_paused and control is not :resume))
+    and @pace.speed == if control is :set_speed(speed) { speed } else { before.pace.speed }
+
+  is_same_subscriber and is_in_place and runs_as_told
+}
+
+pub fn Subscription.obey(edit self, control: Control, now: MonotonicTime) {
+  claim @has_obeyed(old self, control, now)
 
   match control {
     :pause => @pace.set_paused(true, now)

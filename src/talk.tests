@@ -154,6 +154,26 @@ test "a pause holds every subscriber, even one that joins during it" {
   ]
 }
 
+test "a pause outlasts a new speed, a seek and the operator's connection" {
+  var olga = operator_sending([(100, "PAUSE"), (200, each("SPEED 4", "SEEK 3000000000"))])
+  olga.steps.push(Step { after_ms: 100, action: :close })
+  heard = run(day, [
+    olga,
+    subscriber("ann", 1000, "1 A"),
+    Client { ..operator_sending([(6000, "RESUME")]), name: "another operator" },
+  ])
+  expect times_of_messages(heard, "ann") == [6000, 8000, 10_000]
+}
+
+test "a new speed or a seek doesn't affect those who subscribe later" {
+  heard = run(day, [
+    operator_sending([(200, each("SPEED 4", "SEEK 3000000000"))]),
+    subscriber("ann", 1000, "1 A"),
+  ])
+  expect notices(heard, "ann") == ["OK", "END 3"]
+  expect times_of_messages(heard, "ann") == [1000, 3000, 5000]
+}
+
 test "a new speed applies from where each subscriber has got to" {
   heard = run(day, [
     subscriber("faster", 100, "0.5 B"),
