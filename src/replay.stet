@@ -16,12 +16,34 @@ pub type Replay {
   // A pause holds every subscription, whenever it was made, and nothing else pauses one.
   claim every _, entry in @entries { entry.subscription.is_paused() == @is_paused }
 
+  // No seat's number is given out again, so one that has lapsed stays so.
+  claim every _, entry in @entries { entry.seat_number <= @seat_count }
+  claim every method except [held_by] { @seat_count >= old @seat_count }
+
+  claim @departed.size <= 10_000
+
 data Entry { subscription: Subscription, seat_number: Int }
 
 // One connection's hold on a subscription. It lapses when another connection resumes that.
 pub data Seat { id: Text, number: Int }
 
 pub type ResumeError = unknown_subscription | not_sent
+
+spec fn Replay.honors(self, seat: Seat) -> Bool {
+  @entries.get(seat.id) is some(entry) and entry.seat_number == seat.number
+}
+
+// Whether the other subscriptions and their seats are as they were in `before`, as are the
+// settings.
+spec fn Replay.differs_only_at(self, id: Str, before: Replay) -> Bool {
+  @has_settings_of(before) and every other: Text {
+    other == id or identical(@entries.get(other), before.entries.get(other))
+  }
+}
+
+spec fn Replay.has_settings_of(self, before: Replay) -> Bool {
+  identical(@tape, before.tape) and @limits == before.limits and @is_paused == before.is_paused
+}
 
 pub fn Replay.new(take tape: Frozen<Tape>, limits: BacklogLimits) -> Replay {
   claim not result.is_paused and result.entries.is_empty() and result.limits == limits
@@ -40,7 +62,8 @@ pub fn Replay.subscribe(
   // It starts as it was asked to, whatever commands came before, except that a pause holds it.
   claim @entries.get(id) is some(entry)
     and entry.subscription.is_new(@tape, old selection, speed, now)
-  claim @is_paused == old @is_paused
+  claim result.id == id and @honors(result) and result.number > old @seat_count
+  claim @differs_only_at(id, old self) and @departed == old @departed
 
   @seat_count += 1
   subscription = Subscription(@tape, selection, speed, @is_paused, now)
@@ -52,6 +75,29 @@ pub fn Replay.subscribe(
 // connection can take minutes to be noticed.
 pub fn Replay.resume(edit self, id: Str, last_sequence: Size, now: MonotonicTime) -> Seat
     fails ResumeError {
+  // It takes the exact id and a number that has been sent, and nothing more.
+  claim match (old @entries).get(id) {
+    none => fails :unknown_subscription
+    some(before) => if last_sequence > before.subscription.last_sent() {
+      fails :not_sent
+    } else {
+      succeeds
+        and @entries.get(id) is some(entry)
+        and entry.subscription.has_resumed(before.subscription, last_sequence, now)
+    }
+  }
+
+  claim if succeeds {
+    result.id == id
+      and @honors(result)
+      and result.number > old @seat_count
+      and @departed == (old @departed).filter(other => other != id)
+  } else {
+    identical(self, old self)
+  }
+
+  claim @differs_only_at(id, old self)
+
   edit entry = @entries.get(id) else fail :unknown_subscription
   if not entry.subscription.resume_after(last_sequence, now) { fail :not_sent }
   @seat_count += 1
@@ -68,11 +114,37 @@ fn Replay.held_by(self, seat: Seat) -> edit Subscription? {
 
 // Returns none if the seat has lapsed.
 pub fn Replay.pull(edit self, seat: Seat, now: MonotonicTime) -> Step? {
+  // It's this seat's own subscription that's pulled, and no other has any bearing on the step.
+  claim if (old self).honors(seat) {
+    @honors(seat)
+      and result is some(step)
+      and identical(
+        (@entries[seat.id].subscription, step),
+        pulled((old @entries)[seat.id].subscription, now),
+      )
+  } else {
+    result is none and identical(self, old self)
+  }
+
+  claim @differs_only_at(seat.id, old self) and @departed == old @departed
+
   edit subscription = @held_by(seat) else return none
   subscription.pull(now)
 }
 
 pub fn Replay.judge_stall(edit self, seat: Seat, now: MonotonicTime) -> Verdict {
+  claim if (old self).honors(seat) {
+    @honors(seat)
+      and identical(
+        (@entries[seat.id].subscription, result),
+        judged((old @entries)[seat.id].subscription, @limits, now),
+      )
+  } else {
+    result is :already_over and identical(self, old self)
+  }
+
+  claim @differs_only_at(seat.id, old self) and @departed == old @departed
+
   limits = @limits
   edit subscription = @held_by(seat) else return :already_over
   subscription.judge_stall(limits, now)
@@ -97,7 +169,34 @@ pub fn Replay.obey(edit self, control: Control, now: MonotonicTime) {
 
 // Keeps the seat's subscription for a later resume. It's safe to repeat, as a cleanup may be.
 pub fn Replay.leave(edit self, seat: Seat) {
+  // A subscription is only forgotten if it was left before 10,000 others were.
+  claim every id, before in old @entries {
+    identical(@entries.get(id), before)
+      or (not @entries.has(id) and (old @departed).first() == id and @departed.size >= 10_000)
+  }
+
+  claim if (old self).honors(seat) and not (old @departed).has(seat.id) {
+    @has_settings_of(old self) and @departed == (old @departed + [seat.id]).last_items(10_000)
+  } else {
+    identical(self, old self)
+  }
+
   if @held_by(seat) is none { return }
   @departed.push_unique(seat.id)
   if @departed.size > max_departed { @entries.swap_remove(@departed.remove(0)) }
+}
+
+// These are for the claims above, which can't call a method that edits.
+fn pulled(take subscription: Subscription, now: MonotonicTime) -> (Subscription, Step) {
+  step = subscription.pull(now)
+  (subscription, step)
+}
+
+fn judged(
+  take subscription: Subscription,
+  limits: BacklogLimits,
+  now: MonotonicTime,
+) -> (Subscription, Verdict) {
+  verdict = subscription.judge_stall(limits, now)
+  (subscription, verdict)
 }

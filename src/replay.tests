@@ -37,3 +37,18 @@ test "only the subscription that was left longest ago is forgotten" {
   expect replay.resume("0", 0, now) fails :unknown_subscription
   expect replay.resume("1", 0, now).id == "1"
 }
+
+test "leaving twice counts once, and the seat of a forgotten subscription has lapsed" {
+  now = Clock.monotonic()
+  var replay = new_replay()
+  first = replay.subscribe("first", :everything, 1.0, now)
+  for _ in 0..2 { replay.leave(first) }
+
+  for i in 1..10_000 { replay.leave(replay.subscribe("{i}", :everything, 1.0, now)) }
+
+  expect replay.entries.size == 10_000
+  replay.leave(replay.subscribe("last", :everything, 1.0, now))
+  replay.leave(first)
+  expect replay.entries.size == 10_000 and replay.pull(first, now) is none
+  expect replay.resume("1", 0, now).id == "1"
+}

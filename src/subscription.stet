@@ -38,6 +38,9 @@ pub type Subscription {
     if @selection.has(@tape.messages[at]) { @tape.messages[at].time <= @pace.reading }
   }
 
+  // No warning is waiting for a subscriber that's keeping up.
+  claim if @standing is :keeping_up { @unannounced_warning is none }
+
 spec fn Subscription.has_messages_of(self, other: Subscription) -> Bool {
   identical(@tape, other.tape) and identical(@selection, other.selection)
 }
@@ -54,6 +57,13 @@ spec fn count_selected(messages: [Message], selection: Selection) -> Int {
 spec fn Subscription.selected_between(self, from: Int, to: Int) -> [Int] {
   range_list(from, to)
     .filter(at => 0 <= at < @tape.messages.size and @selection.has(@tape.messages[at]))
+}
+
+// Whether a selected message at or after a position is from before a time.
+spec fn Subscription.is_owed_before(self, time: Int, from: Size) -> Bool {
+  any at in from..@tape.messages.size {
+    @selection.has(@tape.messages[at]) and @tape.messages[at].time < time
+  }
 }
 
 type Standing = keeping_up | slow | cut_off
@@ -164,22 +174,34 @@ fn Subscription.seek(edit self, time: Timestamp, now: MonotonicTime) {
   @was_told_of_end = false
 }
 
+pub spec fn Subscription.last_sent(self) -> Int { @sequence }
+
+// Whether this is `before`, once its subscriber has come back with the last number that it got.
+pub spec fn Subscription.has_resumed(
+  self,
+  before: Subscription,
+  last_sequence: Int,
+  now: MonotonicTime,
+) -> Bool {
+  starts_afresh = @sequence == last_sequence and @standing is :keeping_up and @backlog == 0
+
+  // Since the latest seek, each number still stands for the same message.
+  keeps_its_numbers = @has_messages_of(before)
+    and @origin == before.origin
+    and @origin_sequence == min(before.origin_sequence, last_sequence)
+
+  // Reconnecting is no way to get ahead of the clock.
+  keeps_time =
+    @pace.reading_at(now) <= before.pace.reading_at(now) and @pace.runs_like(before.pace, now)
+
+  starts_afresh and keeps_its_numbers and keeps_time
+}
+
 // Goes back to just after the last message that the subscriber got, which may be before the last
 // one that was sent. Returns false if that number hasn't been reached.
 pub fn Subscription.resume_after(edit self, last_sequence: Size, now: MonotonicTime) -> Bool {
   claim result == (last_sequence <= old @sequence)
-  claim if result {
-    @sequence == last_sequence and @standing is :keeping_up
-  } else {
-    identical(self, old self)
-  }
-
-  // Since the latest seek, each number still stands for the same message.
-  claim @has_messages_of(old self)
-  claim @origin == old @origin and @origin_sequence == min(old @origin_sequence, last_sequence)
-
-  // Reconnecting is no way to get ahead of the clock.
-  claim @pace.reading_at(now) <= (old @pace).reading_at(now) and @pace.runs_like(old @pace, now)
+  claim if result { @has_resumed(old self, last_sequence, now) } else { identical(self, old self) }
 
   if last_sequence > @sequence { return false }
   if last_sequence <= @origin_sequence {
@@ -219,6 +241,26 @@ pub fn Subscription.judge_stall(edit self, limits: BacklogLimits, now: Monotonic
 
   claim if old @unannounced_warning is not none { @unannounced_warning is not none }
   claim if @backlog > limits.warn { @standing is not :keeping_up }
+
+  // It's warned once, with its backlog, and only if that's over the mark.
+  claim if old @standing is :keeping_up and @backlog > limits.warn {
+    @unannounced_warning == @backlog
+  } else {
+    @unannounced_warning == old @unannounced_warning
+      and (@standing is :keeping_up) == (old @standing is :keeping_up)
+  }
+
+  // No message that's overdue is left out of the backlog.
+  claim if old @standing is not :cut_off { not @is_owed_before(@pace.reading, from: @due_end) }
+
+  // The connection goes by the verdict, and gives up on a subscriber after the last two.
+  claim match result {
+    :tolerated => @standing == old @standing and @standing is not :cut_off
+    :warned(backlog) => old @standing is :keeping_up and @standing is :slow and backlog == @backlog
+    :cut_off(backlog) =>
+      old @standing is not :cut_off and backlog == @backlog and backlog > limits.max
+    :already_over => old @standing is :cut_off
+  }
 
   claim @next == old @next and @sequence == old @sequence and @is_numbered_like(old self)
   claim @pace.reading_at(now) == (old @pace).reading_at(now) and @pace.runs_like(old @pace, now)
@@ -269,7 +311,13 @@ pub fn Subscription.pull(edit self, now: MonotonicTime) -> Step {
   claim (@standing is :cut_off) == (old @standing is :cut_off)
   claim if @standing is :slow { old @standing is :slow }
   claim (result is :cut_off(_)) == (old @standing is :cut_off and old @unannounced_warning is none)
-  claim if old @unannounced_warning is not none { result is :warn(_) }
+  claim if old @unannounced_warning is some(backlog) {
+    result == :warn(backlog)
+  } else {
+    result is not :warn(_)
+  }
+
+  claim @unannounced_warning is none
   claim if result is :cut_off(last_sequence) { last_sequence == @sequence }
 
   if @unannounced_warning.take() is some(backlog) { return :warn(backlog) }
@@ -308,6 +356,13 @@ fn Subscription.find_due(edit self, limit: Size, now: MonotonicTime) -> Bool {
   claim @pace.reading == (old @pace).reading_at(now)
     and @pace.read_at == max(old @pace.read_at, now)
   claim @pace.speed == old @pace.speed and @pace.is_paused == old @pace.is_paused
+  claim if result {
+    @due_end == @tape.messages.size
+      or (@selection.has(@tape.messages[@due_end])
+        and not @pace.is_due(@tape.messages[@due_end].time))
+  } else {
+    limit <= @due_end < @tape.messages.size
+  }
 
   @pace.advance(now)
   while @due_end < limit {

@@ -95,6 +95,16 @@ test "a subscriber that catches up is warned again when it next falls behind" {
   expect subscription.judge_stall(limits, start + 5us) == :warned(3)
 }
 
+test "a subscriber that comes back isn't warned of the backlog that it left behind" {
+  start = Clock.monotonic()
+  var subscription = subscribe(steady_feed(9), start)
+  now = start + each(2us, 1s)  // By then it's slow, or it's cut off.
+  expect subscription.judge_stall(limits, now) != :tolerated
+  expect subscription.resume_after(0, now)
+  expect subscription.pull(now) == :send(1, [0])
+  expect subscription.judge_stall(limits, now + 3us) == :warned(3)
+}
+
 test "a resume repeats what was lost on the way, at its recorded pace" {
   start = Clock.monotonic()
   var subscription = subscribe("0 A\n1000 B\n2000 A\n3000 B\n5000 A\n", start)
