@@ -24,6 +24,11 @@ pub spec fn Pace.reading_at(self, now: MonotonicTime) -> Int {
   min(@reading + running_nanoseconds * @speed.units / 1000, Int.max_value())
 }
 
+// The earliest timestamp that's still to come in the last microsecond of a wait from `read_at`.
+pub spec fn Pace.reading_before(self, wait: Duration) -> Int {
+  if @is_paused { @reading } else { @reading + (wait.micros() - 1) * @speed.units + 1 }
+}
+
 // Whether two clocks run at the same rate from `now` on.
 pub spec fn Pace.runs_like(self, other: Pace, now: MonotonicTime) -> Bool {
   @speed == other.speed

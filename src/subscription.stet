@@ -50,6 +50,12 @@ spec fn Subscription.is_numbered_like(self, other: Subscription) -> Bool {
   @has_messages_of(other) and @origin == other.origin and @origin_sequence == other.origin_sequence
 }
 
+spec fn Subscription.has_news_of(self, other: Subscription) -> Bool {
+  @unannounced_seek == other.unannounced_seek
+    and @last_seek == other.last_seek
+    and @was_told_of_end == other.was_told_of_end
+}
+
 spec fn count_selected(messages: [Message], selection: Selection) -> Int {
   messages.count(message => selection.has(message))
 }
@@ -98,7 +104,7 @@ pub spec fn Subscription.is_new(
     and @pace.reading == tape.messages[0].time
     and @pace.read_at == now
     and @pace.speed == speed
-    and @next == 0
+    and @due_end == 0
     and @sequence == 0
     and @standing is :keeping_up
     and @unannounced_seek is none
@@ -142,11 +148,18 @@ pub spec fn Subscription.has_obeyed(
       and @pace.reading == before.pace.reading_at(now)
   }
 
+  // It will be told of a seek, and of nothing else.
+  has_news = if control is :seek(_) {
+    @unannounced_seek == @pace.reading and @last_seek == @pace.reading and not @was_told_of_end
+  } else {
+    @has_news_of(before)
+  }
+
   runs_as_told = @pace.read_at == max(before.pace.read_at, now)
     and @pace.is_paused == (control is :pause or (before.pace.is_paused and control is not :resume))
     and @pace.speed == if control is :set_speed(speed) { speed } else { before.pace.speed }
 
-  is_same_subscriber and is_in_place and runs_as_told
+  is_same_subscriber and is_in_place and has_news and runs_as_told
 }
 
 pub fn Subscription.obey(edit self, control: Control, now: MonotonicTime) {
@@ -183,7 +196,15 @@ pub spec fn Subscription.has_resumed(
   last_sequence: Int,
   now: MonotonicTime,
 ) -> Bool {
-  starts_afresh = @sequence == last_sequence and @standing is :keeping_up and @backlog == 0
+  starts_afresh = @sequence == last_sequence
+    and @standing is :keeping_up
+    and @backlog == 0
+    and not @was_told_of_end
+
+  // It's told of the latest seek, unless it has had a message since.
+  has_news = @last_seek == before.last_seek
+    and @unannounced_seek
+      == if last_sequence <= before.origin_sequence { @last_seek } else { before.unannounced_seek }
 
   // Since the latest seek, each number still stands for the same message.
   keeps_its_numbers = @has_messages_of(before)
@@ -194,7 +215,7 @@ pub spec fn Subscription.has_resumed(
   keeps_time =
     @pace.reading_at(now) <= before.pace.reading_at(now) and @pace.runs_like(before.pace, now)
 
-  starts_afresh and keeps_its_numbers and keeps_time
+  starts_afresh and has_news and keeps_its_numbers and keeps_time
 }
 
 // Goes back to just after the last message that the subscriber got, which may be before the last
@@ -202,6 +223,12 @@ pub spec fn Subscription.has_resumed(
 pub fn Subscription.resume_after(edit self, last_sequence: Size, now: MonotonicTime) -> Bool {
   claim result == (last_sequence <= old @sequence)
   claim if result { @has_resumed(old self, last_sequence, now) } else { identical(self, old self) }
+
+  // It comes back with nothing overdue, and its clock goes back no further than that takes.
+  claim if result { not @is_owed_before(@pace.reading, from: @next) }
+  claim if @pace.reading_at(now) != (old @pace).reading_at(now) {
+    @is_owed_before(@pace.reading + 1, from: @next)
+  }
 
   if last_sequence > @sequence { return false }
   if last_sequence <= @origin_sequence {
@@ -263,6 +290,7 @@ pub fn Subscription.judge_stall(edit self, limits: BacklogLimits, now: Monotonic
   }
 
   claim @next == old @next and @sequence == old @sequence and @is_numbered_like(old self)
+  claim @has_news_of(old self)
   claim @pace.reading_at(now) == (old @pace).reading_at(now) and @pace.runs_like(old @pace, now)
 
   if @standing is :cut_off { return :already_over }
@@ -300,6 +328,32 @@ pub fn Subscription.pull(edit self, now: MonotonicTime) -> Step {
   }
 
   claim @pace.reading_at(now) == (old @pace).reading_at(now) and @pace.runs_like(old @pace, now)
+
+  // In a pause, it's sent only what was due before.
+  claim if old @pace.is_paused and old @backlog == 0 and result is :send(_, positions) {
+    every at in positions { @tape.messages[at].time < old @pace.reading }
+  }
+
+  // It's never told to wait past the microsecond in which a message becomes due. If it's told to
+  // ask again at once, the search has moved on.
+  claim if result is :wait(time) {
+    if time == 0s {
+      @due_end > old @due_end
+    } else {
+      not @is_owed_before(@pace.reading_before(time), from: @next)
+    }
+  }
+
+  // A seek is announced once, before anything that follows it.
+  claim if result is :warn(_) | :cut_off(_) {
+    @has_news_of(old self)
+  } else if old @unannounced_seek is some(time) {
+    result == :announce_seek(time) and @unannounced_seek is none
+  } else {
+    result is not :announce_seek(_) and @unannounced_seek is none
+  }
+
+  claim @last_seek == old @last_seek
 
   // A subscriber isn't told that it has everything while it's owed a message.
   claim if result is :announce_end(last_sequence) {
