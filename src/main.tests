@@ -205,6 +205,46 @@ test "a first line may have up to 1 MiB" {
   })
 }
 
+test "a first line has to come within a minute" {
+  with_server(() => {
+    for name in ["ann", "silent", "dawdler"] { _ = send(name, "") }
+
+    wait(30s)
+    _ = send("dawdler", "SUBSCRIBE")
+    wait(29s)
+    expect send("ann", "SUBSCRIBE 0.001 GE\n") == "OK\n"
+    expect not write_bytes("dawdler", " 1", 100ms).is_closed()
+    wait(2s)
+    for name in ["silent", "dawdler"] {
+      reply = write_bytes(name, "", 100ms)
+      expect reply.bytes().is_empty() and reply.is_closed()
+    }
+
+    expect not write_bytes("ann", "", 100ms).is_closed()
+  })
+}
+
+test "an operator's later lines may have up to 256 bytes" {
+  with_server(() => {
+    command = "PAUSE".pad_end(256)
+    expect send("olga", "OPERATOR {token}\n{command}\n") == "OK\nOK\n"
+    reply = write_bytes("olga", "{command} \n", 1s)
+    expect reply.bytes() == "ERROR the line is too long\n" and reply.is_closed()
+  })
+}
+
+test "an operator and a subscriber may both be quiet for a week" {
+  with_server(() => {
+    // The operator falls silent either between commands or in the middle of one.
+    (start, rest) = each(("", "RESUME\n"), ("RES", "UME\n"))
+    expect send("olga", "OPERATOR {token}\nPAUSE\n{start}") == "OK\nOK\n"
+    expect send("ann", "SUBSCRIBE 1 IBM\n") == "OK\n"
+    wait(7 * 24h)
+    expect send("olga", rest) == "OK\n"
+    expect send("ann", "") == "MSG 1 nyse 1000000000 IBM a\n"
+  })
+}
+
 test "a shutdown doesn't pass off its goodbye as the rest of a message" {
   with_feeds(["feed"], [("feed", "0 A\n1000000000 A {"x".repeat(200_000)}\n")], () => {
     _ = send("ann", "SUBSCRIBE 1 A\n")

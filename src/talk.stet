@@ -1,5 +1,6 @@
 // Accepts connections, each of whose first line says what the client wants.
 import net
+import tasks
 import server/auth_throttle
 import server/config { Tokens }
 import server/listener { Connection }
@@ -13,6 +14,7 @@ import ./subscription { BacklogLimits }
 import ./tape { Tape }
 
 const max_line_size = 1 << 20  // A subscriber may list a great many instruments.
+const greeting_timeout = 1m
 
 const options: listener.Options = listener.Options {
   shutdown_timeout: 4s,
@@ -69,8 +71,10 @@ fn handle_connection(edit connection: Connection, tape: Tape, operator_tokens: T
   }
 
   connection.mark_idle()
-  greeting = parse_greeting(connection.read_line(max_line_size))
-    else return connection.send("ERROR bad request\n")
+
+  // The listener's own timeout starts again with each byte, so a trickle would outlast it.
+  line = tasks.limit_waits(greeting_timeout, () => connection.read_line(max_line_size))
+  greeting = parse_greeting(line) else return connection.send("ERROR bad request\n")
   match greeting {
     :subscribe(speed, instruments) => {
       if not config.has_memory_for_growth() { fail listener.EndReason.full }
