@@ -157,6 +157,54 @@ test "the limits come from the command line, and a slow subscriber is logged" {
   })
 }
 
+// Returns a feed whose first message fills a socket. If that isn't read, the backlog grows to each
+// of these sizes in turn, every ten seconds.
+fn feed_with_backlogs(backlogs: [Size]) -> Text {
+  var feed = "0 A {"x".repeat(200_000)}\n", count = 0
+  for i, backlog in backlogs {
+    feed.add("{(i + 1) * 10_000_000_000} A\n".repeat(backlog - count))
+    count = backlog
+  }
+
+  feed
+}
+
+// Subscribes during a pause, so that the subscriber has stopped reading before its first message.
+fn start_stalled(connection: Str) {
+  _ = send("olga", "OPERATOR {token}\nPAUSE\n")
+  expect send(connection, "SUBSCRIBE 1 A\n") == "OK\n"
+  _ = send("olga", "RESUME\n")
+}
+
+test "a backlog may reach the limits that README.md gives, but not pass them" {
+  set_time_limit(120s)
+  (options, warn, limit) = each(
+    ("", 10_000, 100_000),
+    ("--max-backlog 59", 5, 59),
+    ("--max-backlog 59 --warn-backlog 40", 40, 59),
+  )
+  feed = feed_with_backlogs([warn, warn + 1, limit, limit + 1])
+  with_feeds(options.words().list() + ["feed"], [("feed", feed)], () => {
+    start_stalled("ann")
+    since = checkpoint()
+    warning = "warn: warned a slow subscriber connection=1 backlog={warn + 1}"
+    cut = "warn: cut off a slow subscriber connection=1 backlog={limit + 1}"
+    wait(35s)
+    expect since.log_lines() == [warning]
+    wait(10s)
+    expect since.log_lines() == [warning, cut]
+    expect send("ann", "").ends_with("x\nSLOW {warn + 1}\nCUT 1\n")
+  })
+}
+
+test "a subscriber that's within the limit may stop reading for a week" {
+  with_feeds(["feed"], [("feed", feed_with_backlogs([1]))], () => {
+    start_stalled("ann")
+    wait(7 * 24h)
+    expect send("ann", "").ends_with("x\nMSG 2 feed 10000000000 A\nEND 2\n")
+  })
+}
+
 // Subscribes to IBM at real-time speed, reads the first message, and returns the id.
 fn subscribe_for_id(connection: Str) -> Text {
   exchange(connection, "SUBSCRIBE 1 IBM\n").words().list()[1]
