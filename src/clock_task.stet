@@ -31,6 +31,15 @@ pub fn run(tape: Frozen<Tape>, limits: BacklogLimits) {
 }
 
 fn answer(edit replay: Replay, take request: Request, now: MonotonicTime) -> Reply {
+  // Nobody can guess an id, since it's 16 random bytes that were drawn for it.
+  claim before Replay.subscribe(_, id, _, _, _) {
+    any Random.bytes(_) returned bytes { bytes.size >= 16 and id == codec.hex(bytes) }
+  }
+
+  // Each command is obeyed, and no other request passes for one.
+  claim before Replay.obey(_, control, at) { old request == :control(control) and at == now }
+  claim if old request is :control(_) { Replay.obey called }
+
   match take request {
     :subscribe(selection, speed) =>
       :seated(replay.subscribe(codec.hex(Random.bytes(16)), selection, speed, now))

@@ -5,10 +5,26 @@ import net
 import settings
 import tasks
 import server/config
+import server/mailbox
+import ./clock_task
 import ./feed_files
+import ./replay
 import ./subscription { BacklogLimits }
 import ./talk
 import ./tape
+
+// A command has no way around the token that `talk.handle_connection` asks for.
+claim never uses clock_task.control except [talk.handle_connection]
+claim never uses replay.Replay.obey except [clock_task.answer]
+
+claim never uses mailbox.call except [
+  clock_task.subscribe,
+  clock_task.resume,
+  clock_task.pull,
+  clock_task.judge_stall,
+  clock_task.leave,
+  clock_task.control,
+]
 
 type FeedPaths = List<cli.File> where it.size > 0
 

@@ -222,6 +222,48 @@ test "a resume takes over from a connection that's still open, and its id isn't 
   })
 }
 
+test "every digit of an id varies" {
+  with_server(() => {
+    ids = List.filled_by(40, i => subscribe_for_id("client-{i}"))
+    expect Set.of(ids).size == 40 and ids.all(id => id.size == 32)
+    for at in 0..32 { expect Set.of(ids.map(id => id[at])).size >= 8 }
+  })
+}
+
+// Returns the texts that someone might try who had nearly worked a secret out.
+fn near_misses(secret: Str) -> List<Text> {
+  var guesses: List<Text> = ["{secret}0", secret.upper_ascii()]
+  for at in 1..secret.size { guesses += [secret[..at], secret[at..]] }
+
+  for at in 0..secret.size {
+    guesses.push("{secret[..at]}{if secret[at] == '0' { 1 } else { 0 }}{secret[at + 1..]}")
+  }
+
+  guesses
+}
+
+test "a near miss at an id or a token is refused like any other guess, and disturbs nobody" {
+  with_server(() => {
+    _ = send("olga", "OPERATOR {token}\nPAUSE\n")
+    id = subscribe_for_id("ann")
+    since = checkpoint()
+    for i, guess in near_misses(id) {
+      for sequence in [0, 9] {
+        expect exchange("id-{i}-{sequence}", "RESUME {guess} {sequence}\n")
+          == "ERROR unknown subscription\n"
+      }
+    }
+
+    for i, guess in near_misses(token).filter(guess => guess.size >= 16) {
+      expect exchange("token-{i}", "OPERATOR {guess}\nRESUME\n") == "ERROR wrong token\n"
+    }
+
+    expect not since.was_logged(id[1..31]) and not since.was_logged(token[1..15])
+    expect send("ann", "") == ""
+    expect send("olga", "RESUME\n") == "OK\n" and send("ann", "") == "MSG 1 nyse 1000000000 IBM a\n"
+  })
+}
+
 test "commands reach a subscriber that's away" {
   with_server(() => {
     id = subscribe_for_id("ann")

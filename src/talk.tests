@@ -359,3 +359,27 @@ test "a subscriber to a rare instrument gets it on time" {
   heard = run("0 B\n".repeat(20_000) + "1000000000 A\n", [subscriber("ann", 1, "1 A")])
   expect timeline(heard, "ann") == ["1 OK", "1001 MSG 1 feed0 1000000000 A", "1001 END 1"]
 }
+
+// Only a public address is throttled.
+fn from_afar(take client: Client) -> Client {
+  client.steps.insert(0, Step { action: :set_source("1.2.3.4") })
+  client
+}
+
+test "guessing at short tokens is throttled, and doesn't lock the operator out" {
+  guessers = List.filled_by(40, i => from_afar(Client {
+    name: "guesser {i}",
+    steps: [
+      dial(10 + 10 * i),
+      send(0, "OPERATOR {i}\nPAUSE\n"),
+      Step { after_ms: 5, action: :close },
+    ],
+  }))
+
+  olga = from_afar(Client { name: "olga", steps: [dial(500), send(0, "OPERATOR {token}\n")] })
+  heard = run(day, guessers + [olga, from_afar(subscriber("ann", 600, "1 A"))])
+  expect notices(heard, "guesser 0") == ["ERROR wrong token", "(ended)"]
+  expect notices(heard, "guesser 39") == ["ERROR try again later", "(ended)"]
+  expect notices(heard, "olga") == ["OK"]
+  expect times_of_messages(heard, "ann") == [600, 2600, 4600]
+}
