@@ -50,6 +50,25 @@ test "a subscriber gets its instruments in order, with ties in the order of the 
   })
 }
 
+test "a payload is passed on untouched, whatever its bytes" {
+  bytes = List.filled_by(256, i => u8(i)).filter(byte => byte != '\n')
+  line = concat(["007 Zürich  ", bytes, " \t "])
+  with_feeds(["feed"], [("feed", concat([line, "\r\n"]))], () => {
+    reply = write_bytes("ann", "SUBSCRIBE 1 Zürich\r\n", 100ms)
+    expect reply.bytes().cut('\n').1 == concat(["MSG 1 feed ", line, "\nEND 1\n"])
+  })
+}
+
+test "a subscriber may pick thousands of instruments whose names are nearly alike" {
+  names = List.filled_by(9000, i => "OPTION.IBM.2027-03-19.CALL.{i}")
+  picked = List.filled_by(3000, i => names[3 * i])
+  with_feeds(["feed"], [("feed", names.map(name => "5 {name}\n").join(""))], () => {
+    expected = List.filled_by(3000, i => "MSG {i + 1} feed 5 {picked[i]}\n").join("")
+    reply = send_until("ann", "SUBSCRIBE 1 {picked.reversed().join(" ")}\n", "END")
+    expect without_id(reply) == "OK\n{expected}END 3000\n"
+  })
+}
+
 test "a folder stands for its own visible files, in order of name" {
   files: List<(Str, [u8])> = [
     ("day/b c", "1 X\n"),

@@ -27,6 +27,47 @@ pub type Tape {
     every earlier in 0..later { comes_before(@messages[earlier], @messages[later]) }
   }
 
+  // No two instruments share a number.
+  claim is_numbered_in_order(@instruments)
+
+  // No message is made up.
+  claim every message in @messages {
+    message.feed < @feeds.size and is_read_from(message, @feeds[message.feed], @instruments)
+  }
+
+spec fn is_line_start(contents: [u8], at: Size) -> Bool {
+  at < contents.size and (at == 0 or contents[at - 1] == '\n')
+}
+
+// Returns the line that starts at a position, without its LF or CR LF.
+spec fn line_at(contents: [u8], at: Size) -> [u8] {
+  if at > contents.size { return [] }
+  (line, _) = contents[at..].cut('\n')
+  line.strip_suffix("\r") else line
+}
+
+// Whether there's a message for each line of a feed that starts before `end`, unless it's blank.
+spec fn has_lines(messages: [Message], contents: [u8], position: Size, end: Int) -> Bool {
+  every at in 0..end {
+    if is_line_start(contents, at) and not line_at(contents, at).trim().is_empty() {
+      any message in messages { message.feed == position and message.start == at }
+    }
+  }
+}
+
+// Whether a message is a whole line of a feed, and has that line's timestamp and instrument.
+spec fn is_read_from(message: Message, feed: Feed, instruments: Map<Text, Size>) -> Bool {
+  is_line_start(feed.contents, message.start)
+    and message.end == message.start + line_at(feed.contents, message.start).size
+    and parse_line(line_at(feed.contents, message.start)) is some((time, name))
+    and time == message.time
+    and instruments.get(name) == message.instrument
+}
+
+spec fn is_numbered_in_order(instruments: Map<Text, Size>) -> Bool {
+  every at, entry in instruments.entry_list() { entry.value == at }
+}
+
 // Messages are in timestamp order. Ties go by their files, and then by their places in the file.
 spec fn comes_before(a: Message, b: Message) -> Bool {
   a.time < b.time or (a.time == b.time and is_recorded_before(a, b))
@@ -56,6 +97,13 @@ pub FeedError is Shown {
 
 // Merges feeds that are given in the order of the command line.
 pub fn merge(take feeds: List<Feed>) -> Tape fails FeedError {
+  // No line is left out.
+  claim if succeeds {
+    result.feeds == old feeds and every position, feed in result.feeds {
+      has_lines(result.messages, feed.contents, position, feed.contents.size)
+    }
+  }
+
   var messages = List<Message>(), instruments = Map<Text, Size>()
   for position, feed in feeds {
     add_messages(edit messages, edit instruments, feed, position)
@@ -86,11 +134,24 @@ fn add_messages(
 ) fails FeedError {
   proved require is_in_recorded_order(messages)
   proved require every message in messages { message.feed < position }
+  proved require is_numbered_in_order(instruments)
   claim is_in_recorded_order(messages)
   claim every message in messages { message.feed <= position }
+  claim is_numbered_in_order(instruments)
+  claim every name, number in old instruments { instruments.get(name) == number }
+  claim (old messages).is_prefix_of(messages)
+  claim every at in old messages.size..messages.size {
+    messages[at].feed == position and is_read_from(messages[at], feed, instruments)
+  }
+
+  claim if succeeds {
+    has_lines(messages, feed.contents, position, feed.contents.size)
+  }
 
   var start = 0, line_number = 1
   while start < feed.contents.size {
+    invariant start >= feed.contents.size or is_line_start(feed.contents, start)
+    invariant has_lines(messages, feed.contents, position, start)
     invariant every message in messages {
       message.feed < position or (message.feed == position and message.start < start)
     }
@@ -151,6 +212,19 @@ pub data UnknownInstrument { name: Text }
 
 // Selects instruments by their names, of which `*` stands for all.
 pub fn Tape.select(self, names: [Text]) -> Selection fails UnknownInstrument {
+  claim succeeds == (names.has("*") or every name in names { @instruments.has(name) })
+
+  // It has every message of those instruments, and no other.
+  claim if succeeds {
+    every message in @messages {
+      every name, number in @instruments {
+        if message.instrument == number {
+          result.has(message) == (names.has("*") or names.has(name))
+        }
+      }
+    }
+  }
+
   if names.has("*") { return :everything }
   var instruments = BitSet.new()
   for name in names {

@@ -51,6 +51,6 @@ test "instruments are selected by their exact names" {
   tape = tape_of(["1 A\n2 B\n3 C\n4 A\n"])
   picked = tape.select(["C", "A", "C"])
   expect tape.messages.map(message => picked.has(message)) == [true, false, true, true]
-  expect tape.select(["*"]) is :everything
+  expect tape.select(["*"]) is :everything and tape.select(["A", "b", "*"]) is :everything
   expect tape.select(["A", "b"]) fails UnknownInstrument { name: "b" }
 }
