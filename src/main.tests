@@ -189,10 +189,12 @@ fn feed_with_backlogs(backlogs: [Size]) -> Text {
 }
 
 // Subscribes during a pause, so that the subscriber has stopped reading before its first message.
-fn start_stalled(connection: Str) {
+// Returns its id.
+fn start_stalled(connection: Str) -> Text {
   _ = send("olga", "OPERATOR {token}\nPAUSE\n")
-  expect send(connection, "SUBSCRIBE 1 A\n") == "OK\n"
+  id = exchange(connection, "SUBSCRIBE 1 A\n").words().list()[1]
   _ = send("olga", "RESUME\n")
+  id
 }
 
 test "a backlog may reach the limits that README.md gives, but not pass them" {
@@ -204,7 +206,7 @@ test "a backlog may reach the limits that README.md gives, but not pass them" {
   )
   feed = feed_with_backlogs([warn, warn + 1, limit, limit + 1])
   with_feeds(options.words().list() + ["feed"], [("feed", feed)], () => {
-    start_stalled("ann")
+    _ = start_stalled("ann")
     since = checkpoint()
     warning = "warn: warned a slow subscriber connection=1 backlog={warn + 1}"
     cut = "warn: cut off a slow subscriber connection=1 backlog={limit + 1}"
@@ -218,7 +220,7 @@ test "a backlog may reach the limits that README.md gives, but not pass them" {
 
 test "a subscriber that's within the limit may stop reading for a week" {
   with_feeds(["feed"], [("feed", feed_with_backlogs([1]))], () => {
-    start_stalled("ann")
+    _ = start_stalled("ann")
     wait(7 * 24h)
     expect send("ann", "").ends_with("x\nMSG 2 feed 10000000000 A\nEND 2\n")
   })
@@ -238,6 +240,24 @@ test "a resume takes over from a connection that's still open, and its id isn't 
     reply = write_bytes("old", "", 100ms)
     expect reply.bytes() == "ERROR resumed on another connection\n" and reply.is_closed()
     expect since.was_logged("a subscriber connected") and not since.was_logged(id)
+  })
+}
+
+test "a resume takes over from a connection that's stalled, which is closed in the end" {
+  with_feeds(["feed"], [("feed", feed_with_backlogs([1]))], () => {
+    id = start_stalled("old")
+    wait(15s)
+    expect exchange("new", "RESUME {id} 1\n") == "OK {id}\nMSG 2 feed 10000000000 A\nEND 2\n"
+    wait(11m)
+    reply = write_bytes("old", "", 100ms)
+    expect reply.is_closed() and not reply.bytes().has('\n')
+  })
+}
+
+test "a subscriber can resume from far into the day" {
+  with_feeds(["feed"], [("feed", "0 IBM\n".repeat(70_000) + "0 IBM last\n")], () => {
+    id = send_until("old", "SUBSCRIBE 1 IBM\n", "END").cut('\n').0.trim_prefix("OK ")
+    expect send("new", "RESUME {id} 70000\n") == "OK\nMSG 70001 feed 0 IBM last\nEND 70001\n"
   })
 }
 

@@ -277,6 +277,22 @@ test "a subscriber that's cut off and still doesn't read loses its connection" {
   expect timeline(heard, "ann").last()?.ends_with("(reset)") == true
 }
 
+test "a subscriber that's cut off has ten minutes to read why" {
+  heard = run(bulky_feed(1000, 1ms), [stalling_subscriber("ann", 10 * 60_000)])
+  expect notices(heard, "ann") == ["OK", "SLOW", "CUT {count_in_order(heard, "ann")}", "(ended)"]
+}
+
+test "a burst that's over the limit isn't held against a subscriber whose socket takes it" {
+  heard = run("0 A\n".repeat(3 * limits.max), [subscriber("ann", 1, "1 A")])
+  expect notices(heard, "ann") == ["OK", "END {3 * limits.max}"]
+}
+
+test "a subscriber that closes its sending side has left, whatever it sent before" {
+  var ann = subscriber("ann", 100, "1 A")
+  ann.steps += [send(100, each("\n", "half a li")), Step { after_ms: 100, action: :shutdown }]
+  expect timeline(run(day, [ann]), "ann") == ["100 OK", "100 MSG 1 feed0 0 A", "300 (ended)"]
+}
+
 // A subscriber that checks each message, and reconnects whenever its connection ends.
 type Harness { id: Text = "", sequence: Int = 0, cut_count: Int = 0, has_ended: Bool = false }
 
