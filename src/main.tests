@@ -135,6 +135,20 @@ test "a shutdown tells subscribers, and doesn't wait for their replays" {
   })
 }
 
+test "a shutdown tells an operator" {
+  with_server(() => {
+    expect send("olga", "OPERATOR {token}\nPAUSE\n") == "OK\nOK\n"
+    send_sigterm()
+    expect send("olga", "") == "ERROR the server is stopping\n"
+  })
+}
+
+test "a server that can't listen says so by its exit code" {
+  with_server(() => {
+    expect run_command("--listen 127.0.0.1:8090 nyse").exit_code == 1
+  })
+}
+
 test "an operator's commands are logged, and a mistyped one changes nothing" {
   with_server(() => {
     since = checkpoint()

@@ -399,3 +399,17 @@ test "guessing at short tokens is throttled, and doesn't lock the operator out" 
   expect notices(heard, "olga") == ["OK"]
   expect times_of_messages(heard, "ann") == [600, 2600, 4600]
 }
+
+test "a full server turns newcomers away, and keeps a quiet operator and its subscribers" {
+  crowd = List.filled_by(20, i => subscriber("client {i}", 10_000 * (i + 1), "1 A"))
+  heard = run(day, crowd + [operator_sending([(100, "PAUSE"), (300_000, "RESUME")])])
+  admitted = crowd.filter(client => notices(heard, client.name).first() == "OK")
+  expect 0 < admitted.size < crowd.size
+  for client in crowd[..admitted.size] {
+    expect times_of_messages(heard, client.name) == [300_000, 302_000, 304_000]
+  }
+
+  for client in crowd[admitted.size..] {
+    expect notices(heard, client.name) == ["ERROR the server is full", "(ended)"]
+  }
+}
