@@ -344,6 +344,11 @@ pub fn Subscription.pull(edit self, now: MonotonicTime) -> Step {
     }
   }
 
+  // It can only be warned again once it has caught up.
+  claim if old @standing is :slow and @standing is :keeping_up {
+    not @is_owed_before(@pace.reading, from: @next)
+  }
+
   // A seek is announced once, before anything that follows it.
   claim if result is :warn(_) | :cut_off(_) {
     @has_news_of(old self)
