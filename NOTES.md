@@ -24,8 +24,9 @@
 7. Only an operator can pause, resume, change speed or seek.
 
 ## Other rules
-- A subscriber's backlog is its messages that are due and that its socket hasn't accepted. What the
-  system has buffered doesn't count, and `SLOW` and `CUT` arrive behind that.
+- A subscriber's backlog is its messages that are due and that the server hasn't begun to write. The
+  batch of about 32 KB that it's writing doesn't count, nor does what the system has buffered, and
+  `SLOW` and `CUT` arrive behind those.
 - A backlog is only judged while the subscriber's socket is full. Within the limit, a subscriber may
   stop reading for as long as it likes.
 - A subscriber is warned once, and again only after it has caught up.
@@ -35,6 +36,7 @@
 - A seek skips any backlog. A seek to before the first timestamp goes to the first timestamp.
 - A subscription can be resumed however its connection ended, even if that's still open, in which
   case the old connection is closed. The number can be any up to the latest one that was sent.
+  After a resume, the messages beyond its number count as not yet sent.
 - On a resume, a clock that has passed the next message is turned back to it, so the subscriber
   starts without its old backlog.
 - Commands also apply to subscriptions that are waiting to be resumed. A resume from at or before the
@@ -43,8 +45,10 @@
 - A subscriber that closes its sending side has left. Anything that it sends after its first line is
   ignored.
 - An instrument that's in no feed is refused, unless `*` is asked for too.
-- A first line may have 1 MiB and has to come within a minute. An operator's later lines may have 256
-  bytes. A pause outlasts the operator's connection.
+- A first line may have 1 MiB and has to come whole within a minute. An operator's later lines may
+  have 256 bytes, and it may be quiet for as long as it likes.
+- A pause lasts until `RESUME`, through any `SPEED` or `SEEK`, and outlasts the operator's connection.
+- A full server turns newcomers away, and drops no subscriber or operator to make room.
 - In a folder, hidden files and subfolders are skipped. A feed is named by its file's name,
   percent-encoded.
 - Blank lines in a feed are skipped, and a line may end with CR LF. The server doesn't start if any

@@ -57,23 +57,49 @@ An operator sends `PAUSE`, `RESUME`, `SPEED SPEED` or `SEEK TIMESTAMP`, and gets
 `ERROR bad command`. NOTES.md has the finer points.
 
 ## What's proved, and what's tested
-These are proved, of the code that merges the feeds and decides what one subscriber is sent next:
-- The messages are in timestamp order, with ties by file and then by line. Sorting loses none.
-- A subscriber's messages are picked in that order, with none skipped or repeated, and are numbered
-  one after another. A pause, a resume or a change of speed doesn't move its place, and it isn't
-  told of the end while it's owed a message.
+**Proved of the merge:**
+- Every line of a feed that isn't blank becomes exactly one message, and there are no others.
+- The messages are in timestamp order, with ties by file and then by line.
+- A subscriber's selection has all the messages of the instruments that it named, and no others.
+
+These start from the files' bytes. Finding the files, accepting good ones, and reading a timestamp
+and an instrument from a line are only tested.
+
+**Proved of what one subscriber is sent next:**
+- Its messages are picked in that order, with none skipped or repeated, and are numbered one after
+  another. A pause, a resume or a change of speed doesn't move its place, and it isn't told of the
+  end while it's owed a message. A seek is announced before any message that follows it.
 - No message is picked before the subscriber's clock reaches its timestamp. That clock starts at the
   first timestamp, runs at the speed, stands still in a pause, and jumps ahead only in a seek.
-- A subscriber is cut off only if its backlog is over the limit. It's warned first, and is given the
-  number of the last message that was picked for it.
-- After a reconnect, each number since the latest seek still stands for the same message.
+- It's never told to wait past the time when its next message is due.
+- When it's judged, it's warned or cut off just if its backlog is over the limit for that. It's
+  warned before it's cut off, and not again until it has caught up or reconnected. When it's cut
+  off, it's given the number of the last message that was picked for it.
+- After a reconnect, each number since the latest seek still stands for the same message, and no
+  backlog or warning is left over.
 
-It's also proved that a connection gives no command until its token has been accepted.
+**Proved of all the subscriptions together:**
+- A command applies to every one, connected or not. A pause lasts until `RESUME`, and also holds
+  those that are made during it.
+- An id is made of at least 16 random bytes. A resume is accepted just if it has the exact id and a
+  number that has been sent, and the old connection then loses its hold. Other subscriptions have no
+  bearing on why it's refused, or on what a subscriber is sent next.
+- A subscription is forgotten only once it has been left, and 10,000 others have been left since.
+- A connection gives no command until its token has been accepted. The check of the token is
+  Stet's own.
 
-The rest is only tested: reading the feeds' lines, matching instruments, passing a command on to every
-subscriber, finding a subscription by its id, noticing a full socket, writing the lines, and that
-messages are sent promptly. The tests compare a subscription with a plain model, script clients on a
-simulated network, and run a million messages and 500 subscribers through the built server.
+Those two groups stop at the decisions, and hold for calls that return. They take the time and the
+limits as given.
+
+**Only tested:** reading the options and their defaults, parsing what clients send, carrying each
+request to the rules and waking subscribers after it, noticing a full socket or a connection's end,
+writing the lines, the time limits on connections, a full server, a shutdown, and keeping ids and
+tokens out of the log and of refusals. The tests compare a subscription with a plain model, script
+clients on a simulated network, and run a million messages and 500 subscribers through the built
+server.
+
+**Neither:** how late a message or a command is when the machine is overloaded, and turning
+subscribers away when memory is short.
 
 ## The code
 | In src/ | Job |
