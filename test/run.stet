@@ -1,14 +1,9 @@
 // Checks the built server, for what a simulation can't show: real sockets, clocks and sizes.
-//
-// This runs in an empty folder, with the program's path in PROGRAM and a free port in PORT.
-import exec
 import io
 import net
-import settings
-import streams { LineReader }
 import tasks
+import ./support/harness { connect, token, with_server }
 
-const token = "0123456789abcdef"
 const feed_count = 4
 const feed_size = 250_000
 const message_count = feed_count * feed_size
@@ -22,26 +17,6 @@ fn recorded_line(feed: Int, index: Int) -> Text {
 fn expected_line(sequence: Int) -> Text {
   feed = (sequence - 1) % feed_count
   "MSG {sequence} venue{feed} {recorded_line(feed, (sequence - 1) / feed_count)}"
-}
-
-type Client { socket: net.Conn, lines: LineReader }
-
-fn connect(port: net.Port, request: Str) -> Client {
-  socket = net.connect("127.0.0.1", port)
-  socket.add("{request}\n".bytes)
-  Client { socket, lines: LineReader.new(1024) }
-}
-
-fn Client.read_line(edit self) -> Text {
-  if not @socket.next_line(edit @lines) { panic("the connection ended") }
-  @lines.line().utf8_lossy()
-}
-
-fn Client.read_id(edit self) -> Text { @read_line().strip_prefix("OK ") else panic("no id") }
-
-fn Client.command(edit self, line: Str) {
-  @socket.add("{line}\n".bytes)
-  if @read_line() != "OK" { panic("{line} was refused") }
 }
 
 // Reads the whole day, and resumes whenever it's cut off. Returns how often that was.
@@ -104,24 +79,13 @@ fn check_many_subscribers(port: net.Port) {
 }
 
 fn main() {
-  program = Env.get("PROGRAM") else panic("PROGRAM isn't set")
-  port = settings.port("PORT") else panic("PORT isn't set")
   io.make_folders("day")
   for feed in 0..feed_count {
     io.save("day/venue{feed}", List.filled_by(feed_size, i => recorded_line(feed, i)).join("\n"))
   }
 
-  command = exec.any_program(program, ["--listen", "127.0.0.1:{port}", "day"])
-  start = exec.Start {
-    output: :pipe,
-    error: :inherit,
-    env: [exec.Variable { name: "OPERATOR_TOKENS", value: "olga:{token}" }],
-  }
-
-  :started(server) = exec.start(command, start) else panic("the server didn't start")
-  if Exec.stream(server, :output)?.next() is none { panic("the server didn't start") }
-
-  check_whole_day(port)
-  check_many_subscribers(port)
-  if exec.stop(server, :term, 10s) is not :exited(0) { panic("the server didn't stop cleanly") }
+  with_server("day", port => {
+    check_whole_day(port)
+    check_many_subscribers(port)
+  })
 }

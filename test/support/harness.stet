@@ -1,0 +1,46 @@
+// Runs the built server for the scripts in test/, and connects to it. A script starts in an empty
+// folder, with the program's path in PROGRAM and a free port in PORT.
+import exec
+import net
+import settings
+import streams { LineReader }
+
+pub const token = "0123456789abcdef"
+
+pub type Client { socket: net.Conn, lines: LineReader }
+
+pub fn connect(port: net.Port, request: Str) -> Client {
+  socket = net.connect("127.0.0.1", port)
+  socket.add("{request}\n".bytes)
+  Client { socket, lines: LineReader.new(1024) }
+}
+
+pub fn Client.read_line(edit self) -> Text {
+  if not @socket.next_line(edit @lines) { panic("the connection ended") }
+  @lines.line().utf8_lossy()
+}
+
+pub fn Client.read_id(edit self) -> Text { @read_line().strip_prefix("OK ") else panic("no id") }
+
+pub fn Client.command(edit self, line: Str) {
+  @socket.add("{line}\n".bytes)
+  if @read_line() != "OK" { panic("{line} was refused") }
+}
+
+// Runs the server on a feed or a folder until the scene is over.
+pub fn with_server<E>(feeds: Str, scene: fn(net.Port) fails E) {
+  program = Env.get("PROGRAM") else panic("PROGRAM isn't set")
+  port = settings.port("PORT") else panic("PORT isn't set")
+  command = exec.any_program(program, ["--listen", "127.0.0.1:{port}", feeds])
+  start = exec.Start {
+    output: :pipe,
+    error: :inherit,
+    env: [exec.Variable { name: "OPERATOR_TOKENS", value: "olga:{token}" }],
+  }
+
+  :started(server) = exec.start(command, start) else panic("the server didn't start")
+  if Exec.stream(server, :output)?.next() is none { panic("the server didn't start") }
+
+  scene(port)
+  if exec.stop(server, :term, 10s) is not :exited(0) { panic("the server didn't stop cleanly") }
+}
