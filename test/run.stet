@@ -84,7 +84,7 @@ fn main() {
     io.save("day/venue{feed}", List.filled_by(feed_size, i => recorded_line(feed, i)).join("\n"))
   }
 
-  with_server("day", port => {
+  with_server("day", memory: "1G", port => {
     check_whole_day(port)
     check_many_subscribers(port)
   })

@@ -27,15 +27,18 @@ pub fn Client.command(edit self, line: Str) {
   if @read_line() != "OK" { panic("{line} was refused") }
 }
 
-// Runs the server on a feed or a folder until the scene is over.
-pub fn with_server<E>(feeds: Str, scene: fn(net.Port) fails E) {
+// Runs the server on a feed or a folder, with a limit on its memory, until the scene is over.
+pub fn with_server<E>(feeds: Str, memory: Str, scene: fn(net.Port) fails E) {
   program = Env.get("PROGRAM") else panic("PROGRAM isn't set")
   port = settings.port("PORT") else panic("PORT isn't set")
   command = exec.any_program(program, ["--listen", "127.0.0.1:{port}", feeds])
   start = exec.Start {
     output: :pipe,
     error: :inherit,
-    env: [exec.Variable { name: "OPERATOR_TOKENS", value: "olga:{token}" }],
+    env: [
+      exec.Variable { name: "OPERATOR_TOKENS", value: "olga:{token}" },
+      exec.Variable { name: "STET_MEMORY", value: memory },
+    ],
   }
 
   :started(server) = exec.start(command, start) else panic("the server didn't start")
