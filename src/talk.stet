@@ -11,7 +11,7 @@ import ./pace { Speed, parse_speed }
 import ./replay { ResumeError }
 import ./subscriber
 import ./subscription { BacklogLimits }
-import ./tape { Tape }
+import ./tape { Selection, Tape, UnknownInstrument }
 
 const max_line_size = 1 << 20  // A subscriber may list a great many instruments.
 const greeting_timeout = 1m
@@ -48,16 +48,17 @@ pub fn serve(
   }
 }
 
+// This lasts as long as its connection, so it has no list of names, which can take 20 MB.
 type Greeting =
-  | subscribe(speed: Speed, instruments: List<Text>)
+  | subscribe(speed: Speed, selection: Selection)
   | resume(id: Text, last_sequence: Size)
   | operator(token: Text)
 
-fn parse_greeting(line: [u8]) -> Greeting? {
+fn parse_greeting(line: [u8], tape: Tape) -> Greeting? fails UnknownInstrument {
   words = (try line.utf8()).words().list()
   match words {
     ["SUBSCRIBE", speed, _, ..] =>
-      :subscribe(try parse_speed(speed), words[2..].map(word => copy word))
+      :subscribe(try parse_speed(speed), tape.select(words[2..].map(word => copy word)))
     ["RESUME", id, number] => :resume(id, try Size.of(try number.parse_digits(10)))
     ["OPERATOR", token] => :operator(token)
     else => none
@@ -74,14 +75,14 @@ fn handle_connection(edit connection: Connection, tape: Tape, operator_tokens: T
 
   // The listener's own timeout starts again with each byte, so a trickle would outlast it.
   line = tasks.limit_waits(greeting_timeout, () => connection.read_line(max_line_size))
-  greeting = parse_greeting(line) else return connection.send("ERROR bad request\n")
-  match greeting {
-    :subscribe(speed, instruments) => {
-      if not config.has_memory_for_growth() { fail listener.EndReason.full }
-      selection = tape.select(instruments) catch e {
-        return connection.send("ERROR unknown instrument {e.name}\n")
-      }
+  parsed = parse_greeting(line, tape) catch e {
+    return connection.send("ERROR unknown instrument {e.name}\n")
+  }
 
+  greeting = parsed else return connection.send("ERROR bad request\n")
+  match greeting {
+    :subscribe(speed, selection) => {
+      if not config.has_memory_for_growth() { fail listener.EndReason.full }
       subscriber.serve(edit connection, tape, clock_task.subscribe(selection, speed))
     }
     :resume(id, last_sequence) => {
