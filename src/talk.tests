@@ -2,6 +2,7 @@
 // reaches them.
 import fake_net { Faults, Network }
 import net { Signal }
+import streams { LineReader }
 import system { FakeEnv }
 import tasks
 import test_peers { Client, PeerEvent, Step, send, with_peers }
@@ -412,4 +413,43 @@ test "a full server turns newcomers away, and keeps a quiet operator and its sub
   for client in crowd[admitted.size..] {
     expect notices(heard, client.name) == ["ERROR the server is full", "(ended)"]
   }
+}
+
+// Sends a line for each one that it reads, as a program with one thread and blocking calls would.
+// Returns the lines that it got, up to an END, the end of its connection or a failed write.
+fn read_and_reply(reply: Str, delay: Duration) -> List<Heard> {
+  _ = tasks.sleep(1ms)  // The server has to be listening.
+  socket = net.connect("127.0.0.1", port)
+  socket.add("SUBSCRIBE 1000 A\n".bytes)
+  var heard = List<Heard>(), reader = LineReader.new(2000)
+  while socket.next_line(edit reader) catch _ { false } {
+    line = without_id(reader.line().utf8_lossy())
+    heard.push(Heard { client: "ann", at_ms: 0, line })
+    if line.starts_with("END") { break }
+    _ = tasks.sleep(delay)
+    if Net.write(socket, reply) is not :sent { break }
+  }
+
+  heard
+}
+
+fn run_replying(message_count: Size, reply: Str, delay: Duration) -> List<Heard> {
+  Network.set_faults(fake_net.no_faults)
+  tape = Frozen.of(tape_of([bulky_feed(message_count, 1ms)]))
+  tasks.cancel_when(
+    () => read_and_reply(reply, delay),
+    () => {
+      _ = serve("127.0.0.1", port, tape, limits, config.empty_tokens(), _ => {})
+    },
+  )
+}
+
+test "a subscriber that sends heartbeats is still told why it's cut off" {
+  heard = run_replying(1000, "PING\n", 1s)
+  expect notices(heard, "ann") == ["OK", "SLOW", "CUT {count_in_order(heard, "ann")}"]
+}
+
+test "a subscriber that echoes each message gets them all" {
+  heard = run_replying(400, "{"x".repeat(1000)}\n", 1ms)
+  expect count_in_order(heard, "ann") == 400
 }
