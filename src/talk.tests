@@ -453,3 +453,17 @@ test "a subscriber that echoes each message gets them all" {
   heard = run_replying(400, "{"x".repeat(1000)}\n", 1ms)
   expect count_in_order(heard, "ann") == 400
 }
+
+test "however much a subscriber sends, and however slowly it reads, its stream ends as it should" {
+  set_time_limit(120s)
+  reply = "x".repeat(each(0, 1, 1000, 100_000))
+  delay = each(1ms, 100ms, 5s)
+  if each(true, false) {
+    heard = run_replying(400, reply, delay)
+    expect count_in_order(heard, "ann") == 400
+    expect notices(heard, "ann") == ["OK", "SLOW", "END 400"]
+  } else {
+    heard = run_replying(1000, reply, delay)
+    expect notices(heard, "ann") == ["OK", "SLOW", "CUT {count_in_order(heard, "ann")}"]
+  }
+}
