@@ -135,6 +135,17 @@ test "a shutdown tells subscribers, and doesn't wait for their replays" {
   })
 }
 
+test "a shutdown doesn't wait for a subscriber that has had its last line" {
+  with_server(() => {
+    id = subscribe_for_id("old")
+    expect send("new", "RESUME {id} 1\n") == "OK\n"
+    since = checkpoint()
+    send_sigterm()
+    expect since.exit_codes() == [0] and checkpoint().at - since.at < 1000
+    expect send("old", "") == "ERROR resumed on another connection\n"
+  })
+}
+
 test "a shutdown tells an operator" {
   with_server(() => {
     expect send("olga", "OPERATOR {token}\nPAUSE\n") == "OK\nOK\n"

@@ -9,6 +9,7 @@ import ./tape { Tape }
 
 const stall_check_interval = 100ms
 const last_lines_timeout = 10m  // How long a subscriber that's been cut off has to read why.
+const input_chunk_size = 16 << 10
 
 pub fn serve(edit connection: Connection, tape: Tape, holder: Holder) fails EndReason {
   // Only its backlog gets a subscriber cut off, however long it goes without sending or reading.
@@ -25,8 +26,20 @@ pub fn serve(edit connection: Connection, tape: Tape, holder: Holder) fails EndR
 
     // The watch begins before the pull, so that a command that comes just after it isn't missed.
     is_open = clock_task.changed.watch(watch => take_step(edit connection, tape, seat, watch))
-    if not is_open { return }
+    if not is_open { return hang_up(edit connection) }
   }
+}
+
+// Gives the subscriber time to read its last lines. If the socket were closed now, any input would
+// reset it, and what the system hadn't sent yet would be lost.
+fn hang_up(edit connection: Connection) fails EndReason {
+  Net.shutdown(connection.socket)
+  tasks.limit_waits(last_lines_timeout, () => {
+    loop {
+      connection.mark_idle()
+      _ = connection.read_some(input_chunk_size)
+    }
+  })
 }
 
 // Returns false after the connection's last line.
@@ -74,13 +87,27 @@ fn message_lines(tape: Tape, first_sequence: Int, positions: [Size]) -> List<u8>
 fn deliver(edit connection: Connection, seat: Seat, lines: [u8]) fails EndReason {
   :sent(count) = Net.write_some(connection.socket, lines) else fail :aborted
   if count == lines.size { return }
+  socket = connection.socket
   tasks.cancel_when(
     () => {
       connection.send(lines[count..])
       connection.flush()
     },
-    () => supervise_stall(seat) catch _ {},  // If the clock task has ended, so does the connection.
+    () => tasks.cancel_when(
+      // If the clock task has ended, so does the connection.
+      () => supervise_stall(seat) catch _ {},
+      () => discard_input(socket),
+    ),
   )
+}
+
+// A subscriber may be stuck in a write of its own, and not read again until that's done. This only
+// returns when it's canceled.
+fn discard_input(socket: net.ConnId) {
+  var input = List<u8>()
+  while Net.read(socket, edit input, input_chunk_size) is :ok(_) { input.clear() }
+
+  _ = tasks.sleep(forever)
 }
 
 // Has the backlog judged again and again. If this returns, the write that's stalled is abandoned.

@@ -415,33 +415,38 @@ test "a full server turns newcomers away, and keeps a quiet operator and its sub
   }
 }
 
-// Sends a line for each one that it reads, as a program with one thread and blocking calls would.
-// Returns the lines that it got, up to an END, the end of its connection or a failed write.
-fn read_and_reply(reply: Str, delay: Duration) -> List<Heard> {
-  _ = tasks.sleep(1ms)  // The server has to be listening.
-  socket = net.connect("127.0.0.1", port)
-  socket.add("SUBSCRIBE 1000 A\n".bytes)
-  var heard = List<Heard>(), reader = LineReader.new(2000)
-  while socket.next_line(edit reader) catch _ { false } {
-    line = without_id(reader.line().utf8_lossy())
-    heard.push(Heard { client: "ann", at_ms: 0, line })
-    if line.starts_with("END") { break }
-    _ = tasks.sleep(delay)
-    if Net.write(socket, reply) is not :sent { break }
-  }
-
-  heard
-}
-
-fn run_replying(message_count: Size, reply: Str, delay: Duration) -> List<Heard> {
+// Subscribes to a bulky feed, and runs a client that makes its own calls on that socket.
+fn run_on_socket<R: Owned, E>(message_count: Size, client: fn(net.Conn) -> R fails E) -> R {
   Network.set_faults(fake_net.no_faults)
   tape = Frozen.of(tape_of([bulky_feed(message_count, 1ms)]))
   tasks.cancel_when(
-    () => read_and_reply(reply, delay),
+    () => {
+      _ = tasks.sleep(1ms)  // The server has to be listening.
+      socket = net.connect("127.0.0.1", port)
+      socket.add("SUBSCRIBE 1000 A\n".bytes)
+      client(socket)
+    },
     () => {
       _ = serve("127.0.0.1", port, tape, limits, config.empty_tokens(), _ => {})
     },
   )
+}
+
+// Sends a reply for each line that it reads, as a program with one thread and blocking calls would.
+// Returns the lines that it got, up to an END, the end of its connection or a failed write.
+fn run_replying(message_count: Size, reply: Str, delay: Duration) -> List<Heard> {
+  run_on_socket(message_count, socket => {
+    var heard = List<Heard>(), reader = LineReader.new(2000)
+    while socket.next_line(edit reader) catch _ { false } {
+      line = without_id(reader.line().utf8_lossy())
+      heard.push(Heard { client: "ann", at_ms: 0, line })
+      if line.starts_with("END") { break }
+      _ = tasks.sleep(delay)
+      if Net.write(socket, reply) is not :sent { break }
+    }
+
+    heard
+  })
 }
 
 test "a subscriber that sends heartbeats is still told why it's cut off" {
@@ -466,4 +471,19 @@ test "however much a subscriber sends, and however slowly it reads, its stream e
     heard = run_replying(1000, reply, delay)
     expect notices(heard, "ann") == ["OK", "SLOW", "CUT {count_in_order(heard, "ann")}"]
   }
+}
+
+test "a subscriber that has read why it's cut off can't keep its connection by talking" {
+  run_on_socket(1000, socket => {
+    _ = tasks.sleep(1s)
+    var reader = LineReader.new(2000)
+    while socket.next_line(edit reader) {}
+
+    start = Clock.monotonic()
+    while Clock.monotonic() - start < 1h and Net.write(socket, "PING\n") is :sent {
+      _ = tasks.sleep(5s)
+    }
+
+    expect 10m <= Clock.monotonic() - start <= 10m + 15s
+  })
 }
