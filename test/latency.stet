@@ -1,0 +1,38 @@
+// Checks that work for some subscribers doesn't hold up the built server's other clients.
+import io
+import net
+import ./support/harness { Client, connect, token, with_server }
+
+fn read_to_end(edit clients: List<Client>) {
+  for edit client in clients {
+    while not client.read_line().starts_with("END") {}
+  }
+}
+
+// Each resume goes back over the whole day. An operator that speaks just after them has to be
+// answered long before they're done, however fast this machine is.
+fn check_resumes(port: net.Port) {
+  var operator = connect(port, "OPERATOR {token}")
+  _ = operator.read_line()
+  var crowd = List.filled_by(100, _ => connect(port, "SUBSCRIBE 1 RARE"))
+  var ids = List<Text>()
+  for edit client in crowd { ids.push(client.read_id()) }
+
+  read_to_end(edit crowd)
+
+  start = Clock.monotonic()
+  crowd = ids.map(id => connect(port, "RESUME {id} 1"))
+  for _ in 0..10 { operator.command("RESUME") }
+
+  answered_after = Clock.monotonic() - start
+  read_to_end(edit crowd)
+  done_after = Clock.monotonic() - start
+  if answered_after > done_after / 4 {
+    panic("the operator waited for {answered_after} of the {done_after} that the resumes took")
+  }
+}
+
+fn main() {
+  io.save("feed", "0 RARE\n".repeat(2) + "0 A\n".repeat(2_000_000) + "0 RARE\n")
+  with_server("feed", memory: "1G", port => check_resumes(port))
+}
