@@ -1,4 +1,5 @@
 // One subscriber's place in the tape, and the rules for what it's sent next.
+import cost
 import ./pace { Pace, Speed }
 import ./tape { Message, Selection, Tape, Timestamp }
 
@@ -7,6 +8,10 @@ const batch_size = 32 << 10  // A batch ends with the message that takes it to t
 // One pull looks at no more new messages than this, so that a subscriber that races through the day
 // for a rare instrument doesn't make the others late.
 const max_scan = 4096
+
+// All subscribers share one task, so no call for one of them may do more work than this, however
+// long the tape is. A step is roughly one turn of a loop.
+const max_steps = 50_000
 
 // The selected messages from `origin` to `next` have been sent. Those from there to `due_end` are
 // the backlog, and the rest aren't known to be due.
@@ -221,6 +226,7 @@ pub spec fn Subscription.has_resumed(
 // Goes back to just after the last message that the subscriber got, which may be before the last
 // one that was sent. Returns false if that number hasn't been reached.
 pub fn Subscription.resume_after(edit self, last_sequence: Size, now: MonotonicTime) -> Bool {
+  claim cost.steps() <= max_steps
   claim result == (last_sequence <= old @sequence)
   claim if result { @has_resumed(old self, last_sequence, now) } else { identical(self, old self) }
 
@@ -259,6 +265,7 @@ pub fn Subscription.resume_after(edit self, last_sequence: Size, now: MonotonicT
 
 // Judges a subscriber whose socket is full.
 pub fn Subscription.judge_stall(edit self, limits: BacklogLimits, now: MonotonicTime) -> Verdict {
+  claim cost.steps() <= max_steps
   claim (@standing is :cut_off) == (old @standing is :cut_off or @backlog > limits.max)
 
   // Nobody is cut off without a warning.
@@ -311,6 +318,8 @@ pub fn Subscription.judge_stall(edit self, limits: BacklogLimits, now: Monotonic
 
 // Returns the next step, and counts it as done.
 pub fn Subscription.pull(edit self, now: MonotonicTime) -> Step {
+  claim cost.steps() <= max_steps
+
   // It sends all the selected messages that it passes, in the tape's order, with the next numbers.
   claim match result {
     :send(first_sequence, positions) => positions.size > 0
