@@ -49,7 +49,7 @@ A subscriber is then sent these:
 | `MSG SEQUENCE FEED TIMESTAMP INSTRUMENT PAYLOAD` | A message. Sequence numbers start at 1. |
 | `SEEK TIMESTAMP` | The operator moved the replay to this time. |
 | `END SEQUENCE` | That was the last message. The connection stays open, in case of a seek. |
-| `SLOW BACKLOG` | A warning: this many messages were due and couldn't be sent. |
+| `SLOW BACKLOG` | A warning: at least this many messages were due and couldn't be sent. |
 | `CUT SEQUENCE` | The backlog passed the limit, and this was the last message sent. The connection closes. |
 | `ERROR REASON` | The connection closes. |
 

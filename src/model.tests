@@ -89,7 +89,19 @@ fn read_all(edit subscription: Subscription, now: MonotonicTime) -> List<Numbere
         }
       }
       :announce_seek(_) | :warn(_) => {}
+      :wait(time) if time == 0s => {}
       :wait(_) | :announce_end(_) | :cut_off(_) => return messages
+    }
+  }
+}
+
+// Judges until there's nothing more to count, and returns whether the subscriber is cut off.
+fn judge_fully(edit subscription: Subscription, now: MonotonicTime) -> Bool {
+  loop {
+    match subscription.judge_stall(BacklogLimits { warn: 1, max: 3 }, now) {
+      :undecided | :warned(_) => {}
+      :tolerated => return false
+      :cut_off(_) | :already_over => return true
     }
   }
 }
@@ -99,7 +111,23 @@ test "a subscription agrees with the model" (
   rest: List<Recorded>,
   events: List<Event>,
 ) {
-  feed = (rest + [first]).sorted_by(message => message.microsecond)
+  compare_with_model(rest + [first], events)
+}
+
+test "it agrees when its messages are further apart than one call searches" (
+  recorded: [Recorded; 5],
+  events: [Event; 16],
+) {
+  set_time_limit(120s)
+  padded = recorded.flat_map(message => {
+    List.filled(3000, Recorded { ..message, is_picked: false }) + [message]
+  })
+
+  compare_with_model(padded, events)
+}
+
+fn compare_with_model(recorded: [Recorded], events: [Event]) {
+  feed = recorded.sorted_by(message => message.microsecond)
   lines = feed.map(
     message => "{message.microsecond * 1000} {if message.is_picked { "A" } else { "B" }}\n"
   )
@@ -131,15 +159,14 @@ test "a subscription agrees with the model" (
         model.seek(microsecond * 1000)
       }
       :stall => {
-        verdict = subscription.judge_stall(BacklogLimits { warn: 1, max: 3 }, now)
         model.count_due()
         model.is_cut_off = model.is_cut_off or model.due_count > 3
-        expect (verdict is :cut_off(_) | :already_over) == model.is_cut_off
+        expect judge_fully(edit subscription, now) == model.is_cut_off
       }
       :read => expect read_all(edit subscription, now) == model.read()
       :reconnect(lost) => {
         model.reconnect(min(lost, model.sequence))
-        expect subscription.resume_after(model.sequence, now)
+        while not subscription.resume_after(model.sequence, now) {}
       }
     }
   }

@@ -22,7 +22,29 @@ pub type Replay {
 
   claim @departed.size <= 10_000
 
-data Entry { subscription: Subscription, seat_number: Int }
+  claim every _, entry in @entries {
+    if entry.resuming_after is some(number) { number <= entry.subscription.sequence }
+  }
+
+data Entry {
+  subscription: Subscription,
+  seat_number: Int,
+  resuming_after: Size? = none,  // The number that a resume gave, until it has found its place.
+}
+
+// Whether this is `before`, once a resume from a number has finished or been noted as unfinished.
+spec fn Entry.has_resumed(self, before: Entry, last_sequence: Int, now: MonotonicTime) -> Bool {
+  is_done = @resuming_after is none
+  (is_done or @resuming_after == last_sequence)
+    and @subscription.has_resumed(before.subscription, last_sequence, is_done, now)
+}
+
+fn Entry.resume_after(edit self, last_sequence: Size, now: MonotonicTime) {
+  proved require last_sequence <= @subscription.sequence
+
+  is_done = @subscription.resume_after(last_sequence, now)
+  @resuming_after = if is_done { none } else { last_sequence }
+}
 
 // One connection's hold on a subscription. It lapses when another connection resumes that.
 pub data Seat { id: Text, number: Int }
@@ -62,6 +84,7 @@ pub fn Replay.subscribe(
   // It starts as it was asked to, whatever commands came before, except that a pause holds it.
   claim @entries.get(id) is some(entry)
     and entry.subscription.is_new(@tape, old selection, speed, now)
+    and entry.resuming_after is none
   claim result.id == id and @honors(result) and result.number > old @seat_count
   claim @differs_only_at(id, old self) and @departed == old @departed
 
@@ -78,12 +101,10 @@ pub fn Replay.resume(edit self, id: Str, last_sequence: Size, now: MonotonicTime
   // It takes the exact id and a number that has been sent, and nothing more.
   claim match (old @entries).get(id) {
     none => fails :unknown_subscription
-    some(before) => if last_sequence > before.subscription.last_sent() {
+    some(before) => if last_sequence > (before.resuming_after else before.subscription.sequence) {
       fails :not_sent
     } else {
-      succeeds
-        and @entries.get(id) is some(entry)
-        and entry.subscription.has_resumed(before.subscription, last_sequence, now)
+      succeeds and @entries.get(id) is some(entry) and entry.has_resumed(before, last_sequence, now)
     }
   }
 
@@ -99,7 +120,8 @@ pub fn Replay.resume(edit self, id: Str, last_sequence: Size, now: MonotonicTime
   claim @differs_only_at(id, old self)
 
   edit entry = @entries.get(id) else fail :unknown_subscription
-  if not entry.subscription.resume_after(last_sequence, now) { fail :not_sent }
+  if last_sequence > (entry.resuming_after else entry.subscription.sequence) { fail :not_sent }
+  entry.resume_after(last_sequence, now)
   @seat_count += 1
   entry.seat_number = @seat_count
   @departed.retain(other => other != id)
@@ -107,47 +129,59 @@ pub fn Replay.resume(edit self, id: Str, last_sequence: Size, now: MonotonicTime
 }
 
 // Returns none if the seat has lapsed.
-fn Replay.held_by(self, seat: Seat) -> edit Subscription? {
+fn Replay.held_by(self, seat: Seat) -> edit Entry? {
   edit entry = @entries.get(seat.id) else return none
-  if entry.seat_number == seat.number { entry.subscription } else { none }
+  if entry.seat_number == seat.number { entry } else { none }
 }
 
 // Returns none if the seat has lapsed.
 pub fn Replay.pull(edit self, seat: Seat, now: MonotonicTime) -> Step? {
   // It's this seat's own subscription that's pulled, and no other has any bearing on the step.
-  claim if (old self).honors(seat) {
+  // Nothing is sent until a resume has found its place.
+  claim if not (old self).honors(seat) {
+    result is none and identical(self, old self)
+  } else if (old @entries)[seat.id].resuming_after is some(number) {
     @honors(seat)
+      and result == :wait(0s)
+      and @entries[seat.id].has_resumed((old @entries)[seat.id], number, now)
+  } else {
+    @honors(seat)
+      and @entries[seat.id].resuming_after is none
       and result is some(step)
       and identical(
         (@entries[seat.id].subscription, step),
         pulled((old @entries)[seat.id].subscription, now),
       )
-  } else {
-    result is none and identical(self, old self)
   }
 
   claim @differs_only_at(seat.id, old self) and @departed == old @departed
 
-  edit subscription = @held_by(seat) else return none
-  subscription.pull(now)
+  edit entry = @held_by(seat) else return none
+  last_sequence = entry.resuming_after else return entry.subscription.pull(now)
+  entry.resume_after(last_sequence, now)
+  :wait(0s)
 }
 
 pub fn Replay.judge_stall(edit self, seat: Seat, now: MonotonicTime) -> Verdict {
-  claim if (old self).honors(seat) {
+  claim if not (old self).honors(seat) {
+    result is :already_over and identical(self, old self)
+  } else if (old @entries)[seat.id].resuming_after is not none {
+    result is :tolerated and identical(self, old self)
+  } else {
     @honors(seat)
+      and @entries[seat.id].resuming_after is none
       and identical(
         (@entries[seat.id].subscription, result),
         judged((old @entries)[seat.id].subscription, @limits, now),
       )
-  } else {
-    result is :already_over and identical(self, old self)
   }
 
   claim @differs_only_at(seat.id, old self) and @departed == old @departed
 
   limits = @limits
-  edit subscription = @held_by(seat) else return :already_over
-  subscription.judge_stall(limits, now)
+  edit entry = @held_by(seat) else return :already_over
+  if entry.resuming_after is not none { return :tolerated }  // Its clock hasn't been turned back.
+  entry.subscription.judge_stall(limits, now)
 }
 
 // Applies a command to every subscription, even one that's waiting to be resumed. A pause also
@@ -157,6 +191,7 @@ pub fn Replay.obey(edit self, control: Control, now: MonotonicTime) {
   claim every id, before in old @entries {
     @entries.get(id) is some(entry)
       and entry.seat_number == before.seat_number
+      and entry.resuming_after == before.resuming_after
       and entry.subscription.has_obeyed(before.subscription, control, now)
   }
 

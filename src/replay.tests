@@ -52,3 +52,53 @@ test "leaving twice counts once, and the seat of a forgotten subscription has la
   expect replay.entries.size == 10_000 and replay.pull(first, now) is none
   expect replay.resume("1", 0, now).id == "1"
 }
+
+// Pulls until there's a step other than to ask again.
+fn next_step(edit replay: Replay, seat: Seat, now: MonotonicTime) -> Step? {
+  loop {
+    step = replay.pull(seat, now)
+    if step != :wait(0s) { return step }
+  }
+}
+
+const gap = 10_000
+
+// Returns a replay that has sent its one subscriber three messages with long gaps between them.
+fn replay_after_gaps(start: MonotonicTime) -> Replay {
+  feed = List.filled_by(3, i => "{i * 1000} A\n" + "{i * 1000} B\n".repeat(gap - 1)).join("")
+  tape = Frozen.of(tape_of([feed]))
+  var replay = Replay(tape, BacklogLimits { warn: 0, max: 0 })
+  seat = replay.subscribe("id", tape.select(["A"]), 1.0, start)
+  for i in 0..3 {
+    expect next_step(edit replay, seat, start + 1s) == :send(i + 1, [i * gap])
+  }
+
+  expect next_step(edit replay, seat, start + 1s) == :announce_end(3)
+  replay
+}
+
+test "a resume finds its place across long gaps, even if it's interrupted by another" {
+  start = Clock.monotonic()
+  now = start + 2s
+  var replay = replay_after_gaps(start)
+  last = each(0..=2)
+  first_try = each(last..=3)
+  _ = replay.resume("id", first_try, now)
+  expect replay.resume("id", first_try + 1, now) fails :not_sent
+  seat = replay.resume("id", last, now)
+  expect next_step(edit replay, seat, now) == :send(last + 1, [last * gap])
+  expect next_step(edit replay, seat, now) == if last < 2 { :wait(1us) } else { :announce_end(3) }
+}
+
+test "a seek reaches a resume that's still looking for its place, and a stall isn't held against it" {
+  start = Clock.monotonic()
+  now = start + 2s
+  var replay = replay_after_gaps(start)
+  seat = replay.resume("id", 1, now)
+  for _ in 0..each(0..3) { expect replay.pull(seat, now) == :wait(0s) }
+
+  expect replay.judge_stall(seat, now) == :tolerated
+  replay.obey(:seek(1500), now)
+  expect next_step(edit replay, seat, now) == :announce_seek(1500)
+  expect next_step(edit replay, seat, now + 1us) == :send(2, [2 * gap])
+}

@@ -114,8 +114,9 @@ fn discard_input(socket: net.ConnId) {
 fn supervise_stall(seat: Seat) fails EndReason {
   loop {
     // A slow reader's stalls may all be brief, so the end of one mustn't cancel its verdict.
-    match tasks.uncanceled(forever, () => clock_task.judge_stall(seat)) {
-      :tolerated => {}
+    verdict = tasks.uncanceled(forever, () => clock_task.judge_stall(seat))
+    match verdict {
+      :tolerated | :undecided => {}
       :warned(backlog) => log_lag("warned a slow subscriber", seat, backlog)
       :cut_off(backlog) => {
         log_lag("cut off a slow subscriber", seat, backlog)
@@ -124,7 +125,8 @@ fn supervise_stall(seat: Seat) fails EndReason {
       :already_over => break
     }
 
-    if tasks.sleep(stall_check_interval) is not :woke { return }
+    interval = if verdict is :undecided { 0s } else { stall_check_interval }
+    if tasks.sleep(interval) is not :woke { return }
   }
 
   _ = tasks.sleep(last_lines_timeout)

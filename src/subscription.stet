@@ -5,13 +5,12 @@ import ./tape { Message, Selection, Tape, Timestamp }
 
 const batch_size = 32 << 10  // A batch ends with the message that takes it to this many bytes.
 
-// One pull looks at no more new messages than this, so that a subscriber that races through the day
-// for a rare instrument doesn't make the others late.
-const max_scan = 4096
-
 // All subscribers share one task, so no call for one of them may do more work than this, however
 // long the tape is. A step is roughly one turn of a loop.
 const max_steps = 50_000
+
+// So a search of the tape stops after this many messages, and a later call carries on from there.
+const max_scan = 4096
 
 // The selected messages from `origin` to `next` have been sent. Those from there to `due_end` are
 // the backlog, and the rest aren't known to be due.
@@ -22,9 +21,9 @@ pub type Subscription {
   origin: Size = 0,  // Where the latest seek landed.
   next: Size = 0,
   due_end: Size = 0,
-  backlog: Size = 0,         // How many messages are due and haven't been sent.
-  sequence: Int = 0,         // The number of the last message that was sent.
-  origin_sequence: Int = 0,  // The number of the last one before that seek.
+  backlog: Size = 0,               // How many messages are due and haven't been sent.
+  pub readonly sequence: Int = 0,  // The number of the last message that was sent.
+  origin_sequence: Int = 0,        // The number of the last one before that seek.
   last_seek: Timestamp? = none,
   standing: Standing = :keeping_up,
   unannounced_warning: Size? = none,
@@ -82,7 +81,12 @@ type Standing = keeping_up | slow | cut_off
 // A subscriber is warned once its backlog is over `warn`, and cut off once it's over `max`.
 pub data BacklogLimits { warn: Size, max: Size } where warn <= max
 
-pub type Verdict = tolerated | warned(backlog: Size) | cut_off(backlog: Size) | already_over
+pub type Verdict =
+  | tolerated
+  | undecided  // There's more of the backlog to count, so ask again at once.
+  | warned(backlog: Size)
+  | cut_off(backlog: Size)
+  | already_over
 
 // What a subscriber's connection has to do next.
 pub type Step =
@@ -192,19 +196,22 @@ fn Subscription.seek(edit self, time: Timestamp, now: MonotonicTime) {
   @was_told_of_end = false
 }
 
-pub spec fn Subscription.last_sent(self) -> Int { @sequence }
-
 // Whether this is `before`, once its subscriber has come back with the last number that it got.
+// Unless `is_done`, it may have gone only part of the way back to that number.
 pub spec fn Subscription.has_resumed(
   self,
   before: Subscription,
   last_sequence: Int,
+  is_done: Bool,
   now: MonotonicTime,
 ) -> Bool {
-  starts_afresh = @sequence == last_sequence
-    and @standing is :keeping_up
-    and @backlog == 0
-    and not @was_told_of_end
+  is_in_place = if is_done {
+    @sequence == last_sequence and not @is_owed_before(@pace.reading, from: @next)
+  } else {
+    last_sequence <= @sequence <= before.sequence
+  }
+
+  starts_afresh = @standing is :keeping_up and @backlog == 0 and not @was_told_of_end
 
   // It's told of the latest seek, unless it has had a message since.
   has_news = @last_seek == before.last_seek
@@ -220,39 +227,51 @@ pub spec fn Subscription.has_resumed(
   keeps_time =
     @pace.reading_at(now) <= before.pace.reading_at(now) and @pace.runs_like(before.pace, now)
 
-  starts_afresh and has_news and keeps_its_numbers and keeps_time
+  is_in_place and starts_afresh and has_news and keeps_its_numbers and keeps_time
 }
 
 // Goes back to just after the last message that the subscriber got, which may be before the last
-// one that was sent. Returns false if that number hasn't been reached.
+// one that was sent. Returns false if it isn't there yet, and has to be called again.
 pub fn Subscription.resume_after(edit self, last_sequence: Size, now: MonotonicTime) -> Bool {
+  proved require last_sequence <= @sequence
   claim cost.steps() <= max_steps
-  claim result == (last_sequence <= old @sequence)
-  claim if result { @has_resumed(old self, last_sequence, now) } else { identical(self, old self) }
+  claim @has_resumed(old self, last_sequence, is_done: result, now)
 
-  // It comes back with nothing overdue, and its clock goes back no further than that takes.
-  claim if result { not @is_owed_before(@pace.reading, from: @next) }
+  // Each call gets closer: first back to the number, and then on to the next message.
+  claim if not result {
+    if old @sequence == last_sequence {
+      @next > old @next
+    } else {
+      @sequence == last_sequence or @next < old @next
+    }
+  }
+
+  // Its clock goes back no further than it takes to leave nothing overdue.
   claim if @pace.reading_at(now) != (old @pace).reading_at(now) {
     @is_owed_before(@pace.reading + 1, from: @next)
   }
 
-  if last_sequence > @sequence { return false }
   if last_sequence <= @origin_sequence {
     // It has had nothing since the seek, which skips whatever it missed before that.
-    @next = @origin
+    if last_sequence < @sequence { @next = @origin }
     @origin_sequence = last_sequence
     @sequence = last_sequence
     @unannounced_seek = @last_seek
   }
 
-  while @sequence > last_sequence {
+  earliest = @next - max_scan
+  while @sequence > last_sequence and @next > earliest {
+    invariant if old @sequence == last_sequence {
+      @next == old @next and @sequence == last_sequence
+    }
+
     @next -= 1
     if @selection.has(@tape.messages[@next]) { @sequence -= 1 }
   }
 
-  // Its clock waits for it, or it would come back to the same backlog that got it cut off.
-  if @tape.messages[@next..].first_where(message => @selection.has(message)) is some(upcoming) {
-    @pace.hold_back_to(upcoming.time, now)
+  if @sequence == last_sequence {
+    limit = min(@next + max_scan, @tape.messages.size)
+    while @next < limit and not @selection.has(@tape.messages[@next]) { @next += 1 }
   }
 
   @due_end = @next
@@ -260,10 +279,16 @@ pub fn Subscription.resume_after(edit self, last_sequence: Size, now: MonotonicT
   @standing = :keeping_up
   @unannounced_warning = none
   @was_told_of_end = false
+  if @sequence > last_sequence { return false }
+  upcoming = @tape.messages.get(@next) else return true
+  if not @selection.has(upcoming) { return false }
+
+  // Its clock waits for it, or it would come back to the same backlog that got it cut off.
+  @pace.hold_back_to(upcoming.time, now)
   true
 }
 
-// Judges a subscriber whose socket is full.
+// Judges a subscriber whose socket is full, by as much of its backlog as has been counted.
 pub fn Subscription.judge_stall(edit self, limits: BacklogLimits, now: MonotonicTime) -> Verdict {
   claim cost.steps() <= max_steps
   claim (@standing is :cut_off) == (old @standing is :cut_off or @backlog > limits.max)
@@ -284,12 +309,13 @@ pub fn Subscription.judge_stall(edit self, limits: BacklogLimits, now: Monotonic
       and (@standing is :keeping_up) == (old @standing is :keeping_up)
   }
 
-  // No message that's overdue is left out of the backlog.
-  claim if old @standing is not :cut_off { not @is_owed_before(@pace.reading, from: @due_end) }
+  // It's only let off once every message that's overdue has been counted.
+  claim if result is :tolerated { not @is_owed_before(@pace.reading, from: @due_end) }
+  claim if result is :undecided { @due_end > old @due_end }
 
   // The connection goes by the verdict, and gives up on a subscriber after the last two.
   claim match result {
-    :tolerated => @standing == old @standing and @standing is not :cut_off
+    :tolerated | :undecided => @standing == old @standing and @standing is not :cut_off
     :warned(backlog) => old @standing is :keeping_up and @standing is :slow and backlog == @backlog
     :cut_off(backlog) =>
       old @standing is not :cut_off and backlog == @backlog and backlog > limits.max
@@ -301,7 +327,7 @@ pub fn Subscription.judge_stall(edit self, limits: BacklogLimits, now: Monotonic
   claim @pace.reading_at(now) == (old @pace).reading_at(now) and @pace.runs_like(old @pace, now)
 
   if @standing is :cut_off { return :already_over }
-  _ = @find_due(@tape.messages.size, now)
+  is_counted = @find_due(now)
   is_first_offense = @standing is :keeping_up and @backlog > limits.warn
   if is_first_offense {
     @standing = :slow
@@ -313,7 +339,7 @@ pub fn Subscription.judge_stall(edit self, limits: BacklogLimits, now: Monotonic
     return :cut_off(@backlog)
   }
 
-  if is_first_offense { :warned(@backlog) } else { :tolerated }
+  if is_first_offense { :warned(@backlog) } else if is_counted { :tolerated } else { :undecided }
 }
 
 // Returns the next step, and counts it as done.
@@ -326,7 +352,9 @@ pub fn Subscription.pull(edit self, now: MonotonicTime) -> Step {
       and positions == @selected_between(old @next, @next)
       and first_sequence == old @sequence + 1
       and @sequence == old @sequence + positions.size
-    else => @next == old @next and @sequence == old @sequence
+    else => @sequence == old @sequence
+      and @next >= old @next
+      and every at in old @next..@next { not @selection.has(@tape.messages[at]) }
   }
 
   claim @is_numbered_like(old self)
@@ -347,7 +375,7 @@ pub fn Subscription.pull(edit self, now: MonotonicTime) -> Step {
   // ask again at once, the search has moved on.
   claim if result is :wait(time) {
     if time == 0s {
-      @due_end > old @due_end
+      @due_end > old @due_end or @next > old @next
     } else {
       not @is_owed_before(@pace.reading_before(time), from: @next)
     }
@@ -393,12 +421,14 @@ pub fn Subscription.pull(edit self, now: MonotonicTime) -> Step {
   if @unannounced_seek.take() is some(time) { return :announce_seek(time) }
 
   // A backlog is sent before any more is looked for.
-  is_caught_up = @backlog == 0 and @find_due(min(@due_end + max_scan, @tape.messages.size), now)
+  is_caught_up = @backlog == 0 and @find_due(now)
   if @backlog > 0 {
     first_sequence = @sequence + 1
-    return :send(first_sequence, @take_batch())
+    positions = @take_batch()
+    return if positions.is_empty() { :wait(0s) } else { :send(first_sequence, positions) }
   }
 
+  @next = @due_end  // Otherwise a rare message would be late while the gap was crossed again.
   if not is_caught_up { return :wait(0s) }
   @standing = :keeping_up  // It has caught up, so it will be warned again if it falls behind.
   if @tape.messages.get(@due_end) is some(upcoming) {
@@ -410,10 +440,10 @@ pub fn Subscription.pull(edit self, now: MonotonicTime) -> Step {
   :announce_end(@sequence)
 }
 
-// Adds the messages before `limit` that have become due to the backlog. Returns true if there are
-// no more, which leaves `due_end` at a selected message that isn't due, or at the end of the tape.
-fn Subscription.find_due(edit self, limit: Size, now: MonotonicTime) -> Bool {
-  proved require limit <= @tape.messages.size
+// Adds messages that have become due to the backlog. Returns true if there are no more, which
+// leaves `due_end` at a selected message that isn't due, or at the end of the tape.
+fn Subscription.find_due(edit self, now: MonotonicTime) -> Bool {
+  claim cost.steps() <= 2 * max_scan
   claim identical(self, Subscription {
     ..old self,
     pace: @pace,
@@ -429,10 +459,11 @@ fn Subscription.find_due(edit self, limit: Size, now: MonotonicTime) -> Bool {
       or (@selection.has(@tape.messages[@due_end])
         and not @pace.is_due(@tape.messages[@due_end].time))
   } else {
-    limit <= @due_end < @tape.messages.size
+    old @due_end < @due_end < @tape.messages.size
   }
 
   @pace.advance(now)
+  limit = min(@due_end + max_scan, @tape.messages.size)
   while @due_end < limit {
     message = @tape.messages[@due_end]
     if @selection.has(message) {
@@ -448,9 +479,14 @@ fn Subscription.find_due(edit self, limit: Size, now: MonotonicTime) -> Bool {
 
 // Removes the oldest messages from the backlog, and returns their positions in the tape.
 fn Subscription.take_batch(edit self) -> List<Size> {
+  claim cost.steps() <= 8 * max_scan
   claim result == @selected_between(old @next, @next) and @next >= old @next
   claim @sequence == old @sequence + result.size
-  claim if old @backlog > 0 { result.size > 0 }
+  claim if old @backlog > 0 { @next > old @next }
+  claim if result.is_empty() {
+    every at in old @next..@next { not @selection.has(@tape.messages[at]) }
+  }
+
   claim every at in result {
     at < @tape.messages.size and @tape.messages[at].time <= @pace.reading
   }
@@ -463,7 +499,8 @@ fn Subscription.take_batch(edit self) -> List<Size> {
   })
 
   var positions = List<Size>(), size = 0
-  while @next < @due_end and size < batch_size {
+  limit = min(@next + max_scan, @due_end)
+  while @next < limit and size < batch_size {
     message = @tape.messages[@next]
     if @selection.has(message) {
       positions.push(@next)

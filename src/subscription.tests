@@ -110,7 +110,6 @@ test "a resume repeats what was lost on the way, at its recorded pace" {
   var subscription = subscribe("0 A\n1000 B\n2000 A\n3000 B\n5000 A\n", start)
   expect subscription.pull(start + 1s) == :send(1, [0, 2, 4])
   expect subscription.pull(start + 1s) == :announce_end(3)
-  expect not subscription.resume_after(4, start + 2s)
   expect subscription.resume_after(1, start + 2s)
   expect subscription.pull(start + 2s) == :send(2, [2])
   expect subscription.pull(start + 2s) == :wait(3us)
@@ -138,4 +137,26 @@ test "a subscriber that missed a seek is told of it when it resumes" {
   expect subscription.resume_after(last_sequence, start + 1s)
   expect subscription.pull(start + 1s) == :announce_seek(7000)
   expect subscription.pull(start + 1s) == :send(last_sequence + 1, [7])
+}
+
+test "a backlog with long gaps in it is counted, and then sent, in several calls" {
+  start = Clock.monotonic()
+  var subscription = subscribe(("1 B\n".repeat(2 * max_scan - 1) + "1 A\n").repeat(3), start)
+  for _ in 0..5 { expect subscription.judge_stall(limits, start) == :undecided }
+
+  expect subscription.judge_stall(limits, start) == :warned(3)
+  expect subscription.judge_stall(limits, start) == :tolerated
+  expect subscription.pull(start) == :warn(3)
+  for sequence in 1..=3 {
+    expect subscription.pull(start) == :wait(0s)
+    expect subscription.pull(start) == :send(sequence, [sequence * 2 * max_scan - 1])
+  }
+}
+
+test "a resume that has had nothing yet looks for its first message in several calls" {
+  start = Clock.monotonic()
+  var subscription = subscribe("0 B\n".repeat(2 * max_scan) + "5000 A\n6000 A\n", start)
+  expect not subscription.resume_after(0, start + 1s)
+  expect subscription.resume_after(0, start + 1s)
+  expect subscription.pull(start + 1s) == :send(1, [2 * max_scan])
 }
