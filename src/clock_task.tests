@@ -18,3 +18,13 @@ test "subscriptions whose connections have ended don't pile up" with Calls = mai
     expect pull(connected.seat) == :send(1, [0])
   })
 }
+
+test "a resume doesn't wake other subscribers" with Calls = mailbox.new() {
+  with_clock_task(() => {
+    id = subscribe_and_leave()
+    expect not changed.watch(watch => {
+      _ = resume(id, 0)
+      watch.was_woken()
+    })
+  })
+}
