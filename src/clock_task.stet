@@ -11,8 +11,10 @@ import ./tape { Selection, Tape }
 
 pub shared port Calls = Mailbox<Request, Reply>
 
+const changed = tasks.Notify.new()
+
 // This is woken when a subscription's next step may have changed for a reason other than time.
-pub const changed = tasks.Notify.new()
+pub fn changes_to(_id: Str) -> tasks.Notify { changed }
 
 pub type Request =
   | subscribe(Selection, Speed)

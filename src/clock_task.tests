@@ -19,12 +19,36 @@ test "subscriptions whose connections have ended don't pile up" with Calls = mai
   })
 }
 
-test "a resume doesn't wake other subscribers" with Calls = mailbox.new() {
+table Doing        | wakes_it: Bool {
+  subscribing      | false
+  resuming_another | false
+  guessing_an_id   | false
+  pulling          | false
+  stalling         | false
+  commanding       | true
+  taking_it_over   | true
+}
+
+test "a subscriber is woken by a command or a takeover, and by nothing else that others do"
+    with Calls = mailbox.new() {
+  doing = each(Doing.all)
   with_clock_task(() => {
-    id = subscribe_and_leave()
-    expect not changed.watch(watch => {
-      _ = resume(id, 0)
+    bystander = subscribe(:everything, 1.0)
+    other = subscribe(:everything, 1.0)
+    was_woken = changes_to(bystander.seat.id).watch(watch => {
+      match doing {
+        :subscribing => _ = subscribe_and_leave()
+        :resuming_another => _ = resume(other.seat.id, 0)
+        :guessing_an_id => expect resume("guess", 0) fails ResumeError.unknown_subscription
+        :pulling => _ = pull(other.seat)
+        :stalling => _ = judge_stall(other.seat)
+        :commanding => control(:pause)
+        :taking_it_over => _ = resume(bystander.seat.id, 0)
+      }
+
       watch.was_woken()
     })
+
+    expect was_woken == doing.wakes_it
   })
 }

@@ -25,7 +25,8 @@ pub fn serve(edit connection: Connection, tape: Tape, holder: Holder) fails EndR
     if listener.is_draining() { fail :draining }
 
     // The watch begins before the pull, so that a command that comes just after it isn't missed.
-    is_open = clock_task.changed.watch(watch => take_step(edit connection, tape, seat, watch))
+    is_open =
+      clock_task.changes_to(seat.id).watch(watch => take_step(edit connection, tape, seat, watch))
     if not is_open { return hang_up(edit connection) }
   }
 }
@@ -62,7 +63,11 @@ fn take_step(edit connection: Connection, tape: Tape, seat: Seat, watch: tasks.W
     }
     :wait(time) => {
       // The input is only read to notice that the subscriber has left.
-      _ = connection.wait_for_input_or(clock_task.changed, time, () => watch.was_woken())
+      _ = connection.wait_for_input_or(
+        clock_task.changes_to(seat.id),
+        time,
+        () => watch.was_woken(),
+      )
       connection.skip(connection.buffered_size())
     }
   }
