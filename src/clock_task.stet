@@ -14,7 +14,7 @@ pub shared port Calls = Mailbox<Request, Reply>
 const changed = tasks.Notify.new()
 
 // This is woken when a subscription's next step may have changed for a reason other than time.
-pub fn changes_to(_id: Str) -> tasks.Notify { changed }
+pub fn changes_to(id: Str) -> tasks.Notify { changed.derive_from_text(id) }
 
 pub type Request =
   | subscribe(Selection, Speed)
@@ -47,7 +47,7 @@ fn answer(edit replay: Replay, take request: Request, now: MonotonicTime) -> Rep
       :seated(replay.subscribe(codec.hex(Random.bytes(16)), selection, speed, now))
     :resume(id, last_sequence) => {
       seat = replay.resume(id, last_sequence, now) catch e { return :refused(e) }
-      changed.wake_all()  // The connection that had it may still be open.
+      changes_to(id).wake_all()  // The connection that had it may still be open.
       :seated(seat)
     }
     :pull(seat) => :step(replay.pull(seat, now))
@@ -58,7 +58,8 @@ fn answer(edit replay: Replay, take request: Request, now: MonotonicTime) -> Rep
     }
     :control(command) => {
       replay.obey(command, now)
-      changed.wake_all()
+      for id in replay.ids() { changes_to(id).wake_all() }
+
       :done
     }
   }

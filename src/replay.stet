@@ -73,6 +73,8 @@ pub fn Replay.new(take tape: Frozen<Tape>, limits: BacklogLimits) -> Replay {
   Replay { tape, limits }
 }
 
+pub fn Replay.ids(self) -> List<Text> { @entries.keys() }
+
 // Starts a subscription. Whoever knows its id can take it over, so that has to be random.
 pub fn Replay.subscribe(
   edit self,

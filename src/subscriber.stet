@@ -18,6 +18,7 @@ pub fn serve(edit connection: Connection, tape: Tape, holder: Holder) fails EndR
   connection.write_timeout = forever
 
   seat = holder.seat
+  changes = clock_task.changes_to(seat.id)
   log_arrival(connection, seat)
   deliver(edit connection, seat, "OK {seat.id}\n")
   loop {
@@ -25,8 +26,7 @@ pub fn serve(edit connection: Connection, tape: Tape, holder: Holder) fails EndR
     if listener.is_draining() { fail :draining }
 
     // The watch begins before the pull, so that a command that comes just after it isn't missed.
-    is_open =
-      clock_task.changes_to(seat.id).watch(watch => take_step(edit connection, tape, seat, watch))
+    is_open = changes.watch(watch => take_step(edit connection, tape, seat, watch))
     if not is_open { return hang_up(edit connection) }
   }
 }
@@ -63,11 +63,8 @@ fn take_step(edit connection: Connection, tape: Tape, seat: Seat, watch: tasks.W
     }
     :wait(time) => {
       // The input is only read to notice that the subscriber has left.
-      _ = connection.wait_for_input_or(
-        clock_task.changes_to(seat.id),
-        time,
-        () => watch.was_woken(),
-      )
+      changes = clock_task.changes_to(seat.id)
+      _ = connection.wait_for_input_or(changes, time, () => watch.was_woken())
       connection.skip(connection.buffered_size())
     }
   }
