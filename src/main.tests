@@ -243,6 +243,20 @@ test "a backlog may reach the limits that README.md gives, but not pass them" {
   })
 }
 
+test "a stalled subscriber is judged every tenth of a second, however much has become due" {
+  set_time_limit(120s)
+  with_feeds(["feed"], [("feed", feed_with_backlogs([10_001, 100_001]))], () => {
+    _ = start_stalled("ann")  // This returns a tenth of a second into the replay.
+    since = checkpoint()
+    for event in ["warned", "cut off"] {
+      wait(9800ms)
+      expect not since.was_logged(event)
+      wait(200ms)
+      expect since.was_logged(event)
+    }
+  })
+}
+
 test "a subscriber that's within the limit may stop reading for a week" {
   with_feeds(["feed"], [("feed", feed_with_backlogs([1]))], () => {
     _ = start_stalled("ann")
@@ -407,5 +421,21 @@ test "a shutdown doesn't pass off its goodbye as the rest of a message" {
     send_sigterm()
     expect since.exit_codes() == [0]
     expect not send("ann", "").contains("\n")
+  })
+}
+
+test "a shutdown lets a subscriber finish its message, and doesn't wait for its backlog" {
+  with_feeds(["feed"], [("feed", feed_with_backlogs([5000]))], () => {
+    _ = start_stalled("ann")
+    wait(15s)
+    (_, heard) = tasks.all(
+      () => send_sigterm(),
+      () => {
+        _ = tasks.sleep(100ms)
+        send("ann", "")
+      },
+    )
+
+    expect heard.ends_with("x\nERROR the server is stopping\n")
   })
 }

@@ -37,9 +37,35 @@ fn check_first_lines(port: net.Port, kind: FirstLine) {
   }
 }
 
+const instrument_count = 400_000
+
+// A selection takes a bit for each instrument up to the last one that it has, and is kept for a
+// resume. When those fill the memory, newcomers are told so, and nobody else is affected.
+fn check_full_memory(port: net.Port) {
+  first_id = new_id(port)
+  for _ in 0..10_000 {
+    var client = connect(port, "SUBSCRIBE 1 S{instrument_count - 1}")
+    reply = client.read_line()
+    if reply.starts_with("OK ") { continue }
+    if reply != "ERROR the server is full" { panic("a subscriber was answered with {reply}") }
+
+    var first = connect(port, "RESUME {first_id} 0")
+    if first.read_id() != first_id or first.read_line() != "MSG 1 options 0 A" {
+      panic("the first subscriber couldn't resume")
+    }
+
+    return
+  }
+
+  panic("the memory never filled")
+}
+
 fn main() {
   io.save("feed", "0 A\n")
   with_server("feed", memory: "128M", port => {
     for kind in FirstLine.all { check_first_lines(port, kind) }
   })
+
+  io.save("options", "0 A\n" + List.filled_by(instrument_count, i => "0 S{i}\n").join(""))
+  with_server("options", memory: "128M", port => check_full_memory(port))
 }
