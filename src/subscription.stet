@@ -1,4 +1,6 @@
 // One subscriber's place in the tape, and the rules for what it's sent next.
+must only panic explicitly  // This runs in the clock task, where a panic ends the whole server.
+
 import cost
 import ./pace { Pace, Speed }
 import ./tape { Message, Selection, Tape, Timestamp }
@@ -423,9 +425,9 @@ pub fn Subscription.pull(edit self, now: MonotonicTime) -> Step {
   // A backlog is sent before any more is looked for.
   is_caught_up = @backlog == 0 and @find_due(now)
   if @backlog > 0 {
-    first_sequence = @sequence + 1
+    last_sequence = @sequence
     positions = @take_batch()
-    return if positions.is_empty() { :wait(0s) } else { :send(first_sequence, positions) }
+    return if positions.is_empty() { :wait(0s) } else { :send(last_sequence + 1, positions) }
   }
 
   @next = @due_end  // Otherwise a rare message would be late while the gap was crossed again.
@@ -511,6 +513,6 @@ fn Subscription.take_batch(edit self) -> List<Size> {
   }
 
   @backlog -= positions.size
-  @sequence += positions.size
+  @sequence = @sequence.checked_add(positions.size) else panic("nobody is sent 2^63 messages")
   positions
 }
