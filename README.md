@@ -23,14 +23,16 @@ untouched. Equal timestamps go in the order of their files on the command line, 
 lines. A folder stands for its files, in order of name.
 
 The feeds are held in memory. Ten million messages (440 MB) load in under two seconds, and take
-850 MB, or 1.2 GB while they load.
+850 MB, or 1.2 GB while they load. A subscription takes up to a bit for each instrument in the feeds,
+and 10,000 are kept for resumes, so allow another 1.25 GB for each million instruments. New
+subscribers are refused once 70% of the memory is in use.
 
 | Setting | Meaning |
 |-|-|
 | `--listen HOST:PORT` | Where subscribers and operators connect. Anyone who can reach it can subscribe. |
 | `--max-backlog N` | Cut off a subscriber that's more than N messages behind. The default is 100,000. |
 | `--warn-backlog N` | Warn one that's more than N behind. The default is a tenth of the limit. |
-| `OPERATOR_TOKENS` | `name:token` pairs, with commas between. Without it, there's no operator. |
+| `OPERATOR_TOKENS` | `name:token` pairs, with commas between. Without it, there's no operator. Make them long and random, since guesses from a private network aren't slowed. |
 
 ## Protocol
 Everything is a line of text. A client's first line is one of these:
@@ -72,11 +74,14 @@ and an instrument from a line are only tested.
 - No message is picked before the subscriber's clock reaches its timestamp. That clock starts at the
   first timestamp, runs at the speed, stands still in a pause, and jumps ahead only in a seek.
 - It's never told to wait past the time when its next message is due.
-- When it's judged, it's warned or cut off just if its backlog is over the limit for that. It's
-  warned before it's cut off, and not again until it has caught up or reconnected. When it's cut
-  off, it's given the number of the last message that was picked for it.
-- After a reconnect, each number since the latest seek still stands for the same message, and no
-  backlog or warning is left over.
+- When it's judged, it's warned or cut off just if the backlog that has been counted is over the
+  limit for that, and it's let off only once all of it has been. It's warned before it's cut off, and
+  not again until it has caught up or reconnected. When it's cut off, it's given the number of the
+  last message that was picked for it.
+- After a reconnect, nothing is picked or judged until its place has been found. Each number since
+  the latest seek still stands for the same message, and no backlog or warning is left over.
+- One turn of picking, judging or finding its place takes at most a fixed number of steps, however
+  long the feeds are, and a turn that doesn't finish gets closer.
 
 **Proved of all the subscriptions together:**
 - A command applies to every one, connected or not. A pause lasts until `RESUME`, and also holds
@@ -93,13 +98,14 @@ limits as given.
 
 **Only tested:** reading the options and their defaults, parsing what clients send, carrying each
 request to the rules and waking subscribers after it, noticing a full socket or a connection's end,
-writing the lines, the time limits on connections, a full server, a shutdown, and keeping ids and
-tokens out of the log and of refusals. The tests compare a subscription with a plain model, script
-clients on a simulated network, and run a million messages and 500 subscribers through the built
-server.
+writing the lines, that `END` comes, ignoring a subscriber's later input, the time limits on
+connections, what a connection keeps in memory, a full server or memory, a shutdown, and keeping ids
+and tokens out of the log and of refusals. The tests compare a subscription with a plain model, script
+clients on a simulated network, and run a million messages, 500 subscribers, the longest first lines
+and a crowd of resumes through the built server.
 
-**Neither:** how late a message or a command is when the machine is overloaded, and turning
-subscribers away when memory is short.
+**Neither:** how late a message is when the machine is overloaded, and how long a new client then
+waits to be let in.
 
 ## The code
 | In src/ | Job |

@@ -85,7 +85,7 @@ fn message_lines(tape: Tape, first_sequence: Int, positions: [Size]) -> List<u8>
 }
 
 // Sends whole lines. A subscriber is only judged while its socket is full, so it isn't blamed for a
-// burst that it reads as fast as it's sent, or for a backlog that's the server's own fault.
+// burst that it reads as fast as it's sent.
 fn deliver(edit connection: Connection, seat: Seat, lines: [u8]) fails EndReason {
   :sent(count) = Net.write_some(connection.socket, lines) else fail :aborted
   if count == lines.size { return }
