@@ -80,8 +80,9 @@ and an instrument from a line are only tested.
   last message that was picked for it.
 - After a reconnect, nothing is picked or judged until its place has been found. Each number since
   the latest seek still stands for the same message, and no backlog or warning is left over.
-- One turn of picking, judging or finding its place takes at most a fixed number of steps, however
-  long the feeds are, and a turn that doesn't finish gets closer.
+- In one turn of picking, judging or finding its place, each search moves it at most 4,096 messages,
+  and a turn that doesn't finish gets closer. That this keeps others from waiting is only tested, for
+  resumes.
 
 **Proved of all the subscriptions together:**
 - A command applies to every one, connected or not. A pause lasts until `RESUME`, and also holds

@@ -1,17 +1,13 @@
 // One subscriber's place in the tape, and the rules for what it's sent next.
 must only panic explicitly  // This runs in the clock task, where a panic ends the whole server.
 
-import cost
 import ./pace { Pace, Speed }
 import ./tape { Message, Selection, Tape, Timestamp }
 
 const batch_size = 32 << 10  // A batch ends with the message that takes it to this many bytes.
 
-// All subscribers share one task, so no call for one of them may do more work than this, however
-// long the tape is. A step is roughly one turn of a loop.
-const max_steps = 50_000
-
-// So a search of the tape stops after this many messages, and a later call carries on from there.
+// All subscribers share one task, so no call for one of them may do work that grows with the tape.
+// Every search stops after this many messages, and a later call carries on from there.
 const max_scan = 4096
 
 // The selected messages from `origin` to `next` have been sent. Those from there to `due_end` are
@@ -236,8 +232,11 @@ pub spec fn Subscription.has_resumed(
 // one that was sent. Returns false if it isn't there yet, and has to be called again.
 pub fn Subscription.resume_after(edit self, last_sequence: Size, now: MonotonicTime) -> Bool {
   proved require last_sequence <= @sequence
-  claim cost.steps() <= max_steps
   claim @has_resumed(old self, last_sequence, is_done: result, now)
+
+  // It searches only so far, from where it was or from where the latest seek landed.
+  claim old @next - max_scan <= @next <= old @next + max_scan
+    or (last_sequence <= old @origin_sequence and @next <= @origin + max_scan)
 
   // Each call gets closer: first back to the number, and then on to the next message.
   claim if not result {
@@ -292,7 +291,7 @@ pub fn Subscription.resume_after(edit self, last_sequence: Size, now: MonotonicT
 
 // Judges a subscriber whose socket is full, by as much of its backlog as has been counted.
 pub fn Subscription.judge_stall(edit self, limits: BacklogLimits, now: MonotonicTime) -> Verdict {
-  claim cost.steps() <= max_steps
+  claim @due_end <= old @due_end + max_scan
   claim (@standing is :cut_off) == (old @standing is :cut_off or @backlog > limits.max)
 
   // Nobody is cut off without a warning.
@@ -346,7 +345,9 @@ pub fn Subscription.judge_stall(edit self, limits: BacklogLimits, now: Monotonic
 
 // Returns the next step, and counts it as done.
 pub fn Subscription.pull(edit self, now: MonotonicTime) -> Step {
-  claim cost.steps() <= max_steps
+  // It searches only so far, both for what's due and for what to send.
+  claim @due_end <= old @due_end + max_scan
+  claim if old @backlog > 0 or result is :send(_, _) { @next <= old @next + max_scan }
 
   // It sends all the selected messages that it passes, in the tape's order, with the next numbers.
   claim match result {
@@ -445,7 +446,7 @@ pub fn Subscription.pull(edit self, now: MonotonicTime) -> Step {
 // Adds messages that have become due to the backlog. Returns true if there are no more, which
 // leaves `due_end` at a selected message that isn't due, or at the end of the tape.
 fn Subscription.find_due(edit self, now: MonotonicTime) -> Bool {
-  claim cost.steps() <= 2 * max_scan
+  claim @due_end <= old @due_end + max_scan
   claim identical(self, Subscription {
     ..old self,
     pace: @pace,
@@ -481,7 +482,7 @@ fn Subscription.find_due(edit self, now: MonotonicTime) -> Bool {
 
 // Removes the oldest messages from the backlog, and returns their positions in the tape.
 fn Subscription.take_batch(edit self) -> List<Size> {
-  claim cost.steps() <= 8 * max_scan
+  claim @next <= old @next + max_scan
   claim result == @selected_between(old @next, @next) and @next >= old @next
   claim @sequence == old @sequence + result.size
   claim if old @backlog > 0 { @next > old @next }

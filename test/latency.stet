@@ -9,19 +9,19 @@ fn read_to_end(edit clients: List<Client>) {
   }
 }
 
-// Each resume goes back over the whole day. An operator that speaks just after them has to be
+// Each resume has to search the whole day. An operator that speaks just after them has to be
 // answered long before they're done, however fast this machine is.
-fn check_resumes(port: net.Port) {
+fn check_resumes(port: net.Port, instrument: Str, last_sequence: Int) {
   var operator = connect(port, "OPERATOR {token}")
   _ = operator.read_line()
-  var crowd = List.filled_by(100, _ => connect(port, "SUBSCRIBE 1 RARE"))
+  var crowd = List.filled_by(100, _ => connect(port, "SUBSCRIBE 1 {instrument}"))
   var ids = List<Text>()
   for edit client in crowd { ids.push(client.read_id()) }
 
   read_to_end(edit crowd)
 
   start = Clock.monotonic()
-  crowd = ids.map(id => connect(port, "RESUME {id} 1"))
+  crowd = ids.map(id => connect(port, "RESUME {id} {last_sequence}"))
   for _ in 0..10 { operator.command("RESUME") }
 
   answered_after = Clock.monotonic() - start
@@ -33,6 +33,9 @@ fn check_resumes(port: net.Port) {
 }
 
 fn main() {
-  io.save("feed", "0 RARE\n".repeat(2) + "0 A\n".repeat(2_000_000) + "0 RARE\n")
-  with_server("feed", memory: "1G", port => check_resumes(port))
+  io.save("feed", "0 RARE\n".repeat(2) + "0 A\n".repeat(2_000_000) + "0 RARE\n0 LAST\n")
+  with_server("feed", memory: "1G", port => {
+    check_resumes(port, "RARE", 1)  // This searches backward, and the next one forward.
+    check_resumes(port, "LAST", 0)
+  })
 }
