@@ -1,69 +1,90 @@
 # Notes
 
 ## Open questions
-- **When does "the replay" start?** Subscribers pick their own speeds, so they can't share a clock.
-  Each one's replay starts when it subscribes, at the first timestamp of all the feeds. To start
-  several together, the operator pauses, lets them subscribe, seeks if need be, and resumes.
-- **Whose speed wins?** The operator's replaces that of every subscription that exists. One that's
-  made later has the speed that it asks for, and isn't affected by an earlier seek either.
-- **What does a seek do to "never early" and "timestamp order"?** Both start again from the time that
-  was sought. The subscriber is told, and its sequence numbers carry on.
-- **Should a file whose timestamps go backward be refused?** It's accepted, and its messages are sent
-  in timestamp order like any others.
-- **Should strangers be able to shut others out?** Anyone who can connect can subscribe. So one client
-  can take every slot, and then no operator can connect. It can also subscribe and leave 10,000
-  times, which takes a second, and then nobody who was away can resume. The alternatives are tokens
-  or quotas for subscribers, and a port of its own for the operator.
-- **When memory is short, who gives way?** Newcomers do. Subscriptions that were left never expire, so
-  if those are what fills it, every `SUBSCRIBE` is refused until a restart. README.md says how much to
-  allow. The alternative is to forget them sooner, and refuse some resumes.
-- **Should what the system has buffered count as backlog?** It doesn't, so a subscriber can be some
-  hundreds of KB (about 9,000 short messages) behind before any is counted, however low the limits
-  are. Counting it exactly would need subscribers to acknowledge what they've read.
-- **Should a backlog count if the server caused it?** It does. If the server is held up for long
-  enough that more than the limit becomes due, a subscriber that was keeping up can be cut off. The
-  alternative is to stop the replay's clocks while the server is behind.
+None.
 
 ## Rules that must always hold
 1. I get my messages in timestamp order. Equal timestamps come in the order of their files on the
    command line, and then in their order within the file.
-2. I never get a message before the start of my replay, plus its offset from the first timestamp
-   divided by the speed, plus the pauses.
+2. After `SUBSCRIBE`, I never get a message before the start of my replay, plus its offset from the
+   first timestamp divided by the speed, plus the pauses.
 3. I get every message of my instruments once, however the operator pauses, resumes or changes speed.
+   If I asked for a window, that's every one in it.
 4. My sequence numbers rise by exactly one for each message.
 5. If I can't keep up, I'm warned. I'm cut off only if my backlog passes the limit, and then I'm told
    the last sequence number that I was sent.
 6. When I reconnect with the last number that I got, I carry on with the very next message.
 7. Only an operator can pause, resume, change speed or seek.
+8. My window has exactly the messages that a whole replay has between those times, in the same order.
+   No command or reconnect gets me one from outside it.
+9. However slowly I read, my warm-up never gets me warned or cut off, and uses up none of my
+   rehearsal's time. The warm-up is over when the server begins to write `LIVE`.
+10. After `LIVE`, no message comes before its offset from that line's timestamp, divided by the speed,
+    with pauses added.
 
 ## Other rules
+### Windows
+- A window's times may lie outside the recorded day. Unless FROM ≤ START ≤ UNTIL, it's a bad request,
+  whatever its instruments. Its speed, instruments and refusals are otherwise those of `SUBSCRIBE`.
+- A warm-up's messages are all due at once, and are never backlog. A long one holds up nobody else.
+- `LIVE` follows every warm-up, even an empty one, and `END` never comes before it. It gives START, or
+  the first timestamp of all the feeds if that's later. The clock stands at that time until the server
+  begins to write the line, and doesn't wait for the subscriber to read it.
+- A subscriber that's sent `LIVE` has caught up, so it's warned afresh if it falls behind.
+- A pause holds a window's clock, but not its warm-up or `LIVE`. The operator's speed replaces the
+  window's, even during the warm-up.
+- A seek never widens a window. Its time is moved up to FROM or to the first timestamp, if either is
+  later, and `SEEK` gives the result, even if that's past UNTIL. Then come any warm-up from that time
+  on, `LIVE` with the later of that time and START, and the rest. `SEEK 0` repeats the whole window.
+- A resume keeps the window. Unless its number is that of a message past both the warm-up and the
+  latest seek, it gets what's left of the warm-up and then `LIVE` again, and its clock waits for that.
+
+### Every subscription
+- Each subscriber has its own clock. After `SUBSCRIBE` it starts at once, at the first timestamp of all
+  the feeds. To start several together, the operator pauses, lets them subscribe, seeks if need be,
+  and resumes.
+- The operator's speed replaces that of every subscription that exists. One that's made later has the
+  speed that it asks for, and isn't affected by an earlier seek either.
+- After a seek, "never early" and "timestamp order" both start again from the time that was sought.
+  The subscriber is told, and its sequence numbers carry on.
 - A subscriber's backlog is its messages that are due and that the server hasn't begun to write. The
   batch that it's writing (about 32 KB of recorded lines) doesn't count, nor does what the system has
-  buffered, and `SLOW` and `CUT` arrive behind those.
+  buffered, and `SLOW` and `CUT` arrive behind those. So a subscriber can be some hundreds of KB (about
+  9,000 short messages) behind before any is counted, however low the limits are.
+- A backlog counts even if the server caused it. If the server is held up for long enough that more
+  than the limit becomes due, a subscriber that was keeping up can be cut off.
 - A backlog is only judged while the subscriber's socket is full, at once and then every tenth of a
   second. Within the limit, a subscriber may stop reading for as long as it likes.
 - A subscriber is warned once, and again only after it has caught up.
 - One that's cut off or taken over has ten minutes to read each of its last writes, and ten more to
   close the connection, and is then dropped. It can still resume.
+- A pause lasts until `RESUME`, through any `SPEED` or `SEEK`, and outlasts the operator's connection.
 - A pause stops more messages from becoming due. A backlog from before it is still sent.
 - A seek skips any backlog. A seek to before the first timestamp goes to the first timestamp.
 - A subscription can be resumed however its connection ended, even if that's still open, in which
   case the old connection is closed. The number can be any up to the latest one that was sent.
   After a resume, the messages beyond its number count as not yet sent.
-- On a resume, a clock that has passed the next message is turned back to it, so the subscriber
-  starts without its old backlog.
+- On a resume that isn't sent `LIVE`, a clock that has passed the next message is turned back to it, so
+  the subscriber starts without its old backlog.
 - Commands also apply to subscriptions that are waiting to be resumed. A resume from at or before the
   latest seek starts with that `SEEK`, and numbers what follows from the number that was given.
 - The 10,000 subscriptions that were left most recently can be resumed. None survives a restart.
-- A subscriber that closes its sending side has left, once it has been sent what's due. Anything
-  that it sends after its first line is ignored.
+- A subscriber that closes its sending side has left, once it has been sent what's due, which includes
+  a whole warm-up and its `LIVE`. Anything that it sends after its first line is ignored.
+
+### The server and its feeds
+- The server is for a trusted network. Anyone who can connect can subscribe, with no token or quota.
+  So one client can take every slot, and then no operator can connect. It can also subscribe and leave
+  10,000 times, and then nobody who was away can resume.
+- When memory is short, newcomers give way. Subscriptions that were left never expire, so if those are
+  what fills it, every `SUBSCRIBE` and `WINDOW` is refused until a restart.
 - An instrument that's in no feed is refused, unless `*` is asked for too.
 - A first line may have 1 MiB and has to come whole within a minute. An operator's later lines may
   have 256 bytes, and it may be quiet for as long as it likes.
-- A pause lasts until `RESUME`, through any `SPEED` or `SEEK`, and outlasts the operator's connection.
 - A full server turns newcomers away, and drops no subscriber or operator to make room.
 - In a folder, hidden files and subfolders are skipped. A feed is named by its file's name,
   percent-encoded, so files in different folders can share a name. A file that's given twice is
   replayed twice. The server doesn't start if a link in a folder leads out of it.
+- A file whose timestamps go backward is accepted, and its messages are sent in timestamp order.
 - Blank lines in a feed are skipped, and a line may end with CR LF. The server doesn't start if any
   other line is malformed, or if there are no messages at all.
