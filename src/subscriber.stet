@@ -61,6 +61,8 @@ fn take_step(edit connection: Connection, tape: Tape, seat: Seat, watch: tasks.W
       deliver(edit connection, seat, "CUT {last_sequence}\n")
       return false
     }
+    // The search for what's due isn't over, so a subscriber that has stopped sending hasn't left.
+    :wait(time) if time == 0s => {}
     :wait(time) => {
       // The input is only read to notice that the subscriber has left.
       changes = clock_task.changes_to(seat.id)

@@ -294,6 +294,13 @@ test "a subscriber that closes its sending side has left, whatever it sent befor
   expect timeline(run(day, [ann]), "ann") == ["100 OK", "100 MSG 1 feed0 0 A", "300 (ended)"]
 }
 
+test "a subscriber that closes its sending side is sent what's due, however long the search for it" {
+  var ann = subscriber("ann", 100, "1 A")
+  ann.steps.push(Step { action: :shutdown })
+  heard = run("0 B\n".repeat(20_000) + "0 A\n1000000000 A\n", [ann])
+  expect timeline(heard, "ann") == ["100 OK", "100 MSG 1 feed0 0 A", "100 (ended)"]
+}
+
 // A subscriber that checks each message, and reconnects whenever its connection ends.
 type Harness { id: Text = "", sequence: Int = 0, cut_count: Int = 0, has_ended: Bool = false }
 
