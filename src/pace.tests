@@ -25,6 +25,27 @@ test "a paused clock holds back the message that it stands on" {
   expect pace.is_due(499) and not pace.is_due(500)
 }
 
+test "a held clock stands until it's released, whatever happens to a pause or the speed" {
+  start = Clock.monotonic()
+  var pace = Pace(500, start, speed_of("1"), each(true, false))
+  pace.hold_at(700, start + 1s)
+  pace.set_paused(false, start + 2s)
+  pace.set_speed(speed_of("2"), start + 3s)
+  expect pace.is_due(699) and not pace.is_due(700) and pace.time_until(700) == forever
+
+  pace.release(start + 4s)
+  expect pace.is_due(700) and pace.time_until(2700) == 1us
+}
+
+test "releasing a clock doesn't end a pause" {
+  start = Clock.monotonic()
+  var pace = Pace(500, start, speed_of("1"), true)
+  pace.hold_at(700, start)
+  pace.release(start + 1s)
+  pace.advance(start + 2s)
+  expect pace.reading == 700 and not pace.is_due(700)
+}
+
 test "the top speed can run for years" {
   start = Clock.monotonic()
   var pace = Pace(1 << 62, start, speed_of("1000000"), false)
