@@ -88,7 +88,7 @@ fn read_all(edit subscription: Subscription, now: MonotonicTime) -> List<Numbere
           messages.push(Numbered { sequence: first_sequence + i, position })
         }
       }
-      :announce_seek(_) | :warn(_) => {}
+      :announce_seek(_) | :announce_live(_) | :warn(_) => {}
       :wait(time) if time == 0s => {}
       :wait(_) | :announce_end(_) | :cut_off(_) => return messages
     }

@@ -55,6 +55,7 @@ fn take_step(edit connection: Connection, tape: Tape, seat: Seat, watch: tasks.W
     :send(first_sequence, positions) =>
       deliver(edit connection, seat, message_lines(tape, first_sequence, positions))
     :announce_seek(time) => deliver(edit connection, seat, "SEEK {time}\n")
+    :announce_live(time) => deliver(edit connection, seat, "LIVE {time}\n")
     :announce_end(last_sequence) => deliver(edit connection, seat, "END {last_sequence}\n")
     :warn(backlog) => deliver(edit connection, seat, "SLOW {backlog}\n")
     :cut_off(last_sequence) => {

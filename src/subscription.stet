@@ -3,6 +3,7 @@ must only panic explicitly  // This runs in the clock task, where a panic ends t
 
 import ./pace { Pace, Speed }
 import ./tape { Message, Selection, Tape, Timestamp }
+import ./window { Window }
 
 const batch_size = 32 << 10  // A batch ends with the message that takes it to this many bytes.
 
@@ -11,14 +12,17 @@ const batch_size = 32 << 10  // A batch ends with the message that takes it to t
 const max_scan = 4096
 
 // The selected messages from `origin` to `next` have been sent. Those from there to `due_end` are
-// the backlog, and the rest aren't known to be due.
+// the backlog, and the rest aren't known to be due. A warm-up passes through the backlog a part at
+// a time, but is never judged.
 pub type Subscription {
   tape: Frozen<Tape>,
   selection: Selection,
+  window: Window? = none,  // Without one, it has the whole day.
   pace: Pace,
-  origin: Size = 0,  // Where the latest seek landed.
+  origin: Size = 0,  // Where it began, or where the latest seek landed.
   next: Size = 0,
   due_end: Size = 0,
+  end: Size,                       // Where the window or the day ends.
   backlog: Size = 0,               // How many messages are due and haven't been sent.
   pub readonly sequence: Int = 0,  // The number of the last message that was sent.
   origin_sequence: Int = 0,        // The number of the last one before that seek.
@@ -27,8 +31,10 @@ pub type Subscription {
   unannounced_warning: Size? = none,
   unannounced_seek: Timestamp? = none,
   was_told_of_end: Bool = false,
+  is_warming_up: Bool = false,  // Whether `LIVE` is still to come.
+  live_time: Timestamp = 0,     // The time that it gives.
 }
-  claim @origin <= @next <= @due_end <= @tape.messages.size
+  claim @origin <= @next <= @due_end <= @end <= @tape.messages.size
 
   // Each selected message has the number after that of the one before it.
   claim @origin_sequence >= 0
@@ -90,6 +96,7 @@ pub type Verdict =
 pub type Step =
   | send(first_sequence: Int, positions: List<Size>)
   | announce_seek(Timestamp)
+  | announce_live(Timestamp)
   | announce_end(last_sequence: Int)
   | warn(backlog: Size)
   | cut_off(last_sequence: Int)
@@ -123,11 +130,30 @@ pub fn Subscription.new(
   speed: Speed,
   is_paused: Bool,
   now: MonotonicTime,
+  window: Window? = none,
 ) -> Subscription {
   claim result.is_new(old tape, old selection, speed, now) and result.is_paused() == is_paused
 
-  pace = Pace(tape.first_time(), now, speed, is_paused)
-  Subscription { tape, selection, pace }
+  var pace = Pace(tape.first_time(), now, speed, is_paused)
+  part = window else return Subscription { end: tape.messages.size, tape, selection, pace }
+
+  // While the clock stands at this time, all of the warm-up is due and nothing else is.
+  live_time = max(part.start, tape.first_time())
+  pace.hold_at(live_time, now)
+  origin = tape.position_of(part.from)
+  end = tape.position_of(part.until)
+  Subscription {
+    tape,
+    selection,
+    window,
+    pace,
+    origin,
+    next: origin,
+    due_end: origin,
+    end,
+    is_warming_up: true,
+    live_time,
+  }
 }
 
 pub spec fn Subscription.is_paused(self) -> Bool { @pace.is_paused }
@@ -182,9 +208,17 @@ pub fn Subscription.obey(edit self, control: Control, now: MonotonicTime) {
 
 fn Subscription.seek(edit self, time: Timestamp, now: MonotonicTime) {
   // Otherwise `SEEK 0` would wait out all the years from the epoch to the recorded day.
-  start = max(time, @tape.first_time())
-  @pace.jump_to(start, now)
-  @origin = @tape.position_of(start)
+  var start = max(time, @tape.first_time())
+  if @window is some(window) {
+    start = max(start, window.from)
+    @is_warming_up = true
+    @live_time = max(start, window.start)
+    @pace.hold_at(@live_time, now)
+  } else {
+    @pace.jump_to(start, now)
+  }
+
+  @origin = min(@tape.position_of(start), @end)
   @origin_sequence = @sequence
   @next = @origin
   @due_end = @origin
@@ -271,7 +305,7 @@ pub fn Subscription.resume_after(edit self, last_sequence: Size, now: MonotonicT
   }
 
   if @sequence == last_sequence {
-    limit = min(@next + max_scan, @tape.messages.size)
+    limit = min(@next + max_scan, @end)
     while @next < limit and not @selection.has(@tape.messages[@next]) { @next += 1 }
   }
 
@@ -281,7 +315,8 @@ pub fn Subscription.resume_after(edit self, last_sequence: Size, now: MonotonicT
   @unannounced_warning = none
   @was_told_of_end = false
   if @sequence > last_sequence { return false }
-  upcoming = @tape.messages.get(@next) else return true
+  if @next == @end { return true }
+  upcoming = @tape.messages[@next]
   if not @selection.has(upcoming) { return false }
 
   // Its clock waits for it, or it would come back to the same backlog that got it cut off.
@@ -328,6 +363,7 @@ pub fn Subscription.judge_stall(edit self, limits: BacklogLimits, now: Monotonic
   claim @pace.reading_at(now) == (old @pace).reading_at(now) and @pace.runs_like(old @pace, now)
 
   if @standing is :cut_off { return :already_over }
+  if @is_warming_up { return :tolerated }
   is_counted = @find_due(now)
   is_first_offense = @standing is :keeping_up and @backlog > limits.warn
   if is_first_offense {
@@ -434,8 +470,13 @@ pub fn Subscription.pull(edit self, now: MonotonicTime) -> Step {
   @next = @due_end  // Otherwise a rare message would be late while the gap was crossed again.
   if not is_caught_up { return :wait(0s) }
   @standing = :keeping_up  // It has caught up, so it will be warned again if it falls behind.
-  if @tape.messages.get(@due_end) is some(upcoming) {
-    return :wait(@pace.time_until(upcoming.time))
+  if @is_warming_up {
+    @is_warming_up = false
+    return :announce_live(@live_time)
+  }
+
+  if @due_end < @end {
+    return :wait(@pace.time_until(@tape.messages[@due_end].time))
   }
 
   if @was_told_of_end { return :wait(forever) }
@@ -444,7 +485,7 @@ pub fn Subscription.pull(edit self, now: MonotonicTime) -> Step {
 }
 
 // Adds messages that have become due to the backlog. Returns true if there are no more, which
-// leaves `due_end` at a selected message that isn't due, or at the end of the tape.
+// leaves `due_end` at a selected message that isn't due, or at `end`.
 fn Subscription.find_due(edit self, now: MonotonicTime) -> Bool {
   claim @due_end <= old @due_end + max_scan
   claim identical(self, Subscription {
@@ -465,8 +506,10 @@ fn Subscription.find_due(edit self, now: MonotonicTime) -> Bool {
     old @due_end < @due_end < @tape.messages.size
   }
 
-  @pace.advance(now)
-  limit = min(@due_end + max_scan, @tape.messages.size)
+  // The clock starts in the call after the one that picked `LIVE`, since only by then has the
+  // connection begun to write that line. On a busy server, it may have had to wait for its turn.
+  if @is_warming_up { @pace.advance(now) } else { @pace.release(now) }
+  limit = min(@due_end + max_scan, @end)
   while @due_end < limit {
     message = @tape.messages[@due_end]
     if @selection.has(message) {
@@ -477,7 +520,7 @@ fn Subscription.find_due(edit self, now: MonotonicTime) -> Bool {
     @due_end += 1
   }
 
-  @due_end == @tape.messages.size
+  @due_end == @end
 }
 
 // Removes the oldest messages from the backlog, and returns their positions in the tape.

@@ -160,3 +160,77 @@ test "a resume that has had nothing yet looks for its first message in several c
   expect subscription.resume_after(0, start + 1s)
   expect subscription.pull(start + 1s) == :send(1, [2 * max_scan])
 }
+
+// Asks for a window of instrument A, at real-time speed.
+fn rehearse(feed: Str, window: Window, now: MonotonicTime) -> Subscription {
+  tape = Frozen.of(tape_of([feed]))
+  Subscription(tape, tape.select(["A"]), 1.0, false, now, window)
+}
+
+// Of a steady feed, this has messages 1 and 2 as its warm-up, and then 3 to 7.
+const middle = Window { from: 1000, start: 3000, until: 8000 }
+
+test "a window's clock stands until the call after the one that picks LIVE" {
+  start = Clock.monotonic()
+  var subscription = rehearse(steady_feed(9), middle, start)
+  expect subscription.pull(start + 1s) == :send(1, [1, 2])
+  expect subscription.pull(start + 2s) == :announce_live(3000)
+  expect subscription.pull(start + 3s) == :send(3, [3])
+  expect subscription.pull(start + 3s) == :wait(1us)
+  expect subscription.pull(start + 4s) == :send(4, [4, 5, 6, 7])
+  expect subscription.pull(start + 4s) == :announce_end(7)
+}
+
+test "a warm-up is never judged, and a stall in writing LIVE starts the clock" {
+  start = Clock.monotonic()
+  feed = "1000 A\n".repeat(2 * max_scan) + "3000 A\n4000 A\n5000 A\n6000 A\n7000 A\n"
+  var subscription = rehearse(feed, middle, start)
+  for _ in 0..2 {
+    expect subscription.judge_stall(limits, start + 1s) == :tolerated
+    expect subscription.pull(start + 1s) is :send(_, _)
+  }
+
+  expect subscription.pull(start + 2s) == :announce_live(3000)
+  expect subscription.judge_stall(limits, start + 3s) == :tolerated
+  expect subscription.judge_stall(limits, start + 3s + 2us) == :warned(3)
+  expect subscription.judge_stall(limits, start + 3s + 4us) == :cut_off(5)
+}
+
+test "a window may lie outside the recorded day" {
+  start = Clock.monotonic()
+  last = Int.max_value()
+  (window, live_time) = each(
+    (Window { from: 0, start: 0, until: 0 }, 5000),
+    (Window { from: 0, start: 10, until: 5000 }, 5000),
+    (Window { from: 5001, start: 9000, until: last }, 9000),
+    (Window { from: last, start: last, until: last }, last),
+  )
+  var subscription = rehearse("5000 A\n{last} A\n", window, start)
+  expect subscription.pull(start) == :announce_live(live_time)
+  expect subscription.pull(start) == :announce_end(0)
+}
+
+test "a seek past a window's end is announced as it is, and brings no message" {
+  start = Clock.monotonic()
+  var subscription = rehearse(steady_feed(12), middle, start)
+  subscription.obey(:seek(10_000), start)
+  expect subscription.pull(start) == :announce_seek(10_000)
+  expect subscription.pull(start) == :announce_live(10_000)
+  expect subscription.pull(start + 1s) == :announce_end(0)
+}
+
+test "a slow subscriber that's sent back to its warm-up is warned afresh after LIVE" {
+  start = Clock.monotonic()
+  var subscription = rehearse(steady_feed(9), middle, start)
+  for round in 0..2 {
+    now = start + 1s * round
+    expect subscription.pull(now) == :send(2 * round + 1, [1, 2])
+    expect subscription.pull(now) == :announce_live(3000)
+    expect subscription.judge_stall(limits, now) == :tolerated
+    expect subscription.judge_stall(limits, now + 2us) == :warned(3)
+    subscription.obey(:seek(0), now + 2us)
+    expect subscription.judge_stall(limits, now + 1s) == :tolerated
+    expect subscription.pull(now + 1s) == :warn(3)
+    expect subscription.pull(now + 1s) == :announce_seek(1000)
+  }
+}
