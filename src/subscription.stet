@@ -33,6 +33,7 @@ pub type Subscription {
   was_told_of_end: Bool = false,
   is_warming_up: Bool = false,  // Whether `LIVE` is still to come.
   live_time: Timestamp = 0,     // The time that it gives.
+  live_sequence: Int = 0,       // Once it has been sent, the number of the last message before it.
 }
   claim @origin <= @next <= @due_end <= @end <= @tape.messages.size
 
@@ -294,6 +295,12 @@ pub fn Subscription.resume_after(edit self, last_sequence: Size, now: MonotonicT
     @unannounced_seek = @last_seek
   }
 
+  // Unless it has had a message since `LIVE`, it may have missed that line too.
+  if @window is not none and last_sequence <= @live_sequence {
+    @is_warming_up = true
+    @pace.hold_at(@live_time, now)
+  }
+
   earliest = @next - max_scan
   while @sequence > last_sequence and @next > earliest {
     invariant if old @sequence == last_sequence {
@@ -320,7 +327,7 @@ pub fn Subscription.resume_after(edit self, last_sequence: Size, now: MonotonicT
   if not @selection.has(upcoming) { return false }
 
   // Its clock waits for it, or it would come back to the same backlog that got it cut off.
-  @pace.hold_back_to(upcoming.time, now)
+  if not @is_warming_up { @pace.hold_back_to(upcoming.time, now) }
   true
 }
 
@@ -472,6 +479,7 @@ pub fn Subscription.pull(edit self, now: MonotonicTime) -> Step {
   @standing = :keeping_up  // It has caught up, so it will be warned again if it falls behind.
   if @is_warming_up {
     @is_warming_up = false
+    @live_sequence = @sequence
     return :announce_live(@live_time)
   }
 

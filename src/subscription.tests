@@ -234,3 +234,54 @@ test "a slow subscriber that's sent back to its warm-up is warned afresh after L
     expect subscription.pull(now + 1s) == :announce_seek(1000)
   }
 }
+
+// Returns a subscription that has been sent all of the middle of a steady feed.
+fn after_rehearsal(start: MonotonicTime) -> Subscription {
+  var subscription = rehearse(steady_feed(9), middle, start)
+  expect subscription.pull(start) == :send(1, [1, 2])
+  expect subscription.pull(start) == :announce_live(3000)
+  expect subscription.pull(start) == :send(3, [3])
+  expect subscription.pull(start + 1s) == :send(4, [4, 5, 6, 7])
+  expect subscription.pull(start + 1s) == :announce_end(7)
+  subscription
+}
+
+test "a resume from the warm-up gets the rest of it, and its clock waits for LIVE again" {
+  start = Clock.monotonic()
+  var subscription = after_rehearsal(start)
+  last = each(0..=2)
+  rest: List<Size> = if last == 0 { [1, 2] } else { [2] }
+  expect subscription.resume_after(last, start + 2s)
+  expect subscription.judge_stall(limits, start + 3s) == :tolerated
+  if last < 2 {
+    expect subscription.pull(start + 3s) == :send(last + 1, rest)
+  }
+
+  expect subscription.pull(start + 4s) == :announce_live(3000)
+  expect subscription.pull(start + 5s) == :send(3, [3])
+  expect subscription.pull(start + 5s) == :wait(1us)
+}
+
+test "a resume from past the warm-up isn't sent LIVE, and stays in its window" {
+  start = Clock.monotonic()
+  var subscription = after_rehearsal(start)
+  last = each(3..=7)
+  expect subscription.resume_after(last, start + 2s)
+  for at in last + 1..=7 {
+    expect subscription.pull(start + 2s + 1us * (at - last - 1)) == :send(at, [at])
+  }
+
+  expect subscription.pull(start + 3s) == :announce_end(7)
+}
+
+test "a resume from before a seek gets that seek and its LIVE, even if it was past the warm-up" {
+  start = Clock.monotonic()
+  var subscription = after_rehearsal(start)
+  subscription.obey(:seek(5000), start + 2s)
+  for last in [7, 7, 4, 0] {
+    expect subscription.resume_after(last, start + 3s)
+    expect subscription.pull(start + 3s) == :announce_seek(5000)
+    expect subscription.pull(start + 3s) == :announce_live(5000)
+    expect subscription.pull(start + 3s) == :send(last + 1, [5])
+  }
+}
