@@ -8,6 +8,7 @@ import ./pace { Speed }
 import ./replay { Replay, ResumeError, Seat }
 import ./subscription { BacklogLimits, Control, Step, Verdict }
 import ./tape { Selection, Tape }
+import ./window { Window }
 
 pub shared port Calls = Mailbox<Request, Reply>
 
@@ -17,7 +18,7 @@ const changed = tasks.Notify.new()
 pub fn changes_to(id: Str) -> tasks.Notify { changed.derive_from_text(id) }
 
 pub type Request =
-  | subscribe(Selection, Speed)
+  | subscribe(Selection, Speed, Window?)
   | resume(id: Text, last_sequence: Size)
   | pull(Seat)
   | judge_stall(Seat)
@@ -34,7 +35,7 @@ pub fn run(tape: Frozen<Tape>, limits: BacklogLimits) {
 
 fn answer(edit replay: Replay, take request: Request, now: MonotonicTime) -> Reply {
   // Nobody can guess an id, since it's 16 random bytes that were drawn for it.
-  claim before Replay.subscribe(_, id, _, _, _) {
+  claim before Replay.subscribe(_, id, _, _, _, _) {
     any Random.bytes(_) returned bytes { bytes.size >= 16 and id == codec.hex(bytes) }
   }
 
@@ -43,8 +44,8 @@ fn answer(edit replay: Replay, take request: Request, now: MonotonicTime) -> Rep
   claim if old request is :control(_) { Replay.obey called }
 
   match take request {
-    :subscribe(selection, speed) =>
-      :seated(replay.subscribe(codec.hex(Random.bytes(16)), selection, speed, now))
+    :subscribe(selection, speed, window) =>
+      :seated(replay.subscribe(codec.hex(Random.bytes(16)), selection, speed, now, window))
     :resume(id, last_sequence) => {
       seat = replay.resume(id, last_sequence, now) catch e { return :refused(e) }
       changes_to(id).wake_all()  // The connection that had it may still be open.
@@ -80,9 +81,10 @@ fn leave(seat: Seat) {
   _ = call(:leave(seat)) catch _ {}
 }
 
-pub fn subscribe(take selection: Selection, speed: Speed) -> Holder fails EndReason {
+pub fn subscribe(take selection: Selection, speed: Speed, window: Window? = none) -> Holder
+    fails EndReason {
   :seated(seat) =
-    call(:subscribe(selection, speed)) else panic("that's how a subscribe is answered")
+    call(:subscribe(selection, speed, window)) else panic("that's how a subscribe is answered")
   Holder { seat }
 }
 

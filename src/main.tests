@@ -95,6 +95,15 @@ test "a bad request is refused, and its connection is closed" {
     ("SUBSCRIBE 1", "bad request"),
     ("SUBSCRIBE 0 IBM", "bad request"),
     ("SUBSCRIBE 1 IBM IMB", "unknown instrument IMB"),
+    ("WINDOW 20000000000 10000000000 40000000000 1 IBM", "bad request"),
+    ("WINDOW 0 30000000000 20000000000 1 IBM", "bad request"),
+    ("WINDOW 0 0 40000000000 1", "bad request"),
+    ("WINDOW 0 0 40000000000 1 Z", "unknown instrument Z"),
+    ("WINDOW 2 1 3 1 Z", "bad request"),
+    ("WINDOW 1 2 3 0 Z", "bad request"),
+    ("WINDOW -1 2 3 1 IBM", "bad request"),
+    ("WINDOW 1 2s 3 1 IBM", "bad request"),
+    ("WINDOW 1 2 9223372036854775808 1 IBM", "bad request"),
   )
   with_server(() => {
     reply = write_bytes("ann", "{request}\n", 1s)
@@ -437,5 +446,113 @@ test "a shutdown lets a subscriber finish its message, and doesn't wait for its 
     )
 
     expect heard.ends_with("x\nERROR the server is stopping\n")
+  })
+}
+
+// Writes out each word such as `30s` as a timestamp.
+fn in_nanoseconds(line: Str) -> Text {
+  words = line.words().map(word => {
+    if word.strip_suffix("s")?.to_int() is some(seconds) { "{seconds}000000000" } else { copy word }
+  })
+
+  words.join(" ")
+}
+
+fn with_window_feeds(scene: fn()) {
+  a = lines(["10s A a1", "20s B b1", "30s A a2", "32s A a4", "40s A a5"])
+  b = lines(["30s A a3", "34s B b2"])
+  with_feeds(["a", "b"], [("a", a), ("b", b)], scene)
+}
+
+fn lines(texts: [Str]) -> Text { texts.map(text => "{in_nanoseconds(text)}\n").join("") }
+
+// Expects these lines after a delay, and nothing sooner. An exchange has just taken 100 ms of it.
+fn expect_after(connection: Str, delay: Duration, expected: [Str]) {
+  expect write_bytes(connection, "", delay - 110ms).bytes().is_empty()
+  expect write_bytes(connection, "", 20ms).bytes().utf8_lossy() == lines(expected)
+}
+
+const rehearsal = "WINDOW 0 30s 40s 2 A"
+const warm_up: List<Str> = ["MSG 1 a 10s A a1", "LIVE 30s"]
+const opening: List<Str> = ["MSG 2 a 30s A a2", "MSG 3 b 30s A a3"]
+const ending: List<Str> = ["MSG 4 a 32s A a4", "END 4"]
+
+test "a window's warm-up comes at once, and the rest at its speed" {
+  with_window_feeds(() => {
+    expect send("ann", lines([rehearsal])) == "OK\n" + lines(warm_up + opening)
+    expect_after("ann", 1s, ending)
+    wait(1m)
+    expect send("ann", "") == ""
+  })
+}
+
+test "a window may be all warm-up, have none, or be empty" {
+  with_window_feeds(() => {
+    expect send("ann", lines(["WINDOW 20s 40s 40s 0.001 *"])) == lines([
+      "OK",
+      "MSG 1 a 20s B b1",
+      "MSG 2 a 30s A a2",
+      "MSG 3 b 30s A a3",
+      "MSG 4 a 32s A a4",
+      "MSG 5 b 34s B b2",
+      "LIVE 40s",
+      "END 5",
+    ])
+    expect send("bob", lines(["WINDOW 40s 40s 41s 1 *"]))
+      == lines(["OK", "LIVE 40s", "MSG 1 a 40s A a5", "END 1"])
+    expect send("cat", lines(["WINDOW 0 0 10s 1 A"])) == lines(["OK", "LIVE 10s", "END 0"])
+  })
+}
+
+test "a pause holds a window's clock, but not its warm-up or LIVE" {
+  with_window_feeds(() => {
+    _ = send("olga", "OPERATOR {token}\nPAUSE\n")
+    expect send("ann", lines([rehearsal])) == "OK\n" + lines(warm_up)
+    expect write_bytes("ann", "", 5s).bytes().is_empty()
+    (_, heard) = tasks.all(() => send("olga", "SPEED 1\nRESUME\n"), () => send("ann", ""))
+    expect heard == lines(opening)
+    expect_after("ann", 2s, ending)
+  })
+}
+
+test "a seek repeats as much of a window as is left, and never widens it" {
+  with_window_feeds(() => {
+    _ = send("olga", "OPERATOR {token}\n")
+    for last in [0, 5] {
+      heard = if last == 0 {
+        send("ann", lines(["WINDOW 20s 32s 40s 1000 *"]))
+      } else {
+        _ = send("olga", "SEEK 0\n")
+        send("ann", "")
+      }
+
+      expect heard == lines([
+        if last == 0 { "OK" } else { "SEEK 20s" },
+        "MSG {last + 1} a 20s B b1",
+        "MSG {last + 2} a 30s A a2",
+        "MSG {last + 3} b 30s A a3",
+        "LIVE 32s",
+        "MSG {last + 4} a 32s A a4",
+        "MSG {last + 5} b 34s B b2",
+        "END {last + 5}",
+      ])
+    }
+
+    _ = send("olga", lines(["SEEK 33s"]))
+    expect send("ann", "") == lines(["SEEK 33s", "LIVE 33s", "MSG 11 b 34s B b2", "END 11"])
+    _ = send("olga", lines(["SEEK 40s"]))
+    expect send("ann", "") == lines(["SEEK 40s", "LIVE 40s", "END 11"])
+  })
+}
+
+test "a resume keeps its window, and gets LIVE again unless it was past the warm-up" {
+  with_window_feeds(() => {
+    id = send_until("ann", lines([rehearsal]), "END").words().list()[1]
+    expect exchange("bob", "RESUME {id} 2\n") == "OK {id}\n" + lines(opening[1..])
+    expect_after("bob", 1s, ending)
+    expect exchange("cat", "RESUME {id} 1\n") == "OK {id}\n" + lines(warm_up[1..] + opening)
+    expect_after("cat", 1s, ending)
+    expect exchange("dan", "RESUME {id} 0\n") == "OK {id}\n" + lines(warm_up + opening)
+    expect_after("dan", 1s, ending)
   })
 }

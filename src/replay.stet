@@ -2,6 +2,7 @@
 import ./pace { Speed }
 import ./subscription { BacklogLimits, Control, Step, Subscription, Verdict }
 import ./tape { Selection, Tape }
+import ./window { Window }
 
 const max_departed = 10_000
 
@@ -82,6 +83,7 @@ pub fn Replay.subscribe(
   take selection: Selection,
   speed: Speed,
   now: MonotonicTime,
+  window: Window? = none,
 ) -> Seat {
   // It starts as it was asked to, whatever commands came before, except that a pause holds it.
   claim @entries.get(id) is some(entry)
@@ -91,7 +93,7 @@ pub fn Replay.subscribe(
   claim @differs_only_at(id, old self) and @departed == old @departed
 
   @seat_count += 1
-  subscription = Subscription(@tape, selection, speed, @is_paused, now)
+  subscription = Subscription(@tape, selection, speed, @is_paused, now, window)
   @entries[id] = Entry { subscription, seat_number: @seat_count }
   Seat { id, number: @seat_count }
 }

@@ -12,6 +12,7 @@ import ./replay { ResumeError }
 import ./subscriber
 import ./subscription { BacklogLimits }
 import ./tape { Selection, Tape, UnknownInstrument }
+import ./window { Window, parse_window }
 
 const max_line_size = 1 << 20  // A subscriber may list a great many instruments.
 const greeting_timeout = 1m
@@ -50,7 +51,7 @@ pub fn serve(
 
 // This lasts as long as its connection, so it has no list of names, which can take 20 MB.
 type Greeting =
-  | subscribe(speed: Speed, selection: Selection)
+  | subscribe(speed: Speed, selection: Selection, window: Window?)
   | resume(id: Text, last_sequence: Size)
   | operator(token: Text)
 
@@ -58,7 +59,11 @@ fn parse_greeting(line: [u8], tape: Tape) -> Greeting? fails UnknownInstrument {
   words = (try line.utf8()).words().list()
   match words {
     ["SUBSCRIBE", speed, _, ..] =>
-      :subscribe(try parse_speed(speed), tape.select(words[2..].map(word => copy word)))
+      :subscribe(try parse_speed(speed), tape.select(words[2..].map(word => copy word)), none)
+    ["WINDOW", from, start, until, speed, _, ..] => {
+      window = try parse_window(from, start, until)
+      :subscribe(try parse_speed(speed), tape.select(words[5..].map(word => copy word)), window)
+    }
     ["RESUME", id, number] => :resume(id, try Size.of(try number.parse_digits(10)))
     ["OPERATOR", token] => :operator(token)
     else => none
@@ -81,9 +86,9 @@ fn handle_connection(edit connection: Connection, tape: Tape, operator_tokens: T
 
   greeting = parsed else return connection.send("ERROR bad request\n")
   match greeting {
-    :subscribe(speed, selection) => {
+    :subscribe(speed, selection, window) => {
       if not config.has_memory_for_growth() { fail listener.EndReason.full }
-      subscriber.serve(edit connection, tape, clock_task.subscribe(selection, speed))
+      subscriber.serve(edit connection, tape, clock_task.subscribe(selection, speed, window))
     }
     :resume(id, last_sequence) => {
       holder = clock_task.resume(id, last_sequence) catch ResumeError(reason) {
