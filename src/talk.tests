@@ -78,8 +78,12 @@ fn take_lines(event: PeerEvent, edit input: List<u8>) -> List<Text> {
 
 fn dial(after_ms: Int) -> Step { Step { after_ms, action: :dial(port.number()) } }
 
+fn requesting(name: Str, at_ms: Int, line: Str) -> Client {
+  Client { name, steps: [dial(at_ms), send(0, "{line}\n")] }
+}
+
 fn subscriber(name: Str, at_ms: Int, request: Str) -> Client {
-  Client { name, steps: [dial(at_ms), send(0, "SUBSCRIBE {request}\n")] }
+  requesting(name, at_ms, "SUBSCRIBE {request}")
 }
 
 // Returns an operator that sends each command at its time in milliseconds.
@@ -217,13 +221,13 @@ fn bulky_feed(count: Size, interval: Duration) -> Text {
 }
 
 // Returns a subscriber that reads nothing for a while.
-fn stalling_subscriber(name: Str, stall_ms: Int) -> Client {
+fn stalling_subscriber(name: Str, stall_ms: Int, request: Str = "SUBSCRIBE 1 A") -> Client {
   Client {
     name,
     steps: [
       dial(1),
       Step { action: :limit_reads(0, 1) },
-      send(0, "SUBSCRIBE 1 A\n"),
+      send(0, "{request}\n"),
       Step { after_ms: stall_ms, action: :limit_reads(1 << 20, 1) },
     ],
   }
@@ -312,6 +316,7 @@ fn Harness.hear(edit self, line: Str) -> List<Step> {
       @sequence += 1
     }
     ["SLOW", _] => {}
+    ["LIVE", time] => expect time == "{@sequence * 1_000_000}"
     ["CUT", sequence] => {
       expect sequence == "{@sequence}"
       @cut_count += 1
@@ -341,6 +346,21 @@ test "subscribers that stall and lose their connections get everything once, wha
   break_ms: Gap,
 ) {
   set_time_limit(120s)
+  run_unreliable("SUBSCRIBE 1 A", 700, commands, break_ms)
+}
+
+test "so do those that ask for a window, and each LIVE comes just after the warm-up" (
+  commands: [(Gap, Command); 6],
+  break_ms: Gap,
+) {
+  set_time_limit(120s)
+
+  // The network can hold all of this warm-up, so the stuck one's clock starts and it's cut off.
+  run_unreliable("WINDOW 0 40000000 700000000 1 A", 750, commands, break_ms)
+}
+
+// Expects three subscribers that make this request to get the first 700 messages of a bulky feed.
+fn run_unreliable(request: Str, feed_size: Size, commands: [(Gap, Command)], break_ms: Gap) {
   var script = List<(Int, Str)>(), at_ms = 100
   for (gap, command) in commands {
     at_ms += gap
@@ -351,19 +371,19 @@ test "subscribers that stall and lose their connections get everything once, wha
   flaky: List<Step> = [
     dial(1),
     Step { action: :limit_reads(5000, 10) },
-    send(0, "SUBSCRIBE 1 A\n"),
+    send(0, "{request}\n"),
     Step { after_ms: 100 + break_ms, action: :wake },
   ]
   clients: List<Client> = [
-    subscriber("prompt", 1, "1 A"),
-    stalling_subscriber("stuck", 5000),
+    requesting("prompt", 1, request),
+    stalling_subscriber("stuck", 5000, request),
     Client { name: "flaky", steps: flaky },
     operator_sending(script + [(at_ms + 1, "RESUME")]),
   ]
 
   var harnesses = Map<Text, Harness>()
   choppy = Faults { short_io_per_1000: 200, max_delay_ms: 5, hang_ups_per_1000: 0 }
-  run_reacting(bulky_feed(700, 1ms), clients, choppy, (event, input) => {
+  run_reacting(bulky_feed(feed_size, 1ms), clients, choppy, (event, input) => {
     var steps = List<Step>()
     if event.peer == "operator" { return steps }
     edit harness = harnesses.get_or_insert(event.peer, Harness {})
@@ -423,18 +443,22 @@ test "a full server turns newcomers away, and keeps a quiet operator and its sub
 }
 
 // Subscribes to a bulky feed, and runs a client that makes its own calls on that socket.
-fn run_on_socket<R: Owned, E>(message_count: Size, client: fn(net.Conn) -> R fails E) -> R {
+fn run_on_socket<R: Owned, E>(
+  message_count: Size,
+  request: Str,
+  client: fn(net.Conn) -> R fails E,
+) -> R {
   Network.set_faults(fake_net.no_faults)
   tape = Frozen.of(tape_of([bulky_feed(message_count, 1ms)]))
   tasks.cancel_when(
     () => {
       _ = tasks.sleep(1ms)  // The server has to be listening.
       socket = net.connect("127.0.0.1", port)
-      socket.add("SUBSCRIBE 1000 A\n".bytes)
+      socket.add("{request}\n".bytes)
       client(socket)
     },
     () => {
-      _ = serve("127.0.0.1", port, tape, limits, config.empty_tokens(), _ => {})
+      _ = serve("127.0.0.1", port, tape, limits, config.tokens_from_env("TOKENS"), _ => {})
     },
   )
 }
@@ -442,7 +466,7 @@ fn run_on_socket<R: Owned, E>(message_count: Size, client: fn(net.Conn) -> R fai
 // Sends a reply for each line that it reads, as a program with one thread and blocking calls would.
 // Returns the lines that it got, up to an END, the end of its connection or a failed write.
 fn run_replying(message_count: Size, reply: Str, delay: Duration) -> List<Heard> {
-  run_on_socket(message_count, socket => {
+  run_on_socket(message_count, "SUBSCRIBE 1000 A", socket => {
     var heard = List<Heard>(), reader = LineReader.new(2000)
     while socket.next_line(edit reader) catch _ { false } {
       line = without_id(reader.line().utf8_lossy())
@@ -481,7 +505,7 @@ test "however much a subscriber sends, and however slowly it reads, its stream e
 }
 
 test "a subscriber that has read why it's cut off can't keep its connection by talking" {
-  run_on_socket(1000, socket => {
+  run_on_socket(1000, "SUBSCRIBE 1000 A", socket => {
     _ = tasks.sleep(1s)
     var reader = LineReader.new(2000)
     while socket.next_line(edit reader) {}
@@ -493,4 +517,89 @@ test "a subscriber that has read why it's cut off can't keep its connection by t
 
     expect 10m <= Clock.monotonic() - start <= 10m + 15s
   })
+}
+
+test "several windows warm up during a pause, and start together" {
+  heard = run(day, [
+    operator_sending([(100, "PAUSE"), (5000, "RESUME")]),
+    requesting("ann", 200, "WINDOW 0 2000000000 9000000000 1 A"),
+    requesting("bob", 900, "WINDOW 1 2000000000 9000000000 2 B"),
+    subscriber("cat", 900, "1 A"),
+  ])
+  expect timeline(heard, "ann") == [
+    "200 OK",
+    "200 MSG 1 feed0 0 A",
+    "200 LIVE 2000000000",
+    "5000 MSG 2 feed0 2000000000 A",
+    "7000 MSG 3 feed0 4000000000 A",
+    "7000 END 3",
+  ]
+  expect timeline(heard, "bob") == [
+    "900 OK",
+    "900 MSG 1 feed0 1000000000 B",
+    "900 LIVE 2000000000",
+    "5500 MSG 2 feed0 3000000000 B",
+    "5500 END 2",
+  ]
+  expect notices(heard, "cat") == ["OK", "END 3"]
+}
+
+fn time_of(heard: [Heard], start: Str) -> Int {
+  heard.first_where(each => each.line.starts_with(start))?.at_ms else panic("no {start} came")
+}
+
+// Asks for a warm-up of twice the backlog's limit and then 100 ms more, and reads nothing until
+// `stall` returns. A scripted client won't do, since it then reads only once a millisecond.
+fn run_after_stall<E>(stall: fn() fails E) -> List<Heard> {
+  run_on_socket(1101, "WINDOW 0 1000000000 99000000000 1 A", socket => {
+    start = Clock.monotonic()
+    stall()
+    var heard = List<Heard>(), reader = LineReader.new(2000)
+    while socket.next_line(edit reader) {
+      line = without_id(reader.line().utf8_lossy())
+      heard.push(Heard { client: "ann", at_ms: (Clock.monotonic() - start).ms(), line })
+      if line.starts_with("END") { break }
+    }
+
+    heard
+  })
+}
+
+test "no stall in a warm-up is held against a subscriber, or uses up its time" {
+  stall = each(3s, 25m)
+  heard = run_after_stall(() => { _ = tasks.sleep(stall) })
+  expect count_in_order(heard, "ann") == 1101
+  expect notices(heard, "ann") == ["OK", "LIVE 1000000000", "END 1101"]
+  expect time_of(heard, "LIVE") == stall.ms() and time_of(heard, "MSG 1101 ") == stall.ms() + 100
+}
+
+test "the operator's speed replaces a window's during its warm-up" {
+  heard = run_after_stall(() => {
+    _ = tasks.sleep(1s)
+    olga = net.connect("127.0.0.1", port)
+    olga.add("OPERATOR {token}\nSPEED 4\n".bytes)
+    _ = tasks.sleep(1s)
+  })
+
+  expect time_of(heard, "LIVE") == 2000 and time_of(heard, "MSG 1101 ") == 2025
+}
+
+test "a subscriber that reads too slowly gets all of its warm-up, and is only then cut off" {
+  steps: List<Step> = [
+    dial(1),
+    Step { action: :limit_reads(5000, 10) },
+    send(0, "WINDOW 0 1000000000 99000000000 1 A\n"),
+  ]
+  heard = run(bulky_feed(3000, 1ms), [Client { name: "ann", steps }])
+  expect notices(heard, "ann")
+    == ["OK", "LIVE 1000000000", "SLOW", "CUT {count_in_order(heard, "ann")}", "(ended)"]
+}
+
+test "a backtest of a rare instrument reaches a subscriber that has closed its sending side" {
+  var ann = requesting("ann", 1, "WINDOW 0 30000000000 30000000000 1 R")
+  ann.steps.push(Step { action: :shutdown })
+  heard = run(("5 X\n".repeat(49_999) + "5 R\n").repeat(4), [ann])
+  messages = List.filled_by(4, i => "1 MSG {i + 1} feed0 5 R")
+  expect timeline(heard, "ann")
+    == ["1 OK"] + messages + ["1 LIVE 30000000000", "1 END 4", "1 (ended)"]
 }
