@@ -3,8 +3,10 @@
 import ./helpers { tape_of }
 import ./pace { Thousandths }
 import ./subscription { BacklogLimits, Subscription }
+import ./window { Window }
 
 type Small = Int where 0 <= it <= 8
+type Edge = Int where 0 <= it <= 10  // Of a window, in microseconds. The day ends at 9.
 
 table Rate | nanoseconds_per_tick: Int {
   third    | 333
@@ -25,7 +27,7 @@ type Event =
   | read
   | reconnect(lost: Small)
 
-data Numbered { sequence: Int, position: Int }
+type Line = message(sequence: Int, position: Int) | seek(Int) | live(Int) | end(Int)
 
 type Model {
   times: List<Int>,     // Of every message, in order.
@@ -38,30 +40,64 @@ type Model {
   is_paused: Bool = false,
   due_count: Int = 0,  // A message that has been seen to be due stays so, even in a pause.
   is_cut_off: Bool = false,
+  window: Window?,
+  sought: Int? = none,
+  owes_seek: Bool = false,
+  owes_live: Bool,
+  owes_end: Bool = true,
+}
+
+fn Model.is_warm_up(self, position: Int) -> Bool {
+  @window is some(window) and @times[position] < window.start
 }
 
 fn Model.count_due(edit self) {
+  if @owes_live { return }
   due = @owed.count(at => @times[at] < @clock or (@times[at] == @clock and not @is_paused))
   @due_count = max(@due_count, due)
 }
 
-fn Model.read(edit self) -> List<Numbered> {
-  var messages = List<Numbered>()
-  if @is_cut_off { return messages }
-  @count_due()
-  while @due_count > 0 {
-    position = @owed.remove(0)
-    @due_count -= 1
-    @sequence += 1
-    @got.push(position)
-    messages.push(Numbered { sequence: @sequence, position })
+fn Model.next_message(edit self) -> Line {
+  position = @owed.remove(0)
+  @sequence += 1
+  @got.push(position)
+  :message(@sequence, position)
+}
+
+fn Model.read(edit self) -> List<Line> {
+  var lines = List<Line>()
+  if @is_cut_off { return lines }
+  if @owes_seek and @sought is some(time) { lines.push(:seek(time)) }
+  if @owes_live and @window is some(window) {
+    while @owed.any(at => @is_warm_up(at)) { lines.push(@next_message()) }
+
+    @clock = max(window.start, @sought else @times[0])
+    lines.push(:live(@clock))
   }
 
-  messages
+  @owes_seek = false
+  @owes_live = false
+  @count_due()
+  while @due_count > 0 {
+    @due_count -= 1
+    lines.push(@next_message())
+  }
+
+  if @owes_end and @owed.is_empty() {
+    @owes_end = false
+    lines.push(:end(@sequence))
+  }
+
+  lines
 }
 
 fn Model.seek(edit self, time: Int) {
   @clock = max(time, @times[0])
+  if @window is some(window) { @clock = max(@clock, window.from) }
+  @sought = @clock
+  @owes_seek = true
+  @owes_live = @window is not none
+  @owes_end = true
   @owed = @picked.filter(at => @times[at] >= time)
   @got = []
   @due_count = 0
@@ -76,21 +112,25 @@ fn Model.reconnect(edit self, lost: Int) {
   if @owed.first() is some(position) { @clock = min(@clock, @times[position]) }
   @due_count = 0
   @is_cut_off = false
+  @owes_seek = @got.is_empty()
+  @owes_live = @window is not none and @got.all(at => @is_warm_up(at))
+  @owes_end = true
 }
 
 // Pulls until there's nothing more to send.
-fn read_all(edit subscription: Subscription, now: MonotonicTime) -> List<Numbered> {
-  var messages = List<Numbered>()
+fn read_all(edit subscription: Subscription, now: MonotonicTime) -> List<Line> {
+  var lines = List<Line>()
   loop {
     match subscription.pull(now) {
       :send(first_sequence, positions) => {
-        for i, position in positions {
-          messages.push(Numbered { sequence: first_sequence + i, position })
-        }
+        for i, position in positions { lines.push(:message(first_sequence + i, position)) }
       }
-      :announce_seek(_) | :announce_live(_) | :warn(_) => {}
+      :announce_seek(time) => lines.push(:seek(time))
+      :announce_live(time) => lines.push(:live(time))
+      :announce_end(last_sequence) => lines.push(:end(last_sequence))
+      :warn(_) => {}
       :wait(time) if time == 0s => {}
-      :wait(_) | :announce_end(_) | :cut_off(_) => return messages
+      :wait(_) | :cut_off(_) => return lines
     }
   }
 }
@@ -111,7 +151,16 @@ test "a subscription agrees with the model" (
   rest: List<Recorded>,
   events: List<Event>,
 ) {
-  compare_with_model(rest + [first], events)
+  compare_with_model(rest + [first], none, events)
+}
+
+test "so does a window" (recorded: [Recorded; 12], edges: [Edge; 3], events: [Event; 40]) {
+  compare_with_model(recorded, window_of(edges), events)
+}
+
+fn window_of(edges: [Edge; 3]) -> Window {
+  times = edges.sorted().map(edge => edge * 1000)
+  Window { from: times[0], start: times[1], until: times[2] }
 }
 
 test "it agrees when its messages are further apart than one call searches" (
@@ -119,26 +168,47 @@ test "it agrees when its messages are further apart than one call searches" (
   events: [Event; 16],
 ) {
   set_time_limit(120s)
-  padded = recorded.flat_map(message => {
-    List.filled(3000, Recorded { ..message, is_picked: false }) + [message]
-  })
-
-  compare_with_model(padded, events)
+  compare_with_model(padded(recorded), none, events)
 }
 
-fn compare_with_model(recorded: [Recorded], events: [Event]) {
+test "so does a window over such gaps" (
+  recorded: [Recorded; 5],
+  edges: [Edge; 3],
+  events: [Event; 16],
+) {
+  set_time_limit(120s)
+  compare_with_model(padded(recorded), window_of(edges), events)
+}
+
+fn padded(recorded: [Recorded]) -> List<Recorded> {
+  recorded.flat_map(message => {
+    List.filled(3000, Recorded { ..message, is_picked: false }) + [message]
+  })
+}
+
+fn compare_with_model(recorded: [Recorded], window: Window?, events: [Event]) {
   feed = recorded.sorted_by(message => message.microsecond)
   lines = feed.map(
     message => "{message.microsecond * 1000} {if message.is_picked { "A" } else { "B" }}\n"
   )
   tape = Frozen.of(tape_of([lines.join("") + "9000 A\n"]))
   times = feed.map(message => message.microsecond * 1000) + [9000]
-  picked = List.filled_by(times.size, i => i).filter(i => i == feed.size or feed[i].is_picked)
+  var picked = List.filled_by(times.size, i => i).filter(i => i == feed.size or feed[i].is_picked)
+  if window is some(part) { picked.retain(at => part.from <= times[at] < part.until) }
 
   var now = Clock.monotonic()
-  var subscription = Subscription(tape, tape.select(["A"]), 1.0, false, now)
-  var model = Model { times, picked, owed: picked, clock: times[0] }
-  for event in events + [:resume, :reconnect(0), :speed(:triple), :tick(8), :read] {
+  var subscription = Subscription(tape, tape.select(["A"]), 1.0, false, now, window)
+  var model = Model {
+    times,
+    picked,
+    owed: picked,
+    clock: times[0],
+    window,
+    owes_live: window is not none,
+  }
+
+  finish: List<Event> = [:resume, :reconnect(0), :speed(:triple), :tick(8), :read, :tick(8), :read]
+  for event in events + finish {
     match event {
       :tick(count) => {
         for _ in 0..count {
