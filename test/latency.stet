@@ -32,10 +32,33 @@ fn check_resumes(port: net.Port, instrument: Str, last_sequence: Int) {
   }
 }
 
+// Each warm-up has to search the whole day too. The operator and a new subscriber have to be
+// served long before they're done.
+fn check_warm_ups(port: net.Port) {
+  var operator = connect(port, "OPERATOR {token}")
+  _ = operator.read_line()
+
+  start = Clock.monotonic()
+  var crowd = List.filled_by(100, _ => connect(port, "WINDOW 0 1 1 1 LAST"))
+  for _ in 0..10 { operator.command("RESUME") }
+
+  var newcomer = connect(port, "SUBSCRIBE 1 RARE")
+  _ = newcomer.read_id()
+  newcomer.expect_line("MSG 1 feed 0 RARE")
+
+  served_after = Clock.monotonic() - start
+  read_to_end(edit crowd)
+  done_after = Clock.monotonic() - start
+  if served_after > done_after / 4 {
+    panic("others waited for {served_after} of the {done_after} that the warm-ups took")
+  }
+}
+
 fn main() {
   io.save("feed", "0 RARE\n".repeat(2) + "0 A\n".repeat(2_000_000) + "0 RARE\n0 LAST\n")
   with_server("feed", memory: "1G", port => {
     check_resumes(port, "RARE", 1)  // This searches backward, and the next one forward.
     check_resumes(port, "LAST", 0)
+    check_warm_ups(port)
   })
 }

@@ -12,6 +12,7 @@ table FirstLine | start: Str       | filler: Str {
   long_list     | "SUBSCRIBE 1"    | " A"
   ignored_names | "SUBSCRIBE 1 *"  | " OPTION.IBM.2027-03-19.CALL.230"
   subscribe     | "SUBSCRIBE 1 A"  | " "
+  window        | "WINDOW 0 0 1 1" | " A"
   resume        | "RESUME ID 0"    | " "
   operator      | "OPERATOR TOKEN" | " "
 }

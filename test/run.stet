@@ -72,8 +72,7 @@ fn check_many_subscribers(port: net.Port) {
       feed => "MSG {feed + 1} venue{feed} {recorded_line(feed, last_round + i)}",
     )
     for expected in ["SEEK {time}"] + messages + ["END {feed_count}"] {
-      line = client.read_line()
-      if line != expected { panic("{line} came in place of {expected}") }
+      client.expect_line(expected)
     }
   }
 }

@@ -22,16 +22,28 @@ pub fn Client.read_line(edit self) -> Text {
 
 pub fn Client.read_id(edit self) -> Text { @read_line().strip_prefix("OK ") else panic("no id") }
 
+pub fn Client.expect_line(edit self, expected: Str) {
+  line = @read_line()
+  if line != expected { panic("{line} came in place of {expected}") }
+}
+
+pub fn Client.stop_sending(self) { Net.shutdown(@socket) }
+
+pub fn Client.expect_close(edit self) {
+  if @socket.next_line(edit @lines) { panic("the connection went on") }
+}
+
 pub fn Client.command(edit self, line: Str) {
   @socket.add("{line}\n".bytes)
   if @read_line() != "OK" { panic("{line} was refused") }
 }
 
-// Runs the server on a feed or a folder, with a limit on its memory, until the scene is over.
-pub fn with_server<E>(feeds: Str, memory: Str, scene: fn(net.Port) fails E) {
+// Runs the server with these options and feeds, and a limit on its memory, until the scene is over.
+pub fn with_server<E>(arguments: Str, memory: Str, scene: fn(net.Port) fails E) {
   program = Env.get("PROGRAM") else panic("PROGRAM isn't set")
   port = settings.port("PORT") else panic("PORT isn't set")
-  command = exec.any_program(program, ["--listen", "127.0.0.1:{port}", feeds])
+  words = "--listen 127.0.0.1:{port} {arguments}".words().map(word => copy word)
+  command = exec.any_program(program, words)
   start = exec.Start {
     output: :pipe,
     error: :inherit,
