@@ -87,7 +87,7 @@ pub fn Replay.subscribe(
 ) -> Seat {
   // It starts as it was asked to, whatever commands came before, except that a pause holds it.
   claim @entries.get(id) is some(entry)
-    and entry.subscription.is_new(@tape, old selection, speed, now)
+    and entry.subscription.is_new(@tape, old selection, speed, now, window)
     and entry.resuming_after is none
   claim result.id == id and @honors(result) and result.number > old @seat_count
   claim @differs_only_at(id, old self) and @departed == old @departed

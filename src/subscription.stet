@@ -32,8 +32,9 @@ pub type Subscription {
   unannounced_seek: Timestamp? = none,
   was_told_of_end: Bool = false,
   is_warming_up: Bool = false,  // Whether `LIVE` is still to come.
-  live_time: Timestamp = 0,     // The time that it gives.
-  live_sequence: Int = 0,       // Once it has been sent, the number of the last message before it.
+  live_time: Timestamp = 0,  // The time that it gives.
+  live_sequence: Int = 0,  // Once it has been sent, the number of the last message before it.
+  live_position: ProofOnly<Size> = proof_only(0),  // And where `next` was then.
 }
   claim @origin <= @next <= @due_end <= @end <= @tape.messages.size
 
@@ -50,8 +51,47 @@ pub type Subscription {
   // No warning is waiting for a subscriber that's keeping up.
   claim if @standing is :keeping_up { @unannounced_warning is none }
 
+  // It can reach every message up to its window's end, and none outside the window. Without one, it
+  // has no warm-up and its clock waits for nothing.
+  claim if @window is some(window) {
+    (every at, message in @tape.messages { (at < @end) == (message.time < window.until) })
+      and every at in @origin..@end {
+        @tape.messages[at].time >= max(window.from, @last_seek else 0)
+      }
+  } else {
+    @end == @tape.messages.size and not @is_warming_up and not @pace.is_held
+  }
+
+  // A window's clock stands at the time of `LIVE` throughout the warm-up, and never goes below it.
+  claim if @window is some(window) {
+    @live_time == max(window.start, @last_seek else @tape.messages[0].time)
+      and @pace.reading >= @live_time
+  }
+
+  claim if @is_warming_up {
+    @pace.is_held and @pace.reading == @live_time and every at in @next..@due_end {
+      if @selection.has(@tape.messages[at]) { @tape.messages[at].time < @live_time }
+    }
+  }
+
+  // After `LIVE`, nothing of the warm-up is left to become backlog, even for a resume.
+  claim if @window is not none and not @is_warming_up {
+    @live_position <= @next
+      and not @is_owed_before(@live_time, from: @live_position)
+      and @origin_sequence <= @live_sequence
+      and @sequence
+        == @live_sequence + count_selected(@tape.messages[@live_position..@next], @selection)
+  }
+
 spec fn Subscription.has_messages_of(self, other: Subscription) -> Bool {
-  identical(@tape, other.tape) and identical(@selection, other.selection)
+  identical(@tape, other.tape)
+    and identical(@selection, other.selection)
+    and @window == other.window
+    and @end == other.end
+}
+
+spec fn Subscription.is_in_window(self, message: Message) -> Bool {
+  if @window is some(window) { window.from <= message.time < window.until } else { true }
 }
 
 // Whether each sequence number stands for the same message in both.
@@ -63,6 +103,8 @@ spec fn Subscription.has_news_of(self, other: Subscription) -> Bool {
   @unannounced_seek == other.unannounced_seek
     and @last_seek == other.last_seek
     and @was_told_of_end == other.was_told_of_end
+    and @is_warming_up == other.is_warming_up
+    and @live_sequence == other.live_sequence
 }
 
 spec fn count_selected(messages: [Message], selection: Selection) -> Int {
@@ -74,9 +116,9 @@ spec fn Subscription.selected_between(self, from: Int, to: Int) -> [Int] {
     .filter(at => 0 <= at < @tape.messages.size and @selection.has(@tape.messages[at]))
 }
 
-// Whether a selected message at or after a position is from before a time.
+// Whether a selected message between a position and the end is from before a time.
 spec fn Subscription.is_owed_before(self, time: Int, from: Size) -> Bool {
-  any at in from..@tape.messages.size {
+  any at in from..min(@end, @tape.messages.size) {
     @selection.has(@tape.messages[at]) and @tape.messages[at].time < time
   }
 }
@@ -106,23 +148,31 @@ pub type Step =
 // An operator's command.
 pub type Control = pause | resume | set_speed(Speed) | seek(Timestamp)
 
-// Whether the replay starts now, at the first timestamp, with nothing sent and nothing to announce.
+// Whether the replay starts now, at the first timestamp or with its window's warm-up, and has had
+// no message and no seek.
 pub spec fn Subscription.is_new(
   self,
   tape: Frozen<Tape>,
   selection: Selection,
   speed: Speed,
   now: MonotonicTime,
+  window: Window?,
 ) -> Bool {
   identical(@tape, tape)
     and identical(@selection, selection)
-    and @pace.reading == tape.messages[0].time
+    and @window == window
+    and @is_warming_up == (window is not none)
+    and @pace.reading == max(tape.messages[0].time, window?.start else 0)
     and @pace.read_at == now
     and @pace.speed == speed
-    and @due_end == 0
+    and @origin == @due_end
+    and (every at, message in tape.messages {
+      (at < @origin) == (message.time < (window?.from else 0))
+    })
     and @sequence == 0
     and @standing is :keeping_up
     and @unannounced_seek is none
+    and @last_seek is none
 }
 
 pub fn Subscription.new(
@@ -133,7 +183,8 @@ pub fn Subscription.new(
   now: MonotonicTime,
   window: Window? = none,
 ) -> Subscription {
-  claim result.is_new(old tape, old selection, speed, now) and result.is_paused() == is_paused
+  claim result.is_new(old tape, old selection, speed, now, window)
+  claim result.is_paused() == is_paused
 
   var pace = Pace(tape.first_time(), now, speed, is_paused)
   part = window else return Subscription { end: tape.messages.size, tape, selection, pace }
@@ -159,6 +210,11 @@ pub fn Subscription.new(
 
 pub spec fn Subscription.is_paused(self) -> Bool { @pace.is_paused }
 
+// A seek's time is moved up to the first timestamp, and to the beginning of the window.
+spec fn Subscription.time_sought(self, time: Timestamp) -> Timestamp {
+  max(time, max(@tape.messages[0].time, @window?.from else 0))
+}
+
 // Whether this is `before`, once a command has been carried out.
 pub spec fn Subscription.has_obeyed(
   self,
@@ -171,20 +227,26 @@ pub spec fn Subscription.has_obeyed(
     and @standing == before.standing
     and @unannounced_warning == before.unannounced_warning
 
-  // Only a seek moves a subscriber in the tape, or makes its clock jump.
+  // Only a seek moves a subscriber in the tape, makes its clock jump or begins a warm-up.
   is_in_place = if control is :seek(time) {
-    @pace.reading == max(time, @tape.messages[0].time)
+    @pace.reading == max(@time_sought(time), @window?.start else 0)
+      and @is_warming_up == (@window is not none)
       and @origin == @next
-      and every at, message in @tape.messages { (at < @next) == (message.time < time) }
+      and every at in 0..@end {
+        (at < @next) == (@tape.messages[at].time < @time_sought(time))
+      }
   } else {
     @next == before.next
       and @is_numbered_like(before)
       and @pace.reading == before.pace.reading_at(now)
+      and @pace.is_held == before.pace.is_held
   }
 
   // It will be told of a seek, and of nothing else.
-  has_news = if control is :seek(_) {
-    @unannounced_seek == @pace.reading and @last_seek == @pace.reading and not @was_told_of_end
+  has_news = if control is :seek(time) {
+    @unannounced_seek == @time_sought(time)
+      and @last_seek == @time_sought(time)
+      and not @was_told_of_end
   } else {
     @has_news_of(before)
   }
@@ -239,7 +301,8 @@ pub spec fn Subscription.has_resumed(
   now: MonotonicTime,
 ) -> Bool {
   is_in_place = if is_done {
-    @sequence == last_sequence and not @is_owed_before(@pace.reading, from: @next)
+    @sequence == last_sequence
+      and (@is_warming_up or not @is_owed_before(@pace.reading, from: @next))
   } else {
     last_sequence <= @sequence <= before.sequence
   }
@@ -251,6 +314,12 @@ pub spec fn Subscription.has_resumed(
     and @unannounced_seek
       == if last_sequence <= before.origin_sequence { @last_seek } else { before.unannounced_seek }
 
+  // A window is owed `LIVE` again, unless it has had a message since the latest one.
+  is_past_warm_up = not before.is_warming_up and last_sequence > before.live_sequence
+  knows_of_live = @is_warming_up == (@window is not none and not is_past_warm_up)
+    and @live_sequence == before.live_sequence
+    and @pace.is_held == (@is_warming_up or before.pace.is_held)
+
   // Since the latest seek, each number still stands for the same message.
   keeps_its_numbers = @has_messages_of(before)
     and @origin == before.origin
@@ -260,7 +329,7 @@ pub spec fn Subscription.has_resumed(
   keeps_time =
     @pace.reading_at(now) <= before.pace.reading_at(now) and @pace.runs_like(before.pace, now)
 
-  is_in_place and starts_afresh and has_news and keeps_its_numbers and keeps_time
+  is_in_place and starts_afresh and has_news and knows_of_live and keeps_its_numbers and keeps_time
 }
 
 // Goes back to just after the last message that the subscriber got, which may be before the last
@@ -282,8 +351,9 @@ pub fn Subscription.resume_after(edit self, last_sequence: Size, now: MonotonicT
     }
   }
 
-  // Its clock goes back no further than it takes to leave nothing overdue.
-  claim if @pace.reading_at(now) != (old @pace).reading_at(now) {
+  // Unless it waits for `LIVE`, its clock goes back no further than it takes to leave nothing
+  // overdue.
+  claim if not @is_warming_up and @pace.reading_at(now) != (old @pace).reading_at(now) {
     @is_owed_before(@pace.reading + 1, from: @next)
   }
 
@@ -331,10 +401,20 @@ pub fn Subscription.resume_after(edit self, last_sequence: Size, now: MonotonicT
   true
 }
 
+spec fn Subscription.is_behind_by_over(self, limit: Size) -> Bool {
+  not @is_warming_up and @backlog > limit
+}
+
 // Judges a subscriber whose socket is full, by as much of its backlog as has been counted.
 pub fn Subscription.judge_stall(edit self, limits: BacklogLimits, now: MonotonicTime) -> Verdict {
   claim @due_end <= old @due_end + max_scan
-  claim (@standing is :cut_off) == (old @standing is :cut_off or @backlog > limits.max)
+
+  // However slowly a warm-up is read, nothing comes of it.
+  claim if @is_warming_up {
+    identical(self, old self) and result is :tolerated | :already_over
+  }
+
+  claim (@standing is :cut_off) == (old @standing is :cut_off or @is_behind_by_over(limits.max))
 
   // Nobody is cut off without a warning.
   claim if old @standing is :keeping_up and @standing is not :keeping_up {
@@ -342,10 +422,10 @@ pub fn Subscription.judge_stall(edit self, limits: BacklogLimits, now: Monotonic
   }
 
   claim if old @unannounced_warning is not none { @unannounced_warning is not none }
-  claim if @backlog > limits.warn { @standing is not :keeping_up }
+  claim if @is_behind_by_over(limits.warn) { @standing is not :keeping_up }
 
   // It's warned once, with its backlog, and only if that's over the mark.
-  claim if old @standing is :keeping_up and @backlog > limits.warn {
+  claim if old @standing is :keeping_up and @is_behind_by_over(limits.warn) {
     @unannounced_warning == @backlog
   } else {
     @unannounced_warning == old @unannounced_warning
@@ -353,7 +433,10 @@ pub fn Subscription.judge_stall(edit self, limits: BacklogLimits, now: Monotonic
   }
 
   // It's only let off once every message that's overdue has been counted.
-  claim if result is :tolerated { not @is_owed_before(@pace.reading, from: @due_end) }
+  claim if result is :tolerated and not @is_warming_up {
+    not @is_owed_before(@pace.reading, from: @due_end)
+  }
+
   claim if result is :undecided { @due_end > old @due_end }
 
   // The connection goes by the verdict, and gives up on a subscriber after the last two.
@@ -368,6 +451,7 @@ pub fn Subscription.judge_stall(edit self, limits: BacklogLimits, now: Monotonic
   claim @next == old @next and @sequence == old @sequence and @is_numbered_like(old self)
   claim @has_news_of(old self)
   claim @pace.reading_at(now) == (old @pace).reading_at(now) and @pace.runs_like(old @pace, now)
+  claim if @pace.is_held { old @pace.is_held }
 
   if @standing is :cut_off { return :already_over }
   if @is_warming_up { return :tolerated }
@@ -404,6 +488,30 @@ pub fn Subscription.pull(edit self, now: MonotonicTime) -> Step {
   }
 
   claim @is_numbered_like(old self)
+
+  // None of them is from outside its window. Those before `LIVE` are just the ones before START.
+  claim if result is :send(_, positions) {
+    every at in positions {
+      @is_in_window(@tape.messages[at])
+        and (@tape.messages[at].time < (@window?.start else 0)) == @is_warming_up
+    }
+  }
+
+  // `LIVE` ends a warm-up, and gives the time at which the clock is still standing.
+  claim if result is :announce_live(time) {
+    old @is_warming_up
+      and not @is_warming_up
+      and @live_sequence == @sequence
+      and time == @live_time
+      and time == @pace.reading
+      and @pace.is_held
+  } else {
+    @is_warming_up == old @is_warming_up and @live_sequence == old @live_sequence
+  }
+
+  // It's never kept waiting, even by a pause, until it has had `LIVE` and its clock is released.
+  claim if result is :wait(time) and time != 0s { not @is_warming_up and not @pace.is_held }
+  claim if @pace.is_held { old @pace.is_held }
 
   // None of them is early, and the clock isn't disturbed.
   claim if result is :send(_, positions) {
@@ -443,10 +551,11 @@ pub fn Subscription.pull(edit self, now: MonotonicTime) -> Step {
 
   claim @last_seek == old @last_seek
 
-  // A subscriber isn't told that it has everything while it's owed a message.
+  // A subscriber isn't told that it has everything while it's owed a message, or `LIVE`.
   claim if result is :announce_end(last_sequence) {
-    last_sequence == @sequence
-      and every at in @next..@tape.messages.size { not @selection.has(@tape.messages[at]) }
+    last_sequence == @sequence and not @is_warming_up and every at in @next..@tape.messages.size {
+      not (@selection.has(@tape.messages[at]) and @is_in_window(@tape.messages[at]))
+    }
   }
 
   // Only `judge_stall` cuts a subscriber off, and its warning comes first.
@@ -480,6 +589,7 @@ pub fn Subscription.pull(edit self, now: MonotonicTime) -> Step {
   if @is_warming_up {
     @is_warming_up = false
     @live_sequence = @sequence
+    @live_position = proof_only(@next)
     return :announce_live(@live_time)
   }
 
@@ -506,12 +616,13 @@ fn Subscription.find_due(edit self, now: MonotonicTime) -> Bool {
   claim @pace.reading == (old @pace).reading_at(now)
     and @pace.read_at == max(old @pace.read_at, now)
   claim @pace.speed == old @pace.speed and @pace.is_paused == old @pace.is_paused
+  claim @pace.is_held == @is_warming_up
   claim if result {
-    @due_end == @tape.messages.size
+    @due_end == @end
       or (@selection.has(@tape.messages[@due_end])
         and not @pace.is_due(@tape.messages[@due_end].time))
   } else {
-    old @due_end < @due_end < @tape.messages.size
+    old @due_end < @due_end < @end
   }
 
   // The clock starts in the call after the one that picked `LIVE`, since only by then has the
