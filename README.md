@@ -3,6 +3,9 @@
 Replays recorded market feeds to subscribers over TCP, as one stream in timestamp order, at the speed
 that each asks for. An operator can pause, resume, change speed or seek for all of them at once.
 
+**The server is for a trusted network.** Anyone who can reach it can subscribe, and one client can use
+up the connections, memory and resumes that others need.
+
     stet build
     OPERATOR_TOKENS=olga:change-this-token-first tmp/main --listen 127.0.0.1:9000 sample/nyse sample/arca
 
@@ -15,6 +18,39 @@ Then, in bash:
     MSG 3 arca 34201000000000 IBM TRADE 231.12 200
     MSG 4 arca 34206000000000 IBM TRADE 231.15 50
     END 4
+
+## Rehearsing part of the day
+`WINDOW FROM START UNTIL SPEED INSTRUMENT...` asks for the messages from FROM up to, but not including,
+UNTIL. Those before START are the warm-up. They come as fast as you read them, however slow that is,
+and are never backlog. Then comes `LIVE`, and the rest at your speed. In this rehearsal, message 5
+comes a second after `LIVE`:
+
+    $ exec 3<>/dev/tcp/127.0.0.1/9000
+    $ echo 'WINDOW 0 34201000000000 34205000000000 2 IBM GE' >&3; head -n 8 <&3
+    OK 1fad0aadac28302627b376b6788aa85d
+    MSG 1 nyse 34200000000000 IBM QUOTE 231.10 231.14
+    MSG 2 arca 34200500000000 GE QUOTE 171.20 171.24
+    LIVE 34201000000000
+    MSG 3 nyse 34201000000000 IBM TRADE 231.11 100
+    MSG 4 arca 34201000000000 IBM TRADE 231.12 200
+    MSG 5 nyse 34203000000000 GE TRADE 171.22 300
+    END 5
+
+With START equal to UNTIL, it's a backtest, with no waiting:
+
+    $ exec 3<>/dev/tcp/127.0.0.1/9000
+    $ echo 'WINDOW 34201000000000 34207000000000 34207000000000 1 IBM' >&3; head -n 6 <&3
+    OK 43c63ebdf6b46d36ddf019548e4ff590
+    MSG 1 nyse 34201000000000 IBM TRADE 231.11 100
+    MSG 2 arca 34201000000000 IBM TRADE 231.12 200
+    MSG 3 arca 34206000000000 IBM TRADE 231.15 50
+    LIVE 34207000000000
+    END 3
+
+`LIVE` arrives behind whatever the system has buffered, which can be some hundreds of KB or more. Your
+clock starts when the server begins to write that line, so it's already running while you read the last
+of the warm-up. To avoid that, or to start several strategies together, the operator sends `PAUSE`,
+lets each read its `LIVE`, and then sends `RESUME`. `SEEK 0` repeats every rehearsal.
 
 ## Feeds and options
 Each line of a feed is `TIMESTAMP INSTRUMENT PAYLOAD`, with single spaces. A timestamp is a whole
@@ -40,6 +76,7 @@ Everything is a line of text. A client's first line is one of these:
 | Line | Meaning |
 |-|-|
 | `SUBSCRIBE SPEED INSTRUMENT...` | Start a replay. A speed is from 0.001 to 1000000, with up to three decimals. `*` is every instrument. |
+| `WINDOW FROM START UNTIL SPEED INSTRUMENT...` | Start a replay of part of the day. The first three are timestamps, with FROM ≤ START ≤ UNTIL. |
 | `RESUME ID SEQUENCE` | Carry on after the last message that arrived whole, or 0 if none did. |
 | `OPERATOR TOKEN` | Sign in to give commands. The reply is `OK`. |
 
@@ -49,7 +86,8 @@ A subscriber is then sent these:
 |-|-|
 | `OK ID` | The id to resume with. Whoever has it can take the subscription over. |
 | `MSG SEQUENCE FEED TIMESTAMP INSTRUMENT PAYLOAD` | A message. Sequence numbers start at 1. |
-| `SEEK TIMESTAMP` | The operator moved the replay to this time. |
+| `LIVE TIMESTAMP` | A window's warm-up is over, and its clock starts from this time. It comes again after a seek, and after a resume that had no message since. `SUBSCRIBE` never gets it. |
+| `SEEK TIMESTAMP` | The operator moved the replay to this time. A window stays as it was asked for. |
 | `END SEQUENCE` | That was the last message. The connection stays open, in case of a seek. |
 | `SLOW BACKLOG` | A warning: at least this many messages were due and couldn't be sent. |
 | `CUT SEQUENCE` | The backlog passed the limit, and this was the last message sent. The connection closes. |
@@ -72,17 +110,33 @@ and an instrument from a line are only tested.
   another. A pause, a resume or a change of speed doesn't move its place, and it isn't told of the
   end while it's owed a message. A seek is announced before any message that follows it.
 - No message is picked before the subscriber's clock reaches its timestamp. That clock starts at the
-  first timestamp, runs at the speed, stands still in a pause, and jumps ahead only in a seek.
+  first timestamp, or at a window's START if that's later. It runs at the speed, stands still in a
+  pause or a warm-up, and jumps ahead only in a seek.
 - It's never told to wait past the time when its next message is due.
-- When it's judged, it's warned or cut off just if the backlog that has been counted is over the
-  limit for that, and it's let off only once all of it has been. It's warned before it's cut off, and
-  not again until it has caught up or reconnected. When it's cut off, it's given the number of the
-  last message that was picked for it.
+- When it's judged outside a warm-up, it's warned or cut off just if the backlog that has been counted
+  is over the limit for that, and it's let off only once all of it has been. It's warned before it's
+  cut off, and not again until it has caught up or reconnected. When it's cut off, it's given the
+  number of the last message that was picked for it.
 - After a reconnect, nothing is picked or judged until its place has been found. Each number since
   the latest seek still stands for the same message, and no backlog or warning is left over.
 - In one turn of picking, judging or finding its place, each search moves it at most 4,096 messages,
   and a turn that doesn't finish gets closer. That this keeps others from waiting is only tested, for
-  resumes.
+  resumes and warm-ups.
+
+**Proved of a window:**
+- It begins with the first message at or after FROM. No message from outside it is ever picked, and no
+  command or resume changes its times. It isn't told of the end before `LIVE`, or while one of its
+  messages is left.
+- The messages that are picked before `LIVE` are just those before START. It's never told to wait for
+  them or for `LIVE`, even in a pause.
+- Judging it during a warm-up changes nothing. After `LIVE`, no message of the warm-up is left to
+  count as backlog.
+- `LIVE` gives the latest of START, the first timestamp and the latest seek. The clock stands at that
+  time until after the line has been picked, and is released before the subscriber is next told to
+  wait. That it stands until the server begins to write the line is only tested.
+- A seek is moved up to FROM and to the first timestamp, and is followed by another `LIVE`. So is a
+  resume, unless its number is of a message since the latest `LIVE` and the latest seek. A subscription
+  without a window is never sent one.
 
 **Proved of all the subscriptions together:**
 - A command applies to every one, connected or not. A pause lasts until `RESUME`, and also holds
@@ -94,16 +148,16 @@ and an instrument from a line are only tested.
 - A connection gives no command until its token has been accepted. The check of the token is
   Stet's own.
 
-Those two groups stop at the decisions, and hold for calls that return. They take the time and the
+Those three groups stop at the decisions, and hold for calls that return. They take the time and the
 limits as given.
 
 **Only tested:** reading the options and their defaults, parsing what clients send, carrying each
 request to the rules and waking subscribers after it, noticing a full socket or a connection's end,
-writing the lines, that `END` comes, ignoring a subscriber's later input, the time limits on
+writing the lines, that `LIVE` and `END` come, ignoring a subscriber's later input, the time limits on
 connections, what a connection keeps in memory, a full server or memory, a shutdown, and keeping ids
 and tokens out of the log and of refusals. The tests compare a subscription with a plain model, script
-clients on a simulated network, and run a million messages, 500 subscribers, the longest first lines
-and a crowd of resumes through the built server.
+clients on a simulated network, and run a million messages, a backtest of four million, 500
+subscribers, the longest first lines and crowds of resumes and warm-ups through the built server.
 
 **Neither:** how late a message is when the machine is overloaded, and how long a new client then
 waits to be let in.
@@ -112,6 +166,6 @@ waits to be let in.
 | In src/ | Job |
 |-|-|
 | feed_files, tape | Read the feeds, and merge them |
-| pace, subscription, replay | The rules: a clock, one subscriber's stream, and all the subscriptions |
+| pace, window, subscription, replay | The rules: a clock, a part of the day, one subscriber's stream, and all the subscriptions |
 | clock_task | The one task that owns that state |
 | talk, subscriber, operator | The connections |

@@ -32,9 +32,9 @@ pub type Subscription {
   unannounced_seek: Timestamp? = none,
   was_told_of_end: Bool = false,
   is_warming_up: Bool = false,  // Whether `LIVE` is still to come.
-  live_time: Timestamp = 0,  // The time that it gives.
-  live_sequence: Int = 0,  // Once it has been sent, the number of the last message before it.
-  live_position: ProofOnly<Size> = proof_only(0),  // And where `next` was then.
+  live_time: Timestamp = 0,  // The time that `LIVE` gives.
+  live_sequence: Int = 0,  // The number of the last message before the latest `LIVE`.
+  live_position: ProofOnly<Size> = proof_only(0),  // Where `next` was when that line was picked.
 }
   claim @origin <= @next <= @due_end <= @end <= @tape.messages.size
 
