@@ -1,7 +1,12 @@
 # Notes
 
 ## Open questions
-None.
+1. What should a second `ADD` of an instrument say, if a resume has turned the clock back to before
+   the first one's timestamp? The clock's own time would promise messages that a repeated `ADD` mustn't
+   bring. So for now it gives the first one's timestamp again, which keeps rule 11.
+2. What should an `ADD` get when memory is short? Each one takes memory, and running out would end
+   every stream. So for now it gets `ERROR the server is full`, which keeps rule 12. That closes the
+   connection, and the subscriber can resume without the instrument.
 
 ## Rules that must always hold
 1. I get my messages in timestamp order. Equal timestamps come in the order of their files on the
@@ -9,7 +14,7 @@ None.
 2. After `SUBSCRIBE`, I never get a message before the start of my replay, plus its offset from the
    first timestamp divided by the speed, plus the pauses.
 3. I get every message of my instruments once, however the operator pauses, resumes or changes speed.
-   If I asked for a window, that's every one in it.
+   If I asked for a window, that's every one in it. For one that I added, see rule 11.
 4. My sequence numbers rise by exactly one for each message.
 5. If I can't keep up, I'm warned. I'm cut off only if my backlog passes the limit, and then I'm told
    the last sequence number that I was sent.
@@ -21,8 +26,32 @@ None.
    rehearsal's time. The warm-up is over when the server begins to write `LIVE`.
 10. After `LIVE`, no message comes before its offset from that line's timestamp, divided by the speed,
     with pauses added.
+11. Once I'm told `ADDED`, I get each of that instrument's messages from that timestamp on, once, and
+    none of them early. A window's times still apply.
+12. My `ADD` changes nothing for any other subscriber.
 
 ## Other rules
+### Adding an instrument
+- `ADDED` gives the earliest timestamp that hadn't yet become due when the server took the request,
+  however far behind the subscriber is, and even if that's past the day or the window. On a clock that
+  has run to the largest timestamp, it's one more than that.
+- In a pause or a warm-up, that's the time at which the clock stands, so an added instrument has no
+  warm-up. It's a nanosecond later if the subscriber is already partway through that timestamp's
+  messages, as when it resumes between two of them, whatever their instruments.
+- An `ADD` is taken when it arrives, even while the subscriber's socket is full. Its answer comes after
+  the `SEEK` of any earlier seek, and before that of any later one.
+- An added instrument lasts through resumes, with the same first timestamp, even if its `ADDED` was lost
+  with the connection. An answer isn't sent again. After a new seek, the instrument is like those that
+  were asked for at the start, warm-up and all. A `SEEK` that a resume repeats isn't a new seek.
+- Adding one that the subscriber already has changes none of its messages. Like any `ADDED` that comes
+  after `END`, it's followed by another `END`. `UNKNOWN` isn't.
+- A request is `ADD` and one name, in a whole line of up to 256 bytes without its LF or CR LF. Any other
+  line that a subscriber sends is ignored. A name that isn't UTF-8 is unknown, and is sent back as it is.
+- Once about 32 KB of answers are waiting behind a full socket, the server reads no more from that
+  subscriber until it reads. No request is lost, but one that sends megabytes of them has to read too.
+- A request has no answer and no effect once the connection has been taken over, or the server has begun
+  to write `CUT`.
+
 ### Windows
 - A window's times may lie outside the recorded day. Unless FROM ≤ START ≤ UNTIL, it's a bad request,
   whatever its instruments. Its speed, instruments and refusals are otherwise those of `SUBSCRIBE`.
@@ -70,14 +99,14 @@ None.
   latest seek starts with that `SEEK`, and numbers what follows from the number that was given.
 - The 10,000 subscriptions that were left most recently can be resumed. None survives a restart.
 - A subscriber that closes its sending side has left, once it has been sent what's due, which includes
-  a whole warm-up and its `LIVE`. Anything that it sends after its first line is ignored.
+  a whole warm-up, its `LIVE` and the answers to its requests.
 
 ### The server and its feeds
 - The server is for a trusted network. Anyone who can connect can subscribe, with no token or quota.
   So one client can take every slot, and then no operator can connect. It can also subscribe and leave
   10,000 times, and then nobody who was away can resume.
 - When memory is short, newcomers give way. Subscriptions that were left never expire, so if those are
-  what fills it, every `SUBSCRIBE` and `WINDOW` is refused until a restart.
+  what fills it, every `SUBSCRIBE`, `WINDOW` and `ADD` of a known instrument is refused until a restart.
 - An instrument that's in no feed is refused, unless `*` is asked for too.
 - A first line may have 1 MiB and has to come whole within a minute. An operator's later lines may
   have 256 bytes, and it may be quiet for as long as it likes.
