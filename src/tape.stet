@@ -198,14 +198,43 @@ pub fn Tape.line(self, message: Message) -> [u8] {
   @feeds[message.feed].contents[message.start..message.end]
 }
 
-// The instruments that a subscriber picked.
-pub type Selection = everything | only(BitSet)
+// The instruments that a subscriber picked. One that it added has a start, and only its messages
+// from that time on are selected.
+pub type Selection = everything | only(instruments: BitSet, starts: Map<Size, Start>)
+
+// A timestamp, or one more than the largest that there can be.
+pub type Start = u64
 
 pub fn Selection.has(self, message: Message) -> Bool {
   match self {
     :everything => true
-    :only(instruments) => instruments.has(message.instrument)
+    :only(instruments, starts) => instruments.has(message.instrument)
+      and (starts.is_empty() or message.time >= (starts.get(message.instrument) else 0))
   }
+}
+
+// Returns the time from which an instrument is selected, or none if it isn't.
+pub fn Selection.start_of(self, instrument: Size) -> Start? {
+  match self {
+    :everything => 0
+    :only(instruments, starts) => if instruments.has(instrument) {
+      starts.get(instrument) else 0
+    } else {
+      none
+    }
+  }
+}
+
+// Selects an instrument from a time on, unless it's selected already.
+pub fn Selection.add(edit self, instrument: Size, start: Start) {
+  if edit self is :only(instruments, starts) {
+    if instruments.add(instrument) { starts[instrument] = start }
+  }
+}
+
+// Makes the instruments that were added like the others.
+pub fn Selection.forget_starts(edit self) {
+  if edit self is :only(_, starts) { starts = Map() }
 }
 
 pub data UnknownInstrument { name: Text }
@@ -231,5 +260,10 @@ pub fn Tape.select(self, names: [Text]) -> Selection fails UnknownInstrument {
     instruments.add(@instruments.get(name) else fail UnknownInstrument { name })
   }
 
-  :only(instruments)
+  :only(instruments, Map())
+}
+
+// Returns the number of the one instrument that a name stands for. `*` never stands for one.
+pub fn Tape.instrument_named(self, name: [u8]) -> Size? {
+  if name == "*" { none } else { @instruments.get(try name.utf8()) }
 }

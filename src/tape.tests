@@ -54,3 +54,24 @@ test "instruments are selected by their exact names" {
   expect tape.select(["*"]) is :everything and tape.select(["A", "b", "*"]) is :everything
   expect tape.select(["A", "b"]) fails UnknownInstrument { name: "b" }
 }
+
+test "an instrument that's added is selected from its first start, until starts are forgotten" {
+  tape = tape_of(["1 A\n1 B\n2 B\n2 C\n3 B\n"])
+  var picked = tape.select(["A"])
+  for (instrument, start) in [(1, 2), (1, 1), (1, 3), (0, 3)] {
+    picked.add(Size(instrument), Start(start))
+  }
+
+  expect tape.messages.map(message => picked.has(message)) == [true, false, true, false, true]
+  expect picked.start_of(0) == 0 and picked.start_of(1) == 2 and picked.start_of(2) is none
+
+  picked.forget_starts()
+  expect tape.messages.map(message => picked.has(message)) == [true, true, true, false, true]
+}
+
+test "only an exact name stands for one instrument, and `*` doesn't even if a feed has it" {
+  tape = tape_of(["1 A\n2 *\n3 B\n"])
+  expect tape.instrument_named("A") == 0 and tape.instrument_named("B") == 2
+  expect tape.instrument_named(each("*", "b", "AB", "")) is none
+  expect tape.instrument_named([0xff]) is none
+}
