@@ -1,5 +1,5 @@
 // A replay clock, which says how far into the recorded day one subscriber has got.
-import ./tape { Timestamp }
+import ./tape { Start, Timestamp }
 
 // How many times faster than real time the replay runs.
 pub type Speed = Thousandths where 0.001 <= it <= 1_000_000
@@ -94,6 +94,11 @@ pub fn Pace.hold_back_to(edit self, time: Timestamp, now: MonotonicTime) {
 // or a subscriber that joined during a pause would get the first message of the day.
 pub fn Pace.is_due(self, time: Timestamp) -> Bool {
   time < @reading or (time == @reading and @is_running())
+}
+
+// Returns the earliest time that isn't due.
+pub fn Pace.first_not_due(self) -> Start {
+  if @is_running() { Start(@reading) + 1 } else { Start(@reading) }
 }
 
 // Returns how long after `read_at` a message becomes due, if nothing is changed meanwhile.

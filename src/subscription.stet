@@ -2,7 +2,7 @@
 must only panic explicitly  // This runs in the clock task, where a panic ends the whole server.
 
 import ./pace { Pace, Speed }
-import ./tape { Message, Selection, Tape, Timestamp }
+import ./tape { Message, Selection, Start, Tape, Timestamp }
 import ./window { Window }
 
 const batch_size = 32 << 10  // A batch ends with the message that takes it to this many bytes.
@@ -34,7 +34,8 @@ pub type Subscription {
   is_warming_up: Bool = false,  // Whether `LIVE` is still to come.
   live_time: Timestamp = 0,  // The time that `LIVE` gives.
   live_sequence: Int = 0,  // The number of the last message before the latest `LIVE`.
-  live_position: ProofOnly<Size> = proof_only(0),  // Where `next` was when that line was picked.
+  live_position: Size = 0,  // A place between that message and the next.
+  last_due_time: Int = -1,  // No selected message from `origin` to `due_end` is later than this.
 }
   claim @origin <= @next <= @due_end <= @end <= @tape.messages.size
 
@@ -144,6 +145,10 @@ pub type Step =
   | warn(backlog: Size)
   | cut_off(last_sequence: Int)
   | wait(Duration)
+
+// The answer to an `ADD`. Its time is on the clock that the latest seek set, so if that seek hasn't
+// been announced, it has to be announced first.
+pub data Addition { seek: Timestamp?, start: Start }
 
 // An operator's command.
 pub type Control = pause | resume | set_speed(Speed) | seek(Timestamp)
@@ -286,9 +291,34 @@ fn Subscription.seek(edit self, time: Timestamp, now: MonotonicTime) {
   @next = @origin
   @due_end = @origin
   @backlog = 0
+  @last_due_time = -1
+  @selection.forget_starts()
   @last_seek = start
   @unannounced_seek = start
   @was_told_of_end = false
+}
+
+// Adds an instrument's messages that haven't become due, and counts the answer as given.
+pub fn Subscription.add(edit self, instrument: Size, now: MonotonicTime) -> Addition {
+  @pace.advance(now)
+  @was_told_of_end = false
+  seek = @unannounced_seek.take()
+
+  // A clock can stop among messages of equal time, and no others may be slipped in before those.
+  start = max(@pace.first_not_due(), Start(i128(@last_due_time) + 1))
+
+  // A resume may have turned the clock back to before the instrument was first added.
+  if @selection.start_of(instrument) is some(first) {
+    return Addition { seek, start: max(start, first) }
+  }
+
+  // The search runs ahead of the clock, so it may have passed some of the instrument's messages.
+  position = if Int.of(start) is some(time) { @tape.position_of(time) } else { @end }
+  @due_end = min(@due_end, position)
+  @next = min(@next, position)
+  @live_position = min(@live_position, position)
+  @selection.add(instrument, start)
+  Addition { seek, start }
 }
 
 // Whether this is `before`, once its subscriber has come back with the last number that it got.
@@ -367,8 +397,14 @@ pub fn Subscription.resume_after(edit self, last_sequence: Size, now: MonotonicT
 
   // Unless it has had a message since `LIVE`, it may have missed that line too.
   if @window is not none and last_sequence <= @live_sequence {
+    if not @is_warming_up and @sequence > @live_sequence {
+      @next = @live_position
+      @sequence = @live_sequence
+    }
+
     @is_warming_up = true
     @pace.hold_at(@live_time, now)
+    @last_due_time = min(@last_due_time, @live_time - 1)
   }
 
   earliest = @next - max_scan
@@ -395,6 +431,8 @@ pub fn Subscription.resume_after(edit self, last_sequence: Size, now: MonotonicT
   if @next == @end { return true }
   upcoming = @tape.messages[@next]
   if not @selection.has(upcoming) { return false }
+  passed = if @sequence > @origin_sequence { @tape.messages[@next - 1].time } else { -1 }
+  @last_due_time = min(@last_due_time, passed)
 
   // Its clock waits for it, or it would come back to the same backlog that got it cut off.
   if not @is_warming_up { @pace.hold_back_to(upcoming.time, now) }
@@ -589,7 +627,7 @@ pub fn Subscription.pull(edit self, now: MonotonicTime) -> Step {
   if @is_warming_up {
     @is_warming_up = false
     @live_sequence = @sequence
-    @live_position = proof_only(@next)
+    @live_position = @next
     return :announce_live(@live_time)
   }
 
@@ -634,6 +672,7 @@ fn Subscription.find_due(edit self, now: MonotonicTime) -> Bool {
     if @selection.has(message) {
       if not @pace.is_due(message.time) { return true }
       @backlog += 1
+      @last_due_time = message.time
     }
 
     @due_end += 1

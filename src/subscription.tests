@@ -285,3 +285,104 @@ test "a resume from before a seek gets that seek and its LIVE, even if it was pa
     expect subscription.pull(start + 3s) == :send(last + 1, [5])
   }
 }
+
+// In these feeds A comes first, so B is instrument 1.
+const b = 1
+
+fn added(start: Start) -> Addition { Addition { seek: none, start } }
+
+test "an instrument is added from just after the clock, though the search has passed its messages" {
+  start = Clock.monotonic()
+  var subscription = subscribe("0 A\n2000 B\n2001 B\n5000 A\n", start)
+  expect subscription.pull(start) == :send(1, [0])
+  expect subscription.pull(start) == :wait(5us)
+  expect subscription.add(b, start + 2us) == added(2001)
+  expect subscription.pull(start + 2us) == :wait(1us)
+  expect subscription.pull(start + 5us) == :send(2, [2, 3])
+}
+
+test "an instrument that's added behind a backlog brings nothing into it" {
+  start = Clock.monotonic()
+  var subscription = subscribe("0 A\n1000 B\n2000 A\n3000 B\n4000 B\n", start)
+  if each(true, false) {
+    expect subscription.judge_stall(limits, start + 3us) == :tolerated
+  }
+
+  expect subscription.add(b, start + 3us) == added(3001)
+  expect subscription.pull(start + 3us) == :send(1, [0, 2])
+  expect subscription.pull(start + 4us) == :send(3, [4])
+}
+
+test "an ADD after the end is followed by the end again, even if it adds nothing" {
+  start = Clock.monotonic()
+  var subscription = subscribe("0 A\n0 B\n", start)
+  expect subscription.pull(start) == :send(1, [0])
+  expect subscription.pull(start) == :announce_end(1)
+  expect subscription.add(each(0, b), start) == added(1)
+  expect subscription.pull(start) == :announce_end(1)
+  expect subscription.pull(start) == :wait(forever)
+}
+
+test "an ADD announces the seek that its time depends on, and a later seek brings all of it" {
+  start = Clock.monotonic()
+  var subscription = subscribe("0 A\n1000 B\n3000 B\n", start)
+  subscription.obey(:seek(1000), start)
+  expect subscription.add(b, start + 1us) == Addition { seek: 1000, start: 2001 }
+  expect subscription.pull(start + 2us) == :send(1, [2])
+  subscription.obey(:seek(1000), start + 2us)
+  expect subscription.pull(start + 2us) == :announce_seek(1000)
+  expect subscription.pull(start + 2us) == :send(2, [1])
+}
+
+test "a stopped clock's own time is added from, unless the subscriber is partway through it" {
+  start = Clock.monotonic()
+  var subscription = subscribe("0 A\n1000 A\n1000 B\n1000 A\n", start)
+  expect subscription.pull(start + 1us) == :send(1, [0, 1, 3])
+  subscription.obey(:pause, start + 1us)
+  last = each(1..=3)
+  if last < 3 { expect subscription.resume_after(last, start + 1us) }
+  expect subscription.add(b, start + 1us) == added(if last == 1 { 1000 } else { 1001 })
+  subscription.obey(:resume, start + 1us)
+  expect subscription.pull(start + 1us) == match last {
+    1 => :send(2, [1, 2, 3])
+    2 => :send(3, [3])
+    else => :announce_end(3)
+  }
+}
+
+test "an instrument keeps its start through a resume from before it, and through another ADD" {
+  start = Clock.monotonic()
+  var subscription = subscribe("0 A\n1000 B\n2000 A\n4000 B\n", start)
+  expect subscription.add(b, start + 3us) == added(3001)
+  expect subscription.pull(start + 4us) == :send(1, [0, 2, 3])
+  expect subscription.resume_after(0, start + 1s)
+  if each(true, false) { expect subscription.add(b, start + 1s) == added(3001) }
+  expect subscription.pull(start + 2s) == :send(1, [0, 2, 3])
+}
+
+test "an instrument that's added in a warm-up has none, even if a resume went back to it" {
+  start = Clock.monotonic()
+  var subscription = rehearse("1000 A\n2000 B\n3000 B\n4000 B\n5000 A\n8000 B\n", middle, start)
+  expect subscription.pull(start) == :send(1, [0])
+  if each(true, false) {
+    expect subscription.pull(start) == :announce_live(3000)
+    expect subscription.pull(start) == :wait(2us)
+    expect subscription.pull(start + 2us) == :send(2, [4])
+    expect subscription.resume_after(1, start + 2us)
+  }
+
+  expect subscription.add(b, start + 1s) == added(3000)
+  expect subscription.pull(start + 1s) == :announce_live(3000)
+  expect subscription.pull(start + 1s) == :send(2, [2])
+  expect subscription.pull(start + 2s) == :send(3, [3, 4])
+  expect subscription.pull(start + 2s) == :announce_end(4)
+}
+
+test "an instrument can be added when the clock has run to the largest timestamp" {
+  start = Clock.monotonic()
+  last = Int.max_value()
+  var subscription = subscribe("{last} A\n{last} B\n", start)
+  expect subscription.add(b, start + 1s) == added(9_223_372_036_854_775_808)
+  expect subscription.pull(start + 1s) == :send(1, [0])
+  expect subscription.pull(start + 1s) == :announce_end(1)
+}
