@@ -35,9 +35,9 @@
 - `ADDED` gives the earliest timestamp that hadn't yet become due when the server took the request,
   however far behind the subscriber is, and even if that's past the day or the window. On a clock that
   has run to the largest timestamp, it's one more than that.
-- In a pause or a warm-up, that's the time at which the clock stands, so an added instrument has no
-  warm-up. It's a nanosecond later if the subscriber is already partway through that timestamp's
-  messages, as when it resumes between two of them, whatever their instruments.
+- That's a nanosecond past the clock's time, unless the clock has stood still since it was set: by
+  subscribing, a seek, a warm-up or a resume. Then it's that time, so an added instrument has no warm-up.
+  A resume between two messages with one timestamp, whatever their instruments, leaves that one due.
 - An `ADD` is taken when it arrives, even while the subscriber's socket is full. Its answer comes after
   the `SEEK` of any earlier seek, and before that of any later one.
 - An added instrument lasts through resumes, with the same first timestamp, even if its `ADDED` was lost

@@ -2,7 +2,8 @@
 // keeps the list of messages that the subscriber is owed, and ticks a microsecond at a time.
 import ./helpers { tape_of }
 import ./pace { Thousandths }
-import ./subscription { BacklogLimits, Subscription }
+import ./subscription { Addition, BacklogLimits, Subscription }
+import ./tape { Timestamp }
 import ./window { Window }
 
 type Small = Int where 0 <= it <= 8
@@ -15,7 +16,18 @@ table Rate | nanoseconds_per_tick: Int {
   triple   | 3000
 }
 
-data Recorded { microsecond: Small, is_picked: Bool }
+// The subscriber picks A at the start, and may add any of these.
+table Instrument | symbol: Str {
+  a              | "A"
+  b              | "B"
+  c              | "C"
+}
+
+data Recorded { microsecond: Small, is_picked: Bool, otherwise: Instrument? }
+
+fn Recorded.symbol(self) -> Str {
+  if @is_picked { "A" } else { @otherwise?.symbol else "X" }
+}
 
 type Event =
   | tick(Small)
@@ -26,6 +38,7 @@ type Event =
   | stall
   | read
   | reconnect(lost: Small)
+  | add(Instrument)
 
 type Line = message(sequence: Int, position: Int) | seek(Int) | live(Int) | end(Int)
 
@@ -45,6 +58,17 @@ type Model {
   owes_seek: Bool = false,
   owes_live: Bool,
   owes_end: Bool = true,
+  symbols: List<Text>,  // Of every message.
+  starts: Map<Text, Int> = Map.of_pairs([("A", 0)]),  // Of the instruments that it has.
+  has_run_to: Int = -1,  // The latest time that has become due on its clock.
+}
+
+// Returns the positions of an instrument's messages in the window.
+fn Model.positions_of(self, symbol: Str) -> List<Int> {
+  List.filled_by(@times.size, at => at).filter(at => {
+    is_in_window = if @window is some(part) { part.from <= @times[at] < part.until } else { true }
+    is_in_window and @symbols[at] == symbol
+  })
 }
 
 fn Model.is_warm_up(self, position: Int) -> Bool {
@@ -101,6 +125,27 @@ fn Model.seek(edit self, time: Int) {
   @owed = @picked.filter(at => @times[at] >= time)
   @got = []
   @due_count = 0
+  @has_run_to = -1
+  for _, edit start in @starts { start = 0 }
+}
+
+fn Model.add(edit self, symbol: Str) -> Addition {
+  var start = max(@clock, @has_run_to + 1)
+  if @owes_live and @window is some(window) { start = max(window.start, @sought else @times[0]) }
+  if @starts.get(symbol) is some(first) {
+    start = max(start, first)
+  } else {
+    positions = @positions_of(symbol)
+    @starts[symbol] = start
+    @picked = (@picked + positions).sorted()
+    @owed = (@owed + positions.filter(at => @times[at] >= start)).sorted()
+    expect (@got + @owed).is_sorted()
+  }
+
+  seek = if @owes_seek { @sought } else { none }
+  @owes_seek = false
+  @owes_end = true
+  Addition { seek: seek.map(time => Timestamp(time)), start: u64(start) }
 }
 
 fn Model.reconnect(edit self, lost: Int) {
@@ -109,11 +154,17 @@ fn Model.reconnect(edit self, lost: Int) {
     if @got.pop() is some(position) { @owed.insert(0, position) }
   }
 
-  if @owed.first() is some(position) { @clock = min(@clock, @times[position]) }
+  if @owed.first() is some(position) {
+    @clock = min(@clock, @times[position])
+    is_partway = not @got.is_empty() and @times[position - 1] == @times[position]
+    @has_run_to = min(@has_run_to, if is_partway { @times[position] } else { @times[position] - 1 })
+  }
+
   @due_count = 0
   @is_cut_off = false
   @owes_seek = @got.is_empty()
   @owes_live = @window is not none and @got.all(at => @is_warm_up(at))
+  if @owes_live { @has_run_to = -1 }
   @owes_end = true
 }
 
@@ -154,6 +205,10 @@ test "a subscription agrees with the model" (
   compare_with_model(rest + [first], none, events)
 }
 
+test "it agrees through a long run of events" (recorded: [Recorded; 12], events: [Event; 40]) {
+  compare_with_model(recorded, none, events)
+}
+
 test "so does a window" (recorded: [Recorded; 12], edges: [Edge; 3], events: [Event; 40]) {
   compare_with_model(recorded, window_of(edges), events)
 }
@@ -182,33 +237,35 @@ test "so does a window over such gaps" (
 
 fn padded(recorded: [Recorded]) -> List<Recorded> {
   recorded.flat_map(message => {
-    List.filled(3000, Recorded { ..message, is_picked: false }) + [message]
+    List.filled(3000, Recorded { ..message, is_picked: false, otherwise: none }) + [message]
   })
 }
 
 fn compare_with_model(recorded: [Recorded], window: Window?, events: [Event]) {
   feed = recorded.sorted_by(message => message.microsecond)
-  lines = feed.map(
-    message => "{message.microsecond * 1000} {if message.is_picked { "A" } else { "B" }}\n"
-  )
-  tape = Frozen.of(tape_of([lines.join("") + "9000 A\n"]))
-  times = feed.map(message => message.microsecond * 1000) + [9000]
-  var picked = List.filled_by(times.size, i => i).filter(i => i == feed.size or feed[i].is_picked)
-  if window is some(part) { picked.retain(at => part.from <= times[at] < part.until) }
+  times = feed.map(message => message.microsecond * 1000) + [9000, 9000, 9000]
+  symbols = feed.map(message => copy message.symbol()) + ["B", "A", "C"]
+  lines = List.filled_by(times.size, at => "{times[at]} {symbols[at]}\n")
+  tape = Frozen.of(tape_of([lines.join("")]))
 
   var now = Clock.monotonic()
   var subscription = Subscription(tape, tape.select(["A"]), 1.0, false, now, window)
   var model = Model {
     times,
-    picked,
-    owed: picked,
+    symbols,
+    picked: [],
+    owed: [],
     clock: times[0],
     window,
     owes_live: window is not none,
   }
 
+  model.picked = model.positions_of("A")
+  model.owed = model.picked
+
   finish: List<Event> = [:resume, :reconnect(0), :speed(:triple), :tick(8), :read, :tick(8), :read]
   for event in events + finish {
+    if not model.is_paused and not model.owes_live { model.has_run_to = model.clock }
     match event {
       :tick(count) => {
         for _ in 0..count {
@@ -237,6 +294,10 @@ fn compare_with_model(recorded: [Recorded], window: Window?, events: [Event]) {
       :reconnect(lost) => {
         model.reconnect(min(lost, model.sequence))
         while not subscription.resume_after(model.sequence, now) {}
+      }
+      :add(instrument) => {
+        number = tape.instrument_named(instrument.symbol) else panic("each one is in the feed")
+        expect subscription.add(number, now) == model.add(instrument.symbol)
       }
     }
   }

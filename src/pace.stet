@@ -13,6 +13,7 @@ pub type Pace {
   pub readonly speed: Speed,
   pub readonly is_paused: Bool,
   pub readonly is_held: Bool = false,  // A hold is for one subscriber, and outlasts any pause.
+  pub readonly was_due: Bool = false,  // Whether a stopped clock's reading became due before that.
 }
 
 pub fn Pace.new(start: Timestamp, now: MonotonicTime, speed: Speed, is_paused: Bool) -> Pace {
@@ -60,6 +61,7 @@ pub fn Pace.advance(edit self, now: MonotonicTime) {
 
 pub fn Pace.set_paused(edit self, is_paused: Bool, now: MonotonicTime) {
   @advance(now)
+  if @is_running() { @was_due = true }
   @is_paused = is_paused
 }
 
@@ -71,6 +73,7 @@ pub fn Pace.set_speed(edit self, speed: Speed, now: MonotonicTime) {
 pub fn Pace.jump_to(edit self, time: Timestamp, now: MonotonicTime) {
   @advance(now)
   @reading = time
+  @was_due = false
 }
 
 // Makes the clock stand at a time until it's released.
@@ -84,10 +87,14 @@ pub fn Pace.release(edit self, now: MonotonicTime) {
   @is_held = false
 }
 
-// Turns the clock back to a time, if it's past it.
-pub fn Pace.hold_back_to(edit self, time: Timestamp, now: MonotonicTime) {
+// Turns the clock back to a time, if it's past it. That time still counts as having become due if
+// the subscriber is partway through its messages, since no others may be slipped in among those.
+pub fn Pace.hold_back_to(edit self, time: Timestamp, is_partway: Bool, now: MonotonicTime) {
   @advance(now)
-  @reading = min(@reading, time)
+  if time < @first_not_due() {
+    @reading = time
+    @was_due = is_partway
+  }
 }
 
 // Whether the time has come for a message. One that a stopped clock stands exactly on has to wait,
@@ -96,9 +103,9 @@ pub fn Pace.is_due(self, time: Timestamp) -> Bool {
   time < @reading or (time == @reading and @is_running())
 }
 
-// Returns the earliest time that isn't due.
+// Returns the earliest time that hasn't yet become due.
 pub fn Pace.first_not_due(self) -> Start {
-  if @is_running() { Start(@reading) + 1 } else { Start(@reading) }
+  if @is_running() or @was_due { Start(@reading) + 1 } else { Start(@reading) }
 }
 
 // Returns how long after `read_at` a message becomes due, if nothing is changed meanwhile.

@@ -25,6 +25,19 @@ test "a paused clock holds back the message that it stands on" {
   expect pace.is_due(499) and not pace.is_due(500)
 }
 
+test "a stopped clock's reading has become due only if the clock has run there" {
+  now = Clock.monotonic()
+  var pace = Pace(500, now, speed_of("1"), true)
+  expect pace.first_not_due() == 500
+  for is_paused in [false, true, true] {
+    pace.set_paused(is_paused, now)
+    expect pace.first_not_due() == 501
+  }
+
+  pace.jump_to(500, now)
+  expect pace.first_not_due() == 500
+}
+
 test "a held clock stands until it's released, whatever happens to a pause or the speed" {
   start = Clock.monotonic()
   var pace = Pace(500, start, speed_of("1"), each(true, false))

@@ -32,10 +32,9 @@ pub type Subscription {
   unannounced_seek: Timestamp? = none,
   was_told_of_end: Bool = false,
   is_warming_up: Bool = false,  // Whether `LIVE` is still to come.
-  live_time: Timestamp = 0,  // The time that `LIVE` gives.
-  live_sequence: Int = 0,  // The number of the last message before the latest `LIVE`.
-  live_position: Size = 0,  // A place between that message and the next.
-  last_due_time: Int = -1,  // No selected message from `origin` to `due_end` is later than this.
+  live_time: Timestamp = 0,     // The time that `LIVE` gives.
+  live_sequence: Int = 0,       // The number of the last message before the latest `LIVE`.
+  live_position: Size = 0,      // A place between that message and the next.
 }
   claim @origin <= @next <= @due_end <= @end <= @tape.messages.size
 
@@ -291,7 +290,6 @@ fn Subscription.seek(edit self, time: Timestamp, now: MonotonicTime) {
   @next = @origin
   @due_end = @origin
   @backlog = 0
-  @last_due_time = -1
   @selection.forget_starts()
   @last_seek = start
   @unannounced_seek = start
@@ -303,9 +301,7 @@ pub fn Subscription.add(edit self, instrument: Size, now: MonotonicTime) -> Addi
   @pace.advance(now)
   @was_told_of_end = false
   seek = @unannounced_seek.take()
-
-  // A clock can stop among messages of equal time, and no others may be slipped in before those.
-  start = max(@pace.first_not_due(), Start(i128(@last_due_time) + 1))
+  start = @pace.first_not_due()
 
   // A resume may have turned the clock back to before the instrument was first added.
   if @selection.start_of(instrument) is some(first) {
@@ -404,7 +400,6 @@ pub fn Subscription.resume_after(edit self, last_sequence: Size, now: MonotonicT
 
     @is_warming_up = true
     @pace.hold_at(@live_time, now)
-    @last_due_time = min(@last_due_time, @live_time - 1)
   }
 
   earliest = @next - max_scan
@@ -431,11 +426,10 @@ pub fn Subscription.resume_after(edit self, last_sequence: Size, now: MonotonicT
   if @next == @end { return true }
   upcoming = @tape.messages[@next]
   if not @selection.has(upcoming) { return false }
-  passed = if @sequence > @origin_sequence { @tape.messages[@next - 1].time } else { -1 }
-  @last_due_time = min(@last_due_time, passed)
 
   // Its clock waits for it, or it would come back to the same backlog that got it cut off.
-  if not @is_warming_up { @pace.hold_back_to(upcoming.time, now) }
+  is_partway = @sequence > @origin_sequence and @tape.messages[@next - 1].time == upcoming.time
+  if not @is_warming_up { @pace.hold_back_to(upcoming.time, is_partway, now) }
   true
 }
 
@@ -672,7 +666,6 @@ fn Subscription.find_due(edit self, now: MonotonicTime) -> Bool {
     if @selection.has(message) {
       if not @pace.is_due(message.time) { return true }
       @backlog += 1
-      @last_due_time = message.time
     }
 
     @due_end += 1
