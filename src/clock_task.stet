@@ -5,8 +5,8 @@ import tasks
 import server/listener { EndReason }
 import server/mailbox { Mailbox }
 import ./pace { Speed }
-import ./replay { Replay, ResumeError, Seat }
-import ./subscription { BacklogLimits, Control, Step, Verdict }
+import ./replay { AddOutcome, Replay, ResumeError, Seat }
+import ./subscription { Addition, BacklogLimits, Control, Step, Verdict }
 import ./tape { Selection, Tape }
 import ./window { Window }
 
@@ -22,10 +22,17 @@ pub type Request =
   | resume(id: Text, last_sequence: Size)
   | pull(Seat)
   | judge_stall(Seat)
+  | add(Seat, instrument: Size)
   | leave(Seat)
   | control(Control)
 
-pub type Reply = seated(Seat) | refused(ResumeError) | step(Step?) | verdict(Verdict) | done
+pub type Reply =
+  | seated(Seat)
+  | refused(ResumeError)
+  | step(Step?)
+  | verdict(Verdict)
+  | add_outcome(AddOutcome)
+  | done
 
 // Answers calls until it's canceled.
 pub fn run(tape: Frozen<Tape>, limits: BacklogLimits) {
@@ -53,6 +60,7 @@ fn answer(edit replay: Replay, take request: Request, now: MonotonicTime) -> Rep
     }
     :pull(seat) => :step(replay.pull(seat, now))
     :judge_stall(seat) => :verdict(replay.judge_stall(seat, now))
+    :add(seat, instrument) => :add_outcome(replay.add(seat, instrument, now))
     :leave(seat) => {
       replay.leave(seat)
       :done
@@ -105,6 +113,18 @@ pub fn pull(seat: Seat) -> Step? fails EndReason {
 pub fn judge_stall(seat: Seat) -> Verdict fails EndReason {
   :verdict(verdict) = call(:judge_stall(seat)) else panic("that's how a stall is answered")
   verdict
+}
+
+// Returns none if another connection has resumed the subscription.
+pub fn add(seat: Seat, instrument: Size) -> Addition? fails EndReason {
+  loop {
+    :add_outcome(outcome) = call(:add(seat, instrument)) else panic("that's how an add is answered")
+    match outcome {
+      :added(addition) => return addition
+      :still_resuming => {}
+      :lapsed => return none
+    }
+  }
 }
 
 pub fn control(command: Control) fails EndReason { _ = call(:control(command)) }

@@ -25,6 +25,7 @@ table Doing        | wakes_it: Bool {
   guessing_an_id   | false
   pulling          | false
   stalling         | false
+  adding           | false
   commanding       | true
   taking_it_over   | true
 }
@@ -42,6 +43,7 @@ test "a subscriber is woken by a command or a takeover, and by nothing else that
         :guessing_an_id => expect resume("guess", 0) fails ResumeError.unknown_subscription
         :pulling => _ = pull(other.seat)
         :stalling => _ = judge_stall(other.seat)
+        :adding => _ = add(other.seat, 0)
         :commanding => control(:pause)
         :taking_it_over => _ = resume(bystander.seat.id, 0)
       }

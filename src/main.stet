@@ -22,6 +22,7 @@ claim never uses mailbox.call except [
   clock_task.resume,
   clock_task.pull,
   clock_task.judge_stall,
+  clock_task.add,
   clock_task.leave,
   clock_task.control,
 ]

@@ -1,6 +1,6 @@
 // Every subscription, and which connection holds it. Nothing here waits or reads a clock.
 import ./pace { Speed }
-import ./subscription { BacklogLimits, Control, Step, Subscription, Verdict }
+import ./subscription { Addition, BacklogLimits, Control, Step, Subscription, Verdict }
 import ./tape { Selection, Tape }
 import ./window { Window }
 
@@ -51,6 +51,11 @@ fn Entry.resume_after(edit self, last_sequence: Size, now: MonotonicTime) {
 pub data Seat { id: Text, number: Int }
 
 pub type ResumeError = unknown_subscription | not_sent
+
+pub type AddOutcome =
+  | added(Addition)
+  | still_resuming  // Its clock hasn't been turned back yet, so ask again at once.
+  | lapsed
 
 spec fn Replay.honors(self, seat: Seat) -> Bool {
   @entries.get(seat.id) is some(entry) and entry.seat_number == seat.number
@@ -186,6 +191,13 @@ pub fn Replay.judge_stall(edit self, seat: Seat, now: MonotonicTime) -> Verdict 
   edit entry = @held_by(seat) else return :already_over
   if entry.resuming_after is not none { return :tolerated }  // Its clock hasn't been turned back.
   entry.subscription.judge_stall(limits, now)
+}
+
+pub fn Replay.add(edit self, seat: Seat, instrument: Size, now: MonotonicTime) -> AddOutcome {
+  edit entry = @held_by(seat) else return :lapsed
+  last_sequence = entry.resuming_after else return :added(entry.subscription.add(instrument, now))
+  entry.resume_after(last_sequence, now)
+  :still_resuming
 }
 
 // Applies a command to every subscription, even one that's waiting to be resumed. A pause also

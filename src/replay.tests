@@ -11,6 +11,7 @@ test "a seat that has lapsed can't touch its subscription" {
   second = replay.resume("id", 0, now)
   expect replay.pull(first, now) is none
   expect replay.judge_stall(first, now) == :already_over
+  expect replay.add(first, 0, now) == :lapsed
   replay.leave(first)
   expect replay.departed.is_empty()
   expect replay.pull(second, now) == :send(1, [0])
@@ -101,4 +102,19 @@ test "a seek reaches a resume that's still looking for its place, and a stall is
   replay.obey(:seek(1500), now)
   expect next_step(edit replay, seat, now) == :announce_seek(1500)
   expect next_step(edit replay, seat, now + 1us) == :send(2, [2 * gap])
+}
+
+test "an ADD waits for a resume to find its place and turn its clock back" {
+  start = Clock.monotonic()
+  now = start + 2s
+  var replay = replay_after_gaps(start)
+  seat = replay.resume("id", 1, now)
+  var outcome = replay.add(seat, 1, now)
+  expect outcome == :still_resuming
+  while outcome == :still_resuming { outcome = replay.add(seat, 1, now) }
+
+  expect outcome == :added(Addition { seek: none, start: 1001 })
+  expect next_step(edit replay, seat, now) == :send(2, [gap])
+  expect next_step(edit replay, seat, now + 1us) is :send(3, positions)
+    and positions[..2] == [2 * gap, 2 * gap + 1]
 }
