@@ -127,7 +127,7 @@ test "the server doesn't start without good feeds and options" {
   })
 }
 
-test "whatever a subscriber sends later is ignored" {
+test "a command that a subscriber sends is ignored" {
   with_server(() => {
     expect send("ann", "SUBSCRIBE 1 GE\nPAUSE\n") == "OK\n"
     expect send_until("ann", "PAUSE\n", "END").ends_with("END 2\n")
@@ -554,5 +554,118 @@ test "a resume keeps its window, and gets LIVE again unless it was past the warm
     expect_after("cat", 1s, ending)
     expect exchange("dan", "RESUME {id} 0\n") == "OK {id}\n" + lines(warm_up + opening)
     expect_after("dan", 1s, ending)
+  })
+}
+
+// All the messages of the window's feeds, in order.
+const whole_day: List<Str> = [
+  "a 10s A a1",
+  "a 20s B b1",
+  "a 30s A a2",
+  "b 30s A a3",
+  "a 32s A a4",
+  "b 34s B b2",
+  "a 40s A a5",
+]
+
+// Returns the lines of the messages with these payloads, numbered from `first`, and then their END.
+fn stream(first: Int, payloads: Str) -> Text {
+  var text = "", sequence = first - 1
+  for payload in payloads.words() {
+    message = whole_day.first_where(line => line.ends_with(payload)) else panic("it's in a feed")
+    sequence += 1
+    text.add(lines(["MSG {sequence} {message}"]))
+  }
+
+  "{text}END {sequence}\n"
+}
+
+fn with_paused_feeds(scene: fn()) {
+  with_window_feeds(() => {
+    _ = send("olga", "OPERATOR {token}\nPAUSE\n")
+    scene()
+  })
+}
+
+test "an added instrument is numbered with the others, and only for the subscriber that added it" {
+  with_paused_feeds(() => {
+    expect send("ann", "SUBSCRIBE 1000 A\nADD B\n") == lines(["OK", "ADDED B 10s"])
+    expect send("bob", "SUBSCRIBE 1000 A\n") == "OK\n"
+    _ = send("olga", "RESUME\n")
+    expect send("ann", "") == stream(1, "a1 b1 a2 a3 a4 b2 a5")
+    expect send("bob", "") == stream(1, "a1 a2 a3 a4 a5")
+  })
+}
+
+test "an instrument is added from where a seek landed, and the next seek brings all of it" {
+  with_paused_feeds(() => {
+    _ = send("ann", "SUBSCRIBE 1000 A\n")
+    _ = send("olga", lines(["SEEK 25s"]))
+    expect send("ann", "") == lines(["SEEK 25s"])
+    expect send("ann", "ADD B\n") == lines(["ADDED B 25s"])
+    _ = send("olga", "RESUME\n")
+    expect send("ann", "") == stream(1, "a2 a3 a4 b2 a5")
+    _ = send("olga", "SEEK 0\n")
+    expect send("ann", "") == lines(["SEEK 10s"]) + stream(6, "a1 b1 a2 a3 a4 b2 a5")
+  })
+}
+
+test "a window's times apply to an added instrument, which has a warm-up only after a seek" {
+  with_paused_feeds(() => {
+    expect send("ann", lines(["WINDOW 0 30s 40s 1000 B"]))
+      == lines(["OK", "MSG 1 a 20s B b1", "LIVE 30s"])
+    expect send("ann", "ADD A\n") == lines(["ADDED A 30s"])
+    _ = send("olga", "RESUME\n")
+    expect send("ann", "") == stream(2, "a2 a3 a4 b2")
+    _ = send("olga", "SEEK 0\n")
+    expect send("ann", "")
+      == lines(["SEEK 10s", "MSG 6 a 10s A a1", "MSG 7 a 20s B b1", "LIVE 30s"])
+        + stream(8, "a2 a3 a4 b2")
+  })
+}
+
+test "each request is answered in turn, and any other line is ignored" {
+  with_paused_feeds(() => {
+    _ = send("ann", "SUBSCRIBE 1000 A\n")
+    expect send("ann", "ADD Z\nADD *\nADD\nADD A B\nHELLO\n{"x".repeat(100_000)}\nADD A\n")
+      == lines(["UNKNOWN Z", "UNKNOWN *", "ADDED A 10s"])
+    expect write_bytes("ann", concat(["ADD ", [0xff], "\n"]), 100ms).bytes()
+      == concat(["UNKNOWN ", [0xff], "\n"])
+    _ = send("olga", "RESUME\n")
+    expect send("ann", "") == stream(1, "a1 a2 a3 a4 a5")
+  })
+}
+
+test "a subscriber to everything has whatever it adds, and may take a week over the line" {
+  with_paused_feeds(() => {
+    expect send("ann", "SUBSCRIBE 1000 *\nAD") == "OK\n"
+    wait(7 * 24h)
+    expect send("ann", "D B\n") == lines(["ADDED B 10s"])
+    _ = send("olga", "RESUME\n")
+    expect send("ann", "") == stream(1, "a1 b1 a2 a3 a4 b2 a5")
+  })
+}
+
+test "an added instrument stays on another connection, which may add one with its first line" {
+  with_window_feeds(() => {
+    id = exchange("ann", "SUBSCRIBE 10 A\n").words().list()[1]
+    wait(1400ms)
+    answer = send_until("ann", "ADD B\n", "END").lines()[0]
+    expect answer.starts_with("ADDED B 25")
+    expect without_id(send_until("bob", "RESUME {id} 0\n", "END"))
+      == "OK\n" + stream(1, "a1 a2 a3 a4 b2 a5")
+    expect without_id(send_until("cat", "RESUME {id} 0\nADD B\n", "END"))
+      == "OK\n{answer}\n" + stream(1, "a1 a2 a3 a4 b2 a5")
+  })
+}
+
+test "a shutdown tells a subscriber that's partway through a request" {
+  with_paused_feeds(() => {
+    _ = send("ann", "SUBSCRIBE 1 A\n")
+    expect send("ann", "ADD B\nADD") == lines(["ADDED B 10s"])
+    since = checkpoint()
+    send_sigterm()
+    expect since.exit_codes() == [0] and checkpoint().at - since.at < 1000
+    expect send("ann", "") == "ERROR the server is stopping\n"
   })
 }

@@ -4,12 +4,13 @@ import net
 import tasks
 import server/listener { Connection, EndReason }
 import ./clock_task { Holder }
+import ./inbox { Inbox }
 import ./replay { Seat }
 import ./tape { Tape }
 
 const stall_check_interval = 100ms
-const last_lines_timeout = 10m  // How long a subscriber that's been cut off has to read why.
-const input_chunk_size = 16 << 10
+const last_lines_timeout = 10m    // How long a subscriber that's been cut off has to read why.
+const input_chunk_size = 4 << 10  // Its answers can take five times as much.
 
 pub fn serve(edit connection: Connection, tape: Tape, holder: Holder) fails EndReason {
   // Only its backlog gets a subscriber cut off, however long it goes without sending or reading.
@@ -20,13 +21,15 @@ pub fn serve(edit connection: Connection, tape: Tape, holder: Holder) fails EndR
   seat = holder.seat
   changes = clock_task.changes_to(seat.id)
   log_arrival(connection, seat)
-  deliver(edit connection, seat, "OK {seat.id}\n")
+  var inbox = Inbox(seat)
+  deliver(edit connection, edit inbox, tape, "OK {seat.id}\n")
   loop {
+    take_input(edit connection, edit inbox, tape)
     connection.mark_idle()
     if listener.is_draining() { fail :draining }
 
     // The watch begins before the pull, so that a command that comes just after it isn't missed.
-    is_open = changes.watch(watch => take_step(edit connection, tape, seat, watch))
+    is_open = changes.watch(watch => take_step(edit connection, edit inbox, tape, watch))
     if not is_open { return hang_up(edit connection) }
   }
 }
@@ -43,35 +46,50 @@ fn hang_up(edit connection: Connection) fails EndReason {
   })
 }
 
+// Takes in some of the input that has arrived, without waiting for any. A subscriber that's behind
+// may never be told to wait, so this is done before every step.
+fn take_input(edit connection: Connection, edit inbox: Inbox, tape: Tape) fails EndReason {
+  var input = copy connection.buffered()
+  connection.skip(input.size)
+
+  // The end of the input is left for the next wait to notice, once what's due has been sent.
+  if input.is_empty() {
+    _ = Net.read_some(connection.socket, edit input, input_chunk_size)
+  }
+
+  inbox.receive(tape, input)
+}
+
 // Returns false after the connection's last line.
-fn take_step(edit connection: Connection, tape: Tape, seat: Seat, watch: tasks.Watch) -> Bool
+fn take_step(edit connection: Connection, edit inbox: Inbox, tape: Tape, watch: tasks.Watch) -> Bool
     fails EndReason {
-  step = clock_task.pull(seat) else {
-    deliver(edit connection, seat, "ERROR resumed on another connection\n")
+  step = clock_task.pull(inbox.seat) else {
+    deliver_last(edit connection, edit inbox, tape, "ERROR resumed on another connection\n")
     return false
   }
 
-  match step {
-    :send(first_sequence, positions) =>
-      deliver(edit connection, seat, message_lines(tape, first_sequence, positions))
-    :announce_seek(time) => deliver(edit connection, seat, "SEEK {time}\n")
-    :announce_live(time) => deliver(edit connection, seat, "LIVE {time}\n")
-    :announce_end(last_sequence) => deliver(edit connection, seat, "END {last_sequence}\n")
-    :warn(backlog) => deliver(edit connection, seat, "SLOW {backlog}\n")
+  lines: List<u8> = match step {
+    :send(first_sequence, positions) => message_lines(tape, first_sequence, positions)
+    :announce_seek(time) => "SEEK {time}\n".into_bytes()
+    :announce_live(time) => "LIVE {time}\n".into_bytes()
+    :announce_end(last_sequence) => "END {last_sequence}\n".into_bytes()
+    :warn(backlog) => "SLOW {backlog}\n".into_bytes()
     :cut_off(last_sequence) => {
-      deliver(edit connection, seat, "CUT {last_sequence}\n")
+      deliver_last(edit connection, edit inbox, tape, "CUT {last_sequence}\n")
       return false
     }
+    :wait(_) if inbox.has_answers() => []
+
     // The search for what's due isn't over, so a subscriber that has stopped sending hasn't left.
-    :wait(time) if time == 0s => {}
+    :wait(time) if time == 0s => return true
     :wait(time) => {
-      // The input is only read to notice that the subscriber has left.
-      changes = clock_task.changes_to(seat.id)
+      changes = clock_task.changes_to(inbox.seat.id)
       _ = connection.wait_for_input_or(changes, time, () => watch.was_woken())
-      connection.skip(connection.buffered_size())
+      return true
     }
   }
 
+  deliver(edit connection, edit inbox, tape, lines)
   true
 }
 
@@ -87,32 +105,58 @@ fn message_lines(tape: Tape, first_sequence: Int, positions: [Size]) -> List<u8>
   lines
 }
 
-// Sends whole lines. A subscriber is only judged while its socket is full, so it isn't blamed for a
-// burst that it reads as fast as it's sent.
-fn deliver(edit connection: Connection, seat: Seat, lines: [u8]) fails EndReason {
-  :sent(count) = Net.write_some(connection.socket, lines) else fail :aborted
-  if count == lines.size { return }
-  socket = connection.socket
-  tasks.cancel_when(
-    () => {
-      connection.send(lines[count..])
-      connection.flush()
-    },
-    () => tasks.cancel_when(
-      // If the clock task has ended, so does the connection.
-      () => supervise_stall(seat) catch _ {},
-      () => discard_input(socket),
-    ),
-  )
+fn deliver_last(edit connection: Connection, edit inbox: Inbox, tape: Tape, line: [u8])
+    fails EndReason {
+  inbox.close()
+  deliver(edit connection, edit inbox, tape, line)
 }
 
-// A subscriber may be stuck in a write of its own, and not read again until that's done. This only
-// returns when it's canceled.
-fn discard_input(socket: net.ConnId) {
+// Sends whole lines, after the answers that were given before they were picked.
+fn deliver(edit connection: Connection, edit inbox: Inbox, tape: Tape, lines: [u8])
+    fails EndReason {
+  if not inbox.has_answers() { return write(edit connection, edit inbox, tape, lines) }
+  all_lines = concat([inbox.take_answers(), lines])
+  write(edit connection, edit inbox, tape, all_lines)
+}
+
+// A subscriber is only judged while its socket is full, so it isn't blamed for a burst that it
+// reads as fast as it's sent.
+fn write(edit connection: Connection, edit inbox: Inbox, tape: Tape, lines: [u8]) fails EndReason {
+  :sent(count) = Net.write_some(connection.socket, lines) else fail :aborted
+  if count == lines.size { return }
+
+  // What came with the first line has to be taken in before `listen` reads past it.
+  if connection.buffered_size() > 0 { take_input(edit connection, edit inbox, tape) }
+  socket = connection.socket
+  (failure, _, listened) = tasks.race(
+    () => finish_write(edit connection, lines[count..]),
+    // If the clock task has ended, so does the connection.
+    () => supervise_stall(inbox.seat) catch _ {},
+    () => listen(socket, inbox, tape),
+  )
+
+  if failure is some(reason) { fail reason }
+  inbox = listened
+}
+
+fn finish_write(edit connection: Connection, rest: [u8]) -> EndReason? {
+  connection.send(rest) catch reason { return reason }
+  connection.flush() catch reason { return reason }
+  none
+}
+
+// Takes in input during a stall, until it's canceled. A subscriber may be stuck in a write of its
+// own, and not read again until that's done.
+fn listen(socket: net.ConnId, take inbox: Inbox, tape: Tape) -> Inbox {
   var input = List<u8>()
-  while Net.read(socket, edit input, input_chunk_size) is :ok(_) { input.clear() }
+  while inbox.has_room() and Net.read(socket, edit input, input_chunk_size) is :ok(_) {
+    // The end of the stall mustn't lose a request that has been read, or its answer.
+    tasks.uncanceled(forever, () => inbox.receive(tape, input)) catch _ { inbox.close() }
+    input.clear()
+  }
 
   _ = tasks.sleep(forever)
+  inbox
 }
 
 // Has the backlog judged again and again. If this returns, the write that's stalled is abandoned.

@@ -603,3 +603,46 @@ test "a backtest of a rare instrument reaches a subscriber that has closed its s
   expect timeline(heard, "ann")
     == ["1 OK"] + messages + ["1 LIVE 30000000000", "1 END 4", "1 (ended)"]
 }
+
+const hedged_day = """
+  10000000000 A a1
+  20000000000 B b1
+  30000000000 A a2
+  30000000000 A a3
+  32000000000 A a4
+  34000000000 B b2
+  40000000000 A a5
+  """
+
+test "an instrument that's added partway through comes from then on, and on time" {
+  var ann = subscriber("ann", 1000, "10 A")
+  ann.steps.push(send(1500, "ADD B\n"))
+  expect timeline(run(hedged_day, [ann]), "ann") == [
+    "1000 OK",
+    "1000 MSG 1 feed0 10000000000 A a1",
+    "2500 ADDED B 25000000001",
+    "3000 MSG 2 feed0 30000000000 A a2",
+    "3000 MSG 3 feed0 30000000000 A a3",
+    "3200 MSG 4 feed0 32000000000 A a4",
+    "3400 MSG 5 feed0 34000000000 B b2",
+    "4000 MSG 6 feed0 40000000000 A a5",
+    "4000 END 6",
+  ]
+}
+
+test "an ADD after the end is followed by what's left, and by the end again" {
+  var ann = subscriber("ann", 1000, "10 B")
+  ann.steps += [send(2401, "ADD A\n"), send(999, "ADD Z\n"), send(100, "ADD A\n")]
+  expect timeline(run(hedged_day, [ann]), "ann") == [
+    "1000 OK",
+    "2000 MSG 1 feed0 20000000000 B b1",
+    "3400 MSG 2 feed0 34000000000 B b2",
+    "3400 END 2",
+    "3401 ADDED A 34010000001",
+    "4000 MSG 3 feed0 40000000000 A a5",
+    "4000 END 3",
+    "4400 UNKNOWN Z",
+    "4500 ADDED A 45000000001",
+    "4500 END 3",
+  ]
+}
