@@ -49,8 +49,8 @@
   line that a subscriber sends is ignored. A name that isn't UTF-8 is unknown, and is sent back as it is.
 - Once about 32 KB of answers are waiting behind a full socket, the server reads no more from that
   subscriber until it reads. No request is lost, but one that sends megabytes of them has to read too.
-- A request has no answer and no effect once the connection has been taken over, or the server has begun
-  to write `CUT`.
+- A request has no effect, and may get no answer, once the connection has been taken over or the server
+  has begun to write `CUT`.
 
 ### Windows
 - A window's times may lie outside the recorded day. Unless FROM ≤ START ≤ UNTIL, it's a bad request,

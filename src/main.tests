@@ -669,3 +669,14 @@ test "a shutdown tells a subscriber that's partway through a request" {
     expect send("ann", "") == "ERROR the server is stopping\n"
   })
 }
+
+test "an ADD on a connection that has been taken over changes nothing" {
+  with_feeds(["feed"], [("feed", feed_with_backlogs([1]) + "20000000000 B\n")], () => {
+    id = start_stalled("old")
+    expect send("new", "RESUME {id} 1\n") == "OK\n"
+    expect send_until("old", "ADD B\nADD Z\n", "ERROR")
+      .ends_with("x\nERROR resumed on another connection\n")
+    wait(1m)
+    expect send("new", "") == "MSG 2 feed 10000000000 A\nEND 2\n"
+  })
+}

@@ -646,3 +646,163 @@ test "an ADD after the end is followed by what's left, and by the end again" {
     "4500 END 3",
   ]
 }
+
+test "a subscriber that closes its sending side still gets its answers" {
+  var ann = subscriber("ann", 100, "1 A\nADD B\nADD Z")
+  ann.steps += [send(0, "ADD A"), Step { action: :shutdown }]
+  expect timeline(run(day, [ann]), "ann")
+    == ["100 OK", "100 ADDED B 1", "100 UNKNOWN Z", "100 MSG 1 feed0 0 A", "100 (ended)"]
+}
+
+// Returns a subscriber to A that sends each text after its delay, and reads only after the last.
+fn asking_in_stall(texts: [(Int, Str)]) -> Client {
+  var ann = stalling_subscriber("ann", 500)
+  for (after_ms, text) in texts { ann.steps.insert(ann.steps.size - 1, send(after_ms, text)) }
+
+  ann
+}
+
+// Returns what Ann got, without the messages of A.
+fn all_but_a(heard: [Heard]) -> List<Text> {
+  notices_and_b = heard.filter(each => each.client == "ann" and not each.line.ends_with("xxx"))
+  notices_and_b.map(each => if each.line.starts_with("SLOW ") { "SLOW" } else { each.line })
+}
+
+// Its first 150 messages fill a socket at once.
+fn feed_that_stalls() -> Text {
+  bulky_feed(150, 0s) + "500000000 B\n1200000000 B\n9000000000 B\n"
+}
+
+test "an ADD is taken during a stall, however its line is split, and answered behind it" {
+  ann = asking_in_stall([(900, "ADD Z\n{"x".repeat(200_000)}\nAD"), (100, "D B\nADD Y")])
+  ann_later = Client { ..ann, steps: ann.steps + [send(100, "\n")] }
+  expect all_but_a(run(feed_that_stalls(), [ann_later])) == [
+    "OK",
+    "UNKNOWN Z",
+    "ADDED B 1000000001",
+    "MSG 151 feed0 1200000000 B",
+    "UNKNOWN Y",
+    "MSG 152 feed0 9000000000 B",
+    "END 152",
+  ]
+}
+
+test "answers and seeks in a stall are announced in the order in which they happened" {
+  ann = asking_in_stall([(1000, "ADD B\n"), (2000, "ADD B\n")])
+  olga = operator_sending([(501, "SEEK 1000000000"), (2001, "SEEK 2"), (2501, "SEEK 8500000000")])
+  lines = all_but_a(run(feed_that_stalls(), [ann, olga]))
+  expect lines[..5] == [
+    "OK",
+    "SEEK 1000000000",
+    "ADDED B 1500000001",
+    "SEEK 8500000000",
+    "ADDED B 9000000001",
+  ]
+  expect lines.size == 7 and lines[5].ends_with(" 9000000000 B") and lines[6].starts_with("END")
+}
+
+test "a subscriber that's being cut off is answered first" {
+  heard = run(bulky_feed(1000, 1ms) + "9000000000 B\n", [asking_in_stall([(2000, "ADD B\n")])])
+  expect notices(heard, "ann")
+    == ["OK", "ADDED B 2000000001", "SLOW", "CUT {count_in_order(heard, "ann")}", "(ended)"]
+}
+
+test "a flood of requests in a stall is answered in order, and changes nothing for others" {
+  set_time_limit(120s)
+  requests = List.filled_by(10_000, i => "ADD Z{i}\nADD B\n").join("")
+  bob = subscriber("bob", 1, "1 B")
+  heard = run(feed_that_stalls(), [asking_in_stall([(2000, requests)]), bob])
+  answers = notices(heard, "ann").filter(line => line.starts_with("UNK") or line.starts_with("ADD"))
+  expect answers.size == 20_000
+  for i, pair in answers.chunks(2).list() {
+    expect pair[0] == "UNKNOWN Z{i}" and pair[1].starts_with("ADDED B ")
+  }
+
+  expect all_but_a(heard).last_items(2) == ["MSG 151 feed0 9000000000 B", "END 151"]
+  expect timeline(heard, "bob") == timeline(run(feed_that_stalls(), [bob]), "bob")
+}
+
+// A subscriber to A that asks for B on each connection until it's answered, and notes what it gets.
+type Hedger {
+  harness: Harness = Harness {},
+  start: Int? = none,
+  times: List<Int> = [],
+  has_asked_again: Bool = false,
+}
+
+fn Hedger.hear(edit self, line: Str) -> List<Step> {
+  match line.words().list() {
+    ["ADDED", "B", start] => {
+      if @start is none { @start = start.to_int() }
+    }
+    ["MSG", sequence, _, time, ..] => {
+      @harness.sequence += 1
+      expect sequence == "{@harness.sequence}"
+      @times.push(time.to_int() else panic("that's a timestamp"))
+    }
+    else => return @harness.hear(line)
+  }
+
+  []
+}
+
+test "subscribers that add at once, stall and reconnect get all that they were promised, once" (
+  commands: [(Gap, Command); 4],
+  add_ms: [Gap; 3],
+  break_ms: Gap,
+) {
+  set_time_limit(120s)
+  var script = List<(Int, Str)>(), at_ms = 100
+  for (gap, command) in commands {
+    at_ms += gap
+    script.push((at_ms, command_line(command)))
+  }
+
+  var clients: List<Client> = [operator_sending(script + [(at_ms + 1, "RESUME")])]
+  for i, rate in [1 << 20, 5000, 500] {
+    clients.push(Client {
+      name: "{i}",
+      steps: [
+        dial(1),
+        Step { action: :limit_reads(rate, 10) },
+        send(0, "SUBSCRIBE 1 A\n"),
+        send(add_ms[i], "ADD B\n"),
+        Step { after_ms: 100 + break_ms, action: :wake },
+      ],
+    })
+  }
+
+  // A has a message at each millisecond, and B has one between each two.
+  feed = bulky_feed(700, 1ms) + List.filled_by(699, i => "{i * 1_000_000 + 500_000} B\n").join("")
+  var hedgers = Map<Text, Hedger>()
+  choppy = Faults { short_io_per_1000: 200, max_delay_ms: 5, hang_ups_per_1000: 0 }
+  run_reacting(feed, clients, choppy, (event, input) => {
+    var steps = List<Step>()
+    if event.peer == "operator" { return steps }
+    edit hedger = hedgers.get_or_insert(event.peer, Hedger {})
+    for line in take_lines(event, edit input) { steps.append(hedger.hear(line)) }
+
+    if event.kind is :opened { input.clear() }
+    if event.kind is :timer { steps.append(hedger.harness.reconnect()) }
+    if not steps.is_empty() and hedger.start is none {
+      steps.push(send(0, "ADD B\n"))
+      hedger.has_asked_again = true
+    }
+
+    steps
+  })
+
+  expect hedgers.size == 3
+  for _, hedger in hedgers {
+    var start = hedger.start else panic("it was never answered")
+
+    // If the first answer was lost, B may have begun before the time that the second one gives.
+    if hedger.has_asked_again
+        and hedger.times.first_where(time => time % 1_000_000 != 0) is some(first) {
+      start = min(start, first)
+    }
+
+    all_times = List.filled_by(1399, i => i * 500_000)
+    expect hedger.times == all_times.filter(time => time % 1_000_000 == 0 or time >= start)
+  }
+}
