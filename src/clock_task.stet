@@ -2,6 +2,7 @@
 // a time and never waits for a socket, so no subscriber can hold up another.
 import codec
 import tasks
+import server/config
 import server/listener { EndReason }
 import server/mailbox { Mailbox }
 import ./pace { Speed }
@@ -32,6 +33,7 @@ pub type Reply =
   | step(Step?)
   | verdict(Verdict)
   | add_outcome(AddOutcome)
+  | memory_is_short
   | done
 
 // Answers calls until it's canceled.
@@ -60,6 +62,8 @@ fn answer(edit replay: Replay, take request: Request, now: MonotonicTime) -> Rep
     }
     :pull(seat) => :step(replay.pull(seat, now))
     :judge_stall(seat) => :verdict(replay.judge_stall(seat, now))
+    // Running out here would end every stream. If connections checked, many could pass at once.
+    :add(_, _) if not config.has_memory_for_growth() => :memory_is_short
     :add(seat, instrument) => :add_outcome(replay.add(seat, instrument, now))
     :leave(seat) => {
       replay.leave(seat)
@@ -115,14 +119,17 @@ pub fn judge_stall(seat: Seat) -> Verdict fails EndReason {
   verdict
 }
 
+pub data MemoryIsShort {}
+
 // Returns none if another connection has resumed the subscription.
-pub fn add(seat: Seat, instrument: Size) -> Addition? fails EndReason {
+pub fn add(seat: Seat, instrument: Size) -> Addition? fails EndReason | MemoryIsShort {
   loop {
-    :add_outcome(outcome) = call(:add(seat, instrument)) else panic("that's how an add is answered")
-    match outcome {
-      :added(addition) => return addition
-      :still_resuming => {}
-      :lapsed => return none
+    match call(:add(seat, instrument)) {
+      :add_outcome(:added(addition)) => return addition
+      :add_outcome(:still_resuming) => {}
+      :add_outcome(:lapsed) => return none
+      :memory_is_short => fail MemoryIsShort {}
+      else => panic("that's not how an add is answered")
     }
   }
 }

@@ -12,6 +12,7 @@ pub type Inbox {
   reader: RequestReader = RequestReader(),
   answers: List<u8> = [],
   is_open: Bool = true,
+  pub readonly was_refused: Bool = false,  // Memory was short, so the connection has to end.
 }
 
 pub fn Inbox.new(take seat: Seat) -> Inbox { Inbox { seat } }
@@ -36,7 +37,12 @@ pub fn Inbox.receive(edit self, tape: Tape, input: [u8]) fails EndReason {
 fn Inbox.add(edit self, tape: Tape, name: [u8]) fails EndReason {
   instrument =
     tape.instrument_named(name) else return @answers.append(concat(["UNKNOWN ", name, "\n"]))
-  addition = clock_task.add(@seat, instrument) else return @close()
+  outcome = clock_task.add(@seat, instrument) catch clock_task.MemoryIsShort(_) {
+    @was_refused = true
+    return @close()
+  }
+
+  addition = outcome else return @close()
   if addition.seek is some(time) { @answers.extend("SEEK {time}\n") }
   @answers.append(concat(["ADDED ", name, " {addition.start}\n"]))
 }

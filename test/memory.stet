@@ -61,6 +61,55 @@ fn check_full_memory(port: net.Port) {
   panic("the memory never filled")
 }
 
+// Adds every instrument, and returns false if the server says that it's full.
+fn add_all(edit client: Client) -> Bool {
+  for first in 0..instrument_count by 1000 {
+    client.send(List.filled_by(1000, i => "ADD S{first + i}\n").join(""))
+    var next = first
+    while next < first + 1000 {
+      line = client.read_line()
+      if line == "ERROR the server is full" { return false }
+      if line.starts_with("ADDED S{next} ") {
+        next += 1
+      } else if line != "END 1" {
+        panic("the request for S{next} was answered with {line}")
+      }
+    }
+  }
+
+  true
+}
+
+fn subscribe_to_end(port: net.Port) -> Client {
+  var client = connect(port, "SUBSCRIBE 1 A")
+  _ = client.read_id()
+  for line in ["MSG 1 options 0 A", "END 1"] { client.expect_line(line) }
+
+  client
+}
+
+// Added instruments are kept too. When they fill the memory, only the one that asks is affected.
+fn check_additions(port: net.Port) {
+  var operator = connect(port, "OPERATOR {token}")
+  operator.expect_line("OK")
+  var bystander = subscribe_to_end(port)
+  var crowd = List.filled_by(20, _ => subscribe_to_end(port))
+  for i, edit client in crowd {
+    if add_all(edit client) { continue }
+    if i == 0 {
+      panic("there was no room for even one subscriber to add everything")
+    }
+
+    client.expect_close()
+    operator.command("SEEK 0")
+    for line in ["SEEK 0", "MSG 2 options 0 A", "END 2"] { bystander.expect_line(line) }
+
+    return
+  }
+
+  panic("the memory never filled")
+}
+
 fn main() {
   io.save("feed", "0 A\n")
   with_server("feed", memory: "128M", port => {
@@ -69,4 +118,5 @@ fn main() {
 
   io.save("options", "0 A\n" + List.filled_by(instrument_count, i => "0 S{i}\n").join(""))
   with_server("options", memory: "128M", port => check_full_memory(port))
+  with_server("options", memory: "128M", port => check_additions(port))
 }

@@ -27,6 +27,8 @@ pub fn Client.expect_line(edit self, expected: Str) {
   if line != expected { panic("{line} came in place of {expected}") }
 }
 
+pub fn Client.send(self, text: Str) { @socket.add(text.bytes) }
+
 pub fn Client.stop_sending(self) { Net.shutdown(@socket) }
 
 pub fn Client.expect_close(edit self) {
