@@ -10,6 +10,7 @@ import ./tape { Tape }
 
 const stall_check_interval = 100ms
 const last_lines_timeout = 10m    // How long a subscriber that's been cut off has to read why.
+const input_poll_interval = 1ms   // Looking before every step would slow a long search by a fifth.
 const input_chunk_size = 4 << 10  // Its answers can take five times as much.
 
 pub fn serve(edit connection: Connection, tape: Tape, holder: Holder) fails EndReason {
@@ -23,8 +24,14 @@ pub fn serve(edit connection: Connection, tape: Tape, holder: Holder) fails EndR
   log_arrival(connection, seat)
   var inbox = Inbox(seat)
   deliver(edit connection, edit inbox, tape, "OK {seat.id}\n")
+  var polled_at = Clock.monotonic()
   loop {
-    take_input(edit connection, edit inbox, tape)
+    // A subscriber that's behind may never be told to wait, so its input has to be looked for too.
+    if connection.buffered_size() > 0 or Clock.monotonic() - polled_at >= input_poll_interval {
+      take_input(edit connection, edit inbox, tape)
+      polled_at = Clock.monotonic()
+    }
+
     connection.mark_idle()
     if listener.is_draining() { fail :draining }
 
@@ -46,8 +53,7 @@ fn hang_up(edit connection: Connection) fails EndReason {
   })
 }
 
-// Takes in some of the input that has arrived, without waiting for any. A subscriber that's behind
-// may never be told to wait, so this is done before every step.
+// Takes in some of the input that has arrived, without waiting for any.
 fn take_input(edit connection: Connection, edit inbox: Inbox, tape: Tape) fails EndReason {
   var input = copy connection.buffered()
   connection.skip(input.size)
