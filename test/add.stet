@@ -1,0 +1,80 @@
+// Checks that the built server takes an ADD from a subscriber that's stalled, busy or flooding it.
+import io
+import net
+import tasks
+import ./support/harness { Client, connect, with_server }
+
+const second = 1_000_000_000
+const million = 1_000_000
+
+fn check_stalled(port: net.Port) {
+  var client = connect(port, "SUBSCRIBE 1 A")
+  _ = tasks.sleep(1s)
+  client.send("ADD B\n")
+  _ = tasks.sleep(1s)
+  _ = client.read_id()
+
+  var sequence = 0, was_answered = false
+  while sequence < million or not was_answered {
+    line = client.read_line()
+    if line == "MSG {sequence + 1} feed {10 * second} A" {
+      sequence += 1
+    } else if line.starts_with("ADDED B ") and not was_answered {
+      was_answered = true
+    } else {
+      panic("after message {sequence} came {line}")
+    }
+  }
+
+  client.expect_line("MSG {million + 1} feed {16 * second} B")
+  client.expect_line("MSG {million + 2} feed {17 * second} A")
+  client.expect_line("END {million + 2}")
+}
+
+// These warm-ups are long searches, in which no socket is full and nobody is told to wait.
+fn check_busy(port: net.Port) {
+  request = "WINDOW 0 {20 * second} {20 * second} 1 B"
+  var crowd = List.filled_by(500, _ => connect(port, request))
+  var client = connect(port, request)
+  _ = client.read_id()
+  client.send("ADD A\n")
+  client.expect_line("ADDED A {20 * second}")
+  client.expect_line("MSG 1 feed {10 * second} B")
+  for edit other in crowd {
+    while other.read_line() != "END 2" {}
+  }
+}
+
+// The answers that this asks for are larger than the server's memory, and it reads none of them.
+fn check_flood(port: net.Port) {
+  var bystander = connect(port, "SUBSCRIBE 1 B")
+  var flooder = connect(port, "SUBSCRIBE 0.001 B")
+  requests = "ADD Z\n".repeat(million)
+  _ = tasks.within(
+    4s,
+    () => {
+      for _ in 0..30 { flooder.send(requests) }
+    } catch _ {},
+  )
+
+  _ = bystander.read_id()
+  for line in ["MSG 1 feed {10 * second} B", "MSG 2 feed {16 * second} B", "END 2"] {
+    bystander.expect_line(line)
+  }
+
+  _ = flooder.read_id()
+  for _ in 0..100_000 {
+    line = flooder.read_line()
+    if line != "UNKNOWN Z" and line != "MSG 1 feed {10 * second} B" { panic("{line} came") }
+  }
+}
+
+fn main() {
+  rest = "{10 * second} B\n{16 * second} B\n{17 * second} A\n"
+  io.save("feed", "{10 * second} A\n".repeat(million) + rest)
+  with_server("--max-backlog 2000000 --warn-backlog 2000000 feed", memory: "256M", port => {
+    check_stalled(port)
+    check_busy(port)
+    check_flood(port)
+  })
+}
