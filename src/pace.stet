@@ -46,6 +46,7 @@ pub fn Pace.advance(edit self, now: MonotonicTime) {
   claim @reading == (old self).reading_at(now) and @read_at == max(old @read_at, now)
   claim @reading >= old @reading
   claim @speed == old @speed and @is_paused == old @is_paused and @is_held == old @is_held
+  claim @was_due == old @was_due
 
   if now <= @read_at { return }
   if @is_running() {
@@ -105,6 +106,11 @@ pub fn Pace.is_due(self, time: Timestamp) -> Bool {
 
 // Returns the earliest time that hasn't yet become due.
 pub fn Pace.first_not_due(self) -> Start {
+  claim @reading <= result <= @reading + 1
+  claim every time: Timestamp {
+    if @is_due(time) { time < result }
+  }
+
   if @is_running() or @was_due { Start(@reading) + 1 } else { Start(@reading) }
 }
 

@@ -194,6 +194,26 @@ pub fn Replay.judge_stall(edit self, seat: Seat, now: MonotonicTime) -> Verdict 
 }
 
 pub fn Replay.add(edit self, seat: Seat, instrument: Size, now: MonotonicTime) -> AddOutcome {
+  // Only this seat's own subscription gains the instrument, and not until a resume has found its
+  // place.
+  claim if not (old self).honors(seat) {
+    result is :lapsed and identical(self, old self)
+  } else if (old @entries)[seat.id].resuming_after is some(number) {
+    @honors(seat)
+      and result is :still_resuming
+      and @entries[seat.id].has_resumed((old @entries)[seat.id], number, now)
+  } else {
+    @honors(seat)
+      and @entries[seat.id].resuming_after is none
+      and result is :added(addition)
+      and identical(
+        (@entries[seat.id].subscription, addition),
+        added_to((old @entries)[seat.id].subscription, instrument, now),
+      )
+  }
+
+  claim @differs_only_at(seat.id, old self) and @departed == old @departed
+
   edit entry = @held_by(seat) else return :lapsed
   last_sequence = entry.resuming_after else return :added(entry.subscription.add(instrument, now))
   entry.resume_after(last_sequence, now)
@@ -250,4 +270,13 @@ fn judged(
 ) -> (Subscription, Verdict) {
   verdict = subscription.judge_stall(limits, now)
   (subscription, verdict)
+}
+
+fn added_to(
+  take subscription: Subscription,
+  instrument: Size,
+  now: MonotonicTime,
+) -> (Subscription, Addition) {
+  addition = subscription.add(instrument, now)
+  (subscription, addition)
 }

@@ -48,6 +48,15 @@ pub type Subscription {
     if @selection.has(@tape.messages[at]) { @tape.messages[at].time <= @pace.reading }
   }
 
+  // No message that an `ADD` can bring lies before one that has been sent or found due, or before
+  // the place where it began.
+  claim every at in @origin..@due_end {
+    if @selection.has(@tape.messages[at]) { @tape.messages[at].time < @pace.first_not_due() }
+  }
+
+  claim every at in 0..@end { (at < @origin) == (@tape.messages[at].time < @first_time()) }
+  claim @pace.reading >= @first_time()
+
   // No warning is waiting for a subscriber that's keeping up.
   claim if @standing is :keeping_up { @unannounced_warning is none }
 
@@ -69,25 +78,35 @@ pub type Subscription {
   }
 
   claim if @is_warming_up {
-    @pace.is_held and @pace.reading == @live_time and every at in @next..@due_end {
-      if @selection.has(@tape.messages[at]) { @tape.messages[at].time < @live_time }
-    }
+    @pace.is_held
+      and @pace.reading == @live_time
+      and not @pace.was_due
+      and every at in @origin..@due_end {
+        if @selection.has(@tape.messages[at]) { @tape.messages[at].time < @live_time }
+      }
   }
 
   // After `LIVE`, nothing of the warm-up is left to become backlog, even for a resume.
   claim if @window is not none and not @is_warming_up {
-    @live_position <= @next
+    @origin <= @live_position <= @next
+      and (every at in @origin..@live_position {
+        if @selection.has(@tape.messages[at]) { @tape.messages[at].time < @live_time }
+      })
       and not @is_owed_before(@live_time, from: @live_position)
       and @origin_sequence <= @live_sequence
       and @sequence
         == @live_sequence + count_selected(@tape.messages[@live_position..@next], @selection)
   }
 
+// The time from which it has messages, which is that of its window or of the latest seek.
+spec fn Subscription.first_time(self) -> Int { max(@window?.from else 0, @last_seek else 0) }
+
+spec fn Subscription.has_day_of(self, other: Subscription) -> Bool {
+  identical(@tape, other.tape) and @window == other.window and @end == other.end
+}
+
 spec fn Subscription.has_messages_of(self, other: Subscription) -> Bool {
-  identical(@tape, other.tape)
-    and identical(@selection, other.selection)
-    and @window == other.window
-    and @end == other.end
+  @has_day_of(other) and identical(@selection, other.selection)
 }
 
 spec fn Subscription.is_in_window(self, message: Message) -> Bool {
@@ -109,6 +128,27 @@ spec fn Subscription.has_news_of(self, other: Subscription) -> Bool {
 
 spec fn count_selected(messages: [Message], selection: Selection) -> Int {
   messages.count(message => selection.has(message))
+}
+
+// Cutting a range off at a position keeps its count, if none of it was selected from there on and
+// the selection is the same up to there.
+proof fn counts_alike(
+  messages: [Message],
+  before: Selection,
+  after: Selection,
+  from: Int,
+  to: Int,
+  cut: Int,
+) {
+  require 0 <= from <= to <= messages.size, 0 <= cut
+  require every at in from..to {
+    before.has(messages[at]) == (at < cut and after.has(messages[at]))
+  }
+
+  claim count_selected(messages[min(from, cut)..min(to, cut)], after)
+    == count_selected(messages[from..to], before)
+
+  if from < to { counts_alike(messages, before, after, from, to - 1, cut) }
 }
 
 spec fn Subscription.selected_between(self, from: Int, to: Int) -> [Int] {
@@ -226,7 +266,7 @@ pub spec fn Subscription.has_obeyed(
   control: Control,
   now: MonotonicTime,
 ) -> Bool {
-  is_same_subscriber = @has_messages_of(before)
+  is_same_subscriber = @has_day_of(before)
     and @sequence == before.sequence
     and @standing == before.standing
     and @unannounced_warning == before.unannounced_warning
@@ -235,6 +275,7 @@ pub spec fn Subscription.has_obeyed(
   is_in_place = if control is :seek(time) {
     @pace.reading == max(@time_sought(time), @window?.start else 0)
       and @is_warming_up == (@window is not none)
+      and @selection.is_whole_of(before.selection)
       and @origin == @next
       and every at in 0..@end {
         (at < @next) == (@tape.messages[at].time < @time_sought(time))
@@ -298,6 +339,48 @@ fn Subscription.seek(edit self, time: Timestamp, now: MonotonicTime) {
 
 // Adds an instrument's messages that haven't become due, and counts the answer as given.
 pub fn Subscription.add(edit self, instrument: Size, now: MonotonicTime) -> Addition {
+  // It's promised every message of the instrument in its window from the answer's time on. Each is
+  // still ahead of it and isn't due yet, so `pull` sends it once, and not early.
+  claim every at, message in @tape.messages {
+    if message.is_from(instrument, result.start) and @is_in_window(message) {
+      @selection.has(message) and @due_end <= at < @end
+    }
+  }
+
+  // That time is the first that hasn't become due, unless the instrument was added from a later
+  // one.
+  claim result.start == max(@pace.first_not_due(), (old @selection).start_of(instrument) else 0)
+  claim @pace.reading == (old @pace).reading_at(now) and @pace.runs_like(old @pace, now)
+  claim @pace.is_held == old @pace.is_held and @pace.was_due == old @pace.was_due
+
+  // It gains no other message and loses none. If it had the instrument, it gains none at all.
+  claim every message in @tape.messages {
+    @selection.has(message)
+      == ((old @selection).has(message)
+        or ((old @selection).start_of(instrument) is none
+          and message.is_from(instrument, result.start)))
+  }
+
+  // It isn't moved past any message. What it has been sent is the same, so each number still stands
+  // for the same message, and none is sent again.
+  claim @next <= old @next
+  claim every at in @origin..old @next {
+    (old @selection).has(@tape.messages[at]) == (at < @next and @selection.has(@tape.messages[at]))
+  }
+
+  // A seek is announced once, before the answer, and the end will be announced again.
+  claim result.seek == old @unannounced_seek
+  claim identical(self, Subscription {
+    ..old self,
+    selection: @selection,
+    pace: @pace,
+    next: @next,
+    due_end: @due_end,
+    live_position: @live_position,
+    unannounced_seek: none,
+    was_told_of_end: false,
+  })
+
   @pace.advance(now)
   @was_told_of_end = false
   seek = @unannounced_seek.take()
@@ -310,10 +393,21 @@ pub fn Subscription.add(edit self, instrument: Size, now: MonotonicTime) -> Addi
 
   // The search runs ahead of the clock, so it may have passed some of the instrument's messages.
   position = if Int.of(start) is some(time) { @tape.position_of(time) } else { @end }
+  spec before = self
   @due_end = min(@due_end, position)
   @next = min(@next, position)
   @live_position = min(@live_position, position)
   @selection.add(instrument, start)
+  proof counts_alike(@tape.messages, before.selection, @selection, @origin, before.next, position)
+  proof counts_alike(
+    @tape.messages, before.selection, @selection, before.next, before.due_end, position,
+  )
+  if @window is not none and not @is_warming_up {
+    proof counts_alike(
+      @tape.messages, before.selection, @selection, before.live_position, before.next, position,
+    )
+  }
+
   Addition { seek, start }
 }
 
@@ -364,9 +458,12 @@ pub fn Subscription.resume_after(edit self, last_sequence: Size, now: MonotonicT
   proved require last_sequence <= @sequence
   claim @has_resumed(old self, last_sequence, is_done: result, now)
 
-  // It searches only so far, from where it was or from where the latest seek landed.
+  // It searches only so far, from where it was, where the latest seek landed or where `LIVE` was.
   claim old @next - max_scan <= @next <= old @next + max_scan
     or (last_sequence <= old @origin_sequence and @next <= @origin + max_scan)
+    or (@is_warming_up
+      and not old @is_warming_up
+      and @live_position - max_scan <= @next <= @live_position + max_scan)
 
   // Each call gets closer: first back to the number, and then on to the next message.
   claim if not result {
@@ -648,7 +745,7 @@ fn Subscription.find_due(edit self, now: MonotonicTime) -> Bool {
   claim @pace.reading == (old @pace).reading_at(now)
     and @pace.read_at == max(old @pace.read_at, now)
   claim @pace.speed == old @pace.speed and @pace.is_paused == old @pace.is_paused
-  claim @pace.is_held == @is_warming_up
+  claim @pace.is_held == @is_warming_up and @pace.was_due == old @pace.was_due
   claim if result {
     @due_end == @end
       or (@selection.has(@tape.messages[@due_end])

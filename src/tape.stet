@@ -17,6 +17,10 @@ pub data Message {
   end: Size,
 }
 
+pub spec fn Message.is_from(self, instrument: Size, start: Int) -> Bool {
+  @instrument == instrument and @time >= start
+}
+
 pub type Tape {
   pub readonly messages: List<Message>,
   feeds: List<Feed>,
@@ -215,6 +219,12 @@ pub fn Selection.has(self, message: Message) -> Bool {
 
 // Returns the time from which an instrument is selected, or none if it isn't.
 pub fn Selection.start_of(self, instrument: Size) -> Start? {
+  claim every message: Message {
+    if message.instrument == instrument {
+      @has(message) == (result is some(start) and message.time >= start)
+    }
+  }
+
   match self {
     :everything => 0
     :only(instruments, starts) => if instruments.has(instrument) {
@@ -227,13 +237,29 @@ pub fn Selection.start_of(self, instrument: Size) -> Start? {
 
 // Selects an instrument from a time on, unless it's selected already.
 pub fn Selection.add(edit self, instrument: Size, start: Start) {
+  claim @start_of(instrument) == ((old self).start_of(instrument) else start)
+  claim every message: Message {
+    @has(message)
+      == ((old self).has(message)
+        or ((old self).start_of(instrument) is none and message.is_from(instrument, start)))
+  }
+
   if edit self is :only(instruments, starts) {
     if instruments.add(instrument) { starts[instrument] = start }
   }
 }
 
+// Whether this has every message of the instruments that `before` has, and no others.
+pub spec fn Selection.is_whole_of(self, before: Selection) -> Bool {
+  every message: Message {
+    @has(message) == (before.start_of(message.instrument) is not none)
+  }
+}
+
 // Makes the instruments that were added like the others.
 pub fn Selection.forget_starts(edit self) {
+  claim @is_whole_of(old self)
+
   if edit self is :only(_, starts) { starts = Map() }
 }
 
@@ -256,7 +282,11 @@ pub fn Tape.select(self, names: [Text]) -> Selection fails UnknownInstrument {
 
   if names.has("*") { return :everything }
   var instruments = BitSet.new()
-  for name in names {
+  for at, name in names {
+    invariant every other, number in @instruments {
+      instruments.has(number) == names[..at].has(other)
+    }
+
     instruments.add(@instruments.get(name) else fail UnknownInstrument { name })
   }
 
@@ -265,5 +295,8 @@ pub fn Tape.select(self, names: [Text]) -> Selection fails UnknownInstrument {
 
 // Returns the number of the one instrument that a name stands for. `*` never stands for one.
 pub fn Tape.instrument_named(self, name: [u8]) -> Size? {
+  claim result
+    == if name.utf8() is some(text) and text != "*" { @instruments.get(text) } else { none }
+
   if name == "*" { none } else { @instruments.get(try name.utf8()) }
 }
