@@ -495,6 +495,11 @@ pub fn Subscription.resume_after(edit self, last_sequence: Size, now: MonotonicT
       @sequence = @live_sequence
     }
 
+    // Wherever it was, all that now counts as sent is from the warm-up.
+    prove every at in @origin..@next {
+      if @selection.has(@tape.messages[at]) { @tape.messages[at].time < @live_time }
+    }
+
     @is_warming_up = true
     @pace.hold_at(@live_time, now)
   }
