@@ -52,6 +52,24 @@ clock starts when the server begins to write that line, so it's already running 
 of the warm-up. To avoid that, or to start several strategies together, the operator sends `PAUSE`,
 lets each read its `LIVE`, and then sends `RESUME`. `SEEK 0` repeats every rehearsal.
 
+## Adding an instrument
+Send `ADD INSTRUMENT` at any time after your first line. `ADDED` gives the earliest timestamp that
+wasn't due yet on your clock, and the instrument's messages from then on come with the others. Here GE
+is added two seconds in, so its first message isn't sent:
+
+    $ exec 3<>/dev/tcp/127.0.0.1/9000
+    $ echo 'SUBSCRIBE 1 IBM' >&3; sleep 2; echo 'ADD GE' >&3; head -n 8 <&3
+    OK 71034b472fa6311fddcb0f1c826ab180
+    MSG 1 nyse 34200000000000 IBM QUOTE 231.10 231.14
+    MSG 2 nyse 34201000000000 IBM TRADE 231.11 100
+    MSG 3 arca 34201000000000 IBM TRADE 231.12 200
+    ADDED GE 34202001679001
+    MSG 4 nyse 34203000000000 GE TRADE 171.22 300
+    MSG 5 arca 34206000000000 IBM TRADE 231.15 50
+    END 5
+
+The instrument stays through resumes. After a seek, it's like those that you asked for at the start.
+
 ## Feeds and options
 Each line of a feed is `TIMESTAMP INSTRUMENT PAYLOAD`, with single spaces. A timestamp is a whole
 number of nanoseconds, from any epoch that the feeds share. The payload is optional, and is passed on
@@ -60,8 +78,9 @@ lines. A folder stands for its files, in order of name.
 
 The feeds are held in memory. Ten million messages (440 MB) load in under two seconds, and take
 850 MB, or 1.2 GB while they load. A subscription takes up to a bit for each instrument in the feeds,
-and 10,000 are kept for resumes, so allow another 1.25 GB for each million instruments. New
-subscribers are refused once 70% of the memory is in use.
+and 10,000 are kept for resumes, so allow another 1.25 GB for each million instruments. Each
+instrument that a subscriber adds takes some tens of bytes more, until the next seek. New subscribers
+and additions are refused once 70% of the memory is in use.
 
 | Setting | Meaning |
 |-|-|
@@ -80,7 +99,8 @@ Everything is a line of text. A client's first line is one of these:
 | `RESUME ID SEQUENCE` | Carry on after the last message that arrived whole, or 0 if none did. |
 | `OPERATOR TOKEN` | Sign in to give commands. The reply is `OK`. |
 
-A subscriber is then sent these:
+After that, a subscriber may send `ADD INSTRUMENT`, with one name. Each gets one answer, in order. Any
+other line, or one of over 256 bytes, is ignored. A subscriber is sent these:
 
 | Line | Meaning |
 |-|-|
@@ -88,7 +108,9 @@ A subscriber is then sent these:
 | `MSG SEQUENCE FEED TIMESTAMP INSTRUMENT PAYLOAD` | A message. Sequence numbers start at 1. |
 | `LIVE TIMESTAMP` | A window's warm-up is over, and its clock starts from this time. It comes again after a seek, and after a resume that had no message since. `SUBSCRIBE` never gets it. |
 | `SEEK TIMESTAMP` | The operator moved the replay to this time. A window stays as it was asked for. |
-| `END SEQUENCE` | That was the last message. The connection stays open, in case of a seek. |
+| `ADDED INSTRUMENT TIMESTAMP` | The answer to an `ADD`. The instrument's messages from this time on will come, within any window. After `END`, it's followed by what's now left and another `END`. |
+| `UNKNOWN NAME` | The answer to an `ADD` of `*`, or of a name that's in no feed. The stream carries on. |
+| `END SEQUENCE` | That was the last message. The connection stays open, in case of a seek or an `ADD`. |
 | `SLOW BACKLOG` | A warning: at least this many messages were due and couldn't be sent. |
 | `CUT SEQUENCE` | The backlog passed the limit, and this was the last message sent. The connection closes. |
 | `ERROR REASON` | The connection closes. |
@@ -100,7 +122,7 @@ An operator sends `PAUSE`, `RESUME`, `SPEED SPEED` or `SEEK TIMESTAMP`, and gets
 **Proved of the merge:**
 - Every line of a feed that isn't blank becomes exactly one message, and there are no others.
 - The messages are in timestamp order, with ties by file and then by line.
-- A subscriber's selection has all the messages of the instruments that it named, and no others.
+- A new subscriber's selection has all the messages of the instruments that it named, and no others.
 
 These start from the files' bytes. Finding the files, accepting good ones, and reading a timestamp
 and an instrument from a line are only tested.
@@ -138,6 +160,18 @@ and an instrument from a line are only tested.
   resume, unless its number is of a message since the latest `LIVE` and the latest seek. A subscription
   without a window is never sent one.
 
+**Proved of an added instrument:**
+- Each of its messages in the window, from the time that `ADDED` gives, is selected and is still ahead of
+  the subscriber. So it's picked like any other: in order, once and not early.
+- That time is the clock's, or a nanosecond later, and isn't due yet. Which of the two it is, is only
+  tested. If the instrument was already added from a later time, it's that one.
+- The subscriber gains no other message and loses none. If it had the instrument, it gains none at all.
+  Each number still stands for the same message, and the clock isn't disturbed.
+- Nothing but a seek or another `ADD` changes what's selected. A seek selects all of each added
+  instrument.
+- An `ADD` leaves every other subscription exactly as it was. It adds nothing if its connection has been
+  taken over, or before a resume has found its place.
+
 **Proved of all the subscriptions together:**
 - A command applies to every one, connected or not. A pause lasts until `RESUME`, and also holds
   those that are made during it.
@@ -148,16 +182,17 @@ and an instrument from a line are only tested.
 - A connection gives no command until its token has been accepted. The check of the token is
   Stet's own.
 
-Those three groups stop at the decisions, and hold for calls that return. They take the time and the
+Those four groups stop at the decisions, and hold for calls that return. They take the time and the
 limits as given.
 
 **Only tested:** reading the options and their defaults, parsing what clients send, carrying each
 request to the rules and waking subscribers after it, noticing a full socket or a connection's end,
-writing the lines, that `LIVE` and `END` come, ignoring a subscriber's later input, the time limits on
-connections, what a connection keeps in memory, a full server or memory, a shutdown, and keeping ids
-and tokens out of the log and of refusals. The tests compare a subscription with a plain model, script
-clients on a simulated network, and run a million messages, a backtest of four million, 500
-subscribers, the longest first lines and crowds of resumes and warm-ups through the built server.
+writing the lines, that `LIVE` and `END` come, that each `ADD` gets one answer and where that comes in
+the stream, ignoring a subscriber's other input, the time limits on connections, what a connection
+keeps in memory, a full server or memory, a shutdown, and keeping ids and tokens out of the log and of
+refusals. The tests compare a subscription with a plain model, script clients on a simulated network,
+and run a million messages, a backtest of four million, 500 subscribers, the longest first lines,
+floods of `ADD` and crowds of resumes and warm-ups through the built server.
 
 **Neither:** how late a message is when the machine is overloaded, and how long a new client then
 waits to be let in.
@@ -169,3 +204,4 @@ waits to be let in.
 | pace, window, subscription, replay | The rules: a clock, a part of the day, one subscriber's stream, and all the subscriptions |
 | clock_task | The one task that owns that state |
 | talk, subscriber, operator | The connections |
+| requests, inbox | Find a subscriber's `ADD` lines, and carry them out |
