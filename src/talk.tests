@@ -728,9 +728,11 @@ type Hedger {
   start: Int? = none,
   times: List<Int> = [],
   has_asked_again: Bool = false,
+  is_resuming: Bool = false,
 }
 
 fn Hedger.hear(edit self, line: Str) -> List<Step> {
+  if line.starts_with("OK ") { @is_resuming = false }
   match line.words().list() {
     ["ADDED", "B", start] => {
       if @start is none { @start = start.to_int() }
@@ -783,7 +785,10 @@ test "subscribers that add at once, stall and reconnect get all that they were p
     for line in take_lines(event, edit input) { steps.append(hedger.hear(line)) }
 
     if event.kind is :opened { input.clear() }
-    if event.kind is :timer { steps.append(hedger.harness.reconnect()) }
+
+    // Two resumes at once may arrive in either order, and the abandoned one could then take over.
+    if event.kind is :timer and not hedger.is_resuming { steps.append(hedger.harness.reconnect()) }
+    if not steps.is_empty() { hedger.is_resuming = true }
     if not steps.is_empty() and hedger.start is none {
       steps.push(send(0, "ADD B\n"))
       hedger.has_asked_again = true
