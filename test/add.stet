@@ -49,23 +49,25 @@ fn check_busy(port: net.Port) {
 fn check_flood(port: net.Port) {
   var bystander = connect(port, "SUBSCRIBE 1 B")
   var flooder = connect(port, "SUBSCRIBE 0.001 B")
-  requests = "ADD Z\n".repeat(million)
-  _ = tasks.within(
-    4s,
-    () => {
-      for _ in 0..30 { flooder.send(requests) }
-    } catch _ {},
-  )
+  request = "ADD Z\n"
+  request_count = flooder.send_until_blocked(request.repeat(30 * million)) / request.size
+  if request_count == 30 * million { panic("the server kept every answer") }
 
   _ = bystander.read_id()
   for line in ["MSG 1 feed {10 * second} B", "MSG 2 feed {16 * second} B", "END 2"] {
     bystander.expect_line(line)
   }
 
+  // How many requests got through depends on the system's buffers, but each of them is answered.
   _ = flooder.read_id()
-  for _ in 0..100_000 {
+  var answer_count = 0
+  while answer_count < request_count {
     line = flooder.read_line()
-    if line != "UNKNOWN Z" and line != "MSG 1 feed {10 * second} B" { panic("{line} came") }
+    if line == "UNKNOWN Z" {
+      answer_count += 1
+    } else if line != "MSG 1 feed {10 * second} B" {
+      panic("{line} came")
+    }
   }
 }
 

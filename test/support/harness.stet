@@ -29,6 +29,12 @@ pub fn Client.expect_line(edit self, expected: Str) {
 
 pub fn Client.send(self, text: Str) { @socket.add(text.bytes) }
 
+// Sends until the server has read nothing for a second, and returns how many bytes that was.
+pub fn Client.send_until_blocked(self, text: Str) -> Int {
+  :sent(count) = Net.write_counted(@socket, text, 1s) else panic("the connection ended")
+  count
+}
+
 pub fn Client.stop_sending(self) { Net.shutdown(@socket) }
 
 pub fn Client.expect_close(edit self) {
