@@ -122,68 +122,73 @@ An operator sends `PAUSE`, `RESUME`, `SPEED SPEED` or `SEEK TIMESTAMP`, and gets
 **Proved of the merge:**
 - Every line of a feed that isn't blank becomes exactly one message, and there are no others.
 - The messages are in timestamp order, with ties by file and then by line.
-- A new subscriber's selection has all the messages of the instruments that it named, and no others.
+- A new subscriber is signed up for all the messages of the instruments that it named, and no others.
 
 These start from the files' bytes. Finding the files, accepting good ones, and reading a timestamp
 and an instrument from a line are only tested.
 
-**Proved of what one subscriber is sent next:**
-- Its messages are picked in that order, with none skipped or repeated, and are numbered one after
-  another. A pause, a resume or a change of speed doesn't move its place, and it isn't told of the
-  end while it's owed a message. A seek is announced before any message that follows it.
-- No message is picked before the subscriber's clock reaches its timestamp. That clock starts at the
-  first timestamp, or at a window's START if that's later. It runs at the speed, stands still in a
-  pause or a warm-up, and jumps ahead only in a seek.
-- It's never told to wait past the time when its next message is due.
-- When it's judged outside a warm-up, it's warned or cut off just if the backlog that has been counted
-  is over the limit for that, and it's let off only once all of it has been. It's warned before it's
-  cut off, and not again until it has caught up or reconnected. When it's cut off, it's given the
-  number of the last message that was picked for it.
-- After a reconnect, nothing is picked or judged until its place has been found. Each number since
-  the latest seek still stands for the same message, and no backlog or warning is left over.
-- In one turn of picking, judging or finding its place, each search moves it at most 4,096 messages,
-  and a turn that doesn't finish gets closer. That this keeps others from waiting is only tested, for
-  resumes and warm-ups.
+The next four groups are about what the server decides to send. Getting those lines to you is only
+tested. The proofs take the time and the backlog limits as given, and don't rule out a hang or
+a crash.
+
+**Proved of your stream:**
+- Your messages come in that order, numbered one after another. None is skipped or repeated, unless
+  the operator seeks or you reconnect and ask for it again. A pause or a change of speed doesn't move
+  your place.
+- You get `SEEK` before any message that follows the seek, and no `END` while you're owed a message.
+- No message comes before your clock reaches its timestamp. Your clock starts at the first timestamp,
+  or at a window's START if that's later. It runs at the speed, stands still in a pause or a warm-up,
+  and jumps ahead only in a seek.
+- The server never plans to wait past the time when your next message is due.
+- When your backlog is checked, you're warned or cut off if it's over the limit for that, and never
+  otherwise. A long backlog may take several checks to count.
+- You're warned before you're cut off, and not again until you've caught up or reconnected. `CUT` gives
+  the number of your last message.
+- When you reconnect, you carry on just after the number that you give, with no backlog or warning
+  left over. Each number since the latest seek still stands for the same message.
+- The server searches the feeds for you a few thousand messages at a time, and each turn gets closer.
+  That this keeps others from waiting is only tested, for reconnects and warm-ups.
+
+Waits, backlogs and catching up are measured from the server's last look at your clock. That it looks
+again each time is only tested. So it's proved that a message is never early, but only tested that it
+comes on time and that a subscriber who falls behind is noticed.
 
 **Proved of a window:**
-- It begins with the first message at or after FROM. No message from outside it is ever picked, and no
-  command or resume changes its times. It isn't told of the end before `LIVE`, or while one of its
-  messages is left.
-- The messages that are picked before `LIVE` are just those before START. It's never told to wait for
-  them or for `LIVE`, even in a pause.
-- Judging it during a warm-up changes nothing. After `LIVE`, no message of the warm-up is left to
-  count as backlog.
-- `LIVE` gives the latest of START, the first timestamp and the latest seek. The clock stands at that
-  time until after the line has been picked, and is released before the subscriber is next told to
-  wait. That it stands until the server begins to write the line is only tested.
-- A seek is moved up to FROM and to the first timestamp, and is followed by another `LIVE`. So is a
-  resume, unless its number is of a message since the latest `LIVE` and the latest seek. A subscription
-  without a window is never sent one.
+- It begins with your first message at or after FROM. You get none from outside it, and no command or
+  reconnect changes its times. You get no `END` before `LIVE`, or while one of its messages is left.
+- The messages before `LIVE` are just those before START. You never wait for them or for `LIVE`, even
+  in a pause.
+- Your backlog isn't checked during the warm-up, and none of its messages counts as backlog later. But
+  it ends when the server sends `LIVE`, and not when you read that. So you can fall behind, and even be
+  cut off, while you read the last of it.
+- `LIVE` gives the latest of START, the first timestamp and the latest seek. Your clock stands at that
+  time until the server has decided to send the line, and is let go before you next wait. That it stands
+  until the server begins to write the line is only tested.
+- A seek to before FROM or the first timestamp goes to the later of the two. After any seek, you're
+  owed another `LIVE`. You're owed one after a reconnect too, unless your number is of a message since
+  both the latest `LIVE` and the latest seek. `SUBSCRIBE` never gets `LIVE`.
 
 **Proved of an added instrument:**
-- Each of its messages in the window, from the time that `ADDED` gives, is selected and is still ahead of
-  the subscriber. So it's picked like any other: in order, once and not early.
-- That time is the clock's, or a nanosecond later, and isn't due yet. Which of the two it is, is only
-  tested. If the instrument was already added from a later time, it's that one.
-- The subscriber gains no other message and loses none. If it had the instrument, it gains none at all.
-  Each number still stands for the same message, and the clock isn't disturbed.
-- Nothing but a seek or another `ADD` changes what's selected. A seek selects all of each added
-  instrument.
-- An `ADD` leaves every other subscription exactly as it was. It adds nothing if its connection has been
-  taken over, or before a resume has found its place.
+- From the time that `ADDED` gives, its messages come like your others: in order, once, not early, and
+  within any window.
+- That time isn't due yet. It's your clock's time or a nanosecond later, and which of the two is only
+  tested. If you had already added the instrument from a later time, it's that time again.
+- You gain no other message and lose none. If you had the instrument, you gain none at all. Your
+  numbers and your clock aren't disturbed.
+- It stays added. After the operator's next seek, you have it as if you had asked for it at the start.
+- An `ADD` adds nothing once its connection has been taken over.
+- Your `ADD` changes nobody else's messages, numbers or clock. But it uses memory that everyone shares,
+  and once that's short, anyone who sends an `ADD` can get `ERROR the server is full` and be disconnected.
 
 **Proved of all the subscriptions together:**
-- A command applies to every one, connected or not. A pause lasts until `RESUME`, and also holds
-  those that are made during it.
-- An id is made of at least 16 random bytes. A resume is accepted just if it has the exact id and a
-  number that has been sent, and the old connection then loses its hold. Other subscriptions have no
-  bearing on why it's refused, or on what a subscriber is sent next.
+- A command applies to every one, connected or not. A pause lasts until the operator's `RESUME`, and
+  also holds those that are made during it.
+- An id is made of at least 16 random bytes. A reconnect is accepted if it has the exact id and a
+  number that has been sent, and never otherwise. The old connection then loses the subscription.
+- Other subscriptions have no bearing on what you're sent next, or on why a reconnect is refused.
 - A subscription is forgotten only once it has been left, and 10,000 others have been left since.
 - A connection gives no command until its token has been accepted. The check of the token is
   Stet's own.
-
-Those four groups stop at the decisions, and hold for calls that return. They take the time and the
-limits as given.
 
 **Only tested:** reading the options and their defaults, parsing what clients send, carrying each
 request to the rules and waking subscribers after it, noticing a full socket or a connection's end,
