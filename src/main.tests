@@ -185,6 +185,25 @@ test "an operator's commands are logged, and a mistyped one changes nothing" {
   })
 }
 
+test "a token is the rest of the line, and the spaces inside it have to match" {
+  (request, reply) = each(
+    ("OPERATOR correct horse battery staple", "OK\nOK\n"),
+    ("OPERATOR correct horse battery staple ", "OK\nOK\n"),
+    ("OPERATOR  correct horse battery staple", "OK\nOK\n"),
+    ("OPERATOR correct horse", "ERROR wrong token\n"),
+    ("OPERATOR correct  horse battery staple", "ERROR wrong token\n"),
+    ("OPERATOR", "ERROR bad request\n"),
+    ("OPERATOR  ", "ERROR bad request\n"),
+  )
+  phrase = "correct horse battery staple"
+  settings: List<Str> = ["OPERATOR_TOKENS=olga:{phrase}", "--listen", "127.0.0.1:8090", "nyse"]
+  scenarios.run(main, settings: settings, files: [("nyse", nyse)], () => {
+    since = checkpoint()
+    expect send("olga", "{request}\nPAUSE\n") == reply
+    for word in phrase.words() { expect not since.was_logged(word) }
+  })
+}
+
 test "without tokens, nobody is an operator" {
   scenarios.run(
     main,
