@@ -1,6 +1,7 @@
 // These tests script clients on a simulated network, and check the millisecond at which each line
 // reaches them.
 import fake_net { Faults, Network }
+import json
 import net { Signal }
 import streams { LineReader }
 import system { FakeEnv }
@@ -426,6 +427,46 @@ test "guessing at short tokens is throttled, and doesn't lock the operator out" 
   expect notices(heard, "guesser 39") == ["ERROR try again later", "(ended)"]
   expect notices(heard, "olga") == ["OK"]
   expect times_of_messages(heard, "ann") == [600, 2600, 4600]
+}
+
+// These are likely to mean something to the code that reads a first line.
+table TokenPart | text: Str {
+  word          | "horse"
+  space         | " "
+  tab           | "\t"
+  line_end      | "\r"
+  wide_space    | "\u{a0}"
+  path          | " /index"
+  http_version  | " HTTP/1.1"
+  request       | "OPERATOR "
+}
+
+fn text_of(parts: [TokenPart]) -> Text { parts.map(part => copy part.text).join("") }
+
+test "any token that the server starts with can sign in, and no other can" (
+  parts: List<TokenPart>,
+  other_text: Text?,
+  guessed_parts: List<TokenPart>,
+) {
+  secret = "correct" + text_of(parts) + (other_text else "")
+  Env.vars["TOKENS"] = "\{{json.encode(secret).replace("}", "\\u007d")}:\"olga\"}"
+  _ = config.tokens_from_env("TOKENS") catch _ { return }
+
+  guesses: List<Text> = [
+    secret,
+    " \t{secret} \r",
+    secret + text_of(guessed_parts),
+    "correct" + text_of(guessed_parts),
+    secret.words().list().join(" "),
+    secret.replace(" ", "  "),
+  ]
+  clients =
+    List.filled_by(guesses.size, i => requesting("{i}", 100 * (i + 1), "OPERATOR {guesses[i]}"))
+  heard = run(day, clients)
+  for i, guess in guesses {
+    expect notices(heard, "{i}")
+      == if guess.trim() == secret { ["OK"] } else { ["ERROR wrong token", "(ended)"] }
+  }
 }
 
 test "a full server turns newcomers away, and keeps a quiet operator and its subscribers" {
