@@ -29,6 +29,7 @@
 11. Once I'm told `ADDED`, I get each of that instrument's messages from that timestamp on, once, and
     none of them early. A window's times still apply.
 12. My `ADD` changes nothing for any other subscriber.
+13. Any token that the server accepts at startup can sign in, and no other can.
 
 ## Other rules
 ### Adding an instrument
@@ -111,6 +112,8 @@
 - An instrument that's in no feed is refused, unless `*` is asked for too.
 - A first line may have 1 MiB and has to come whole within a minute. An operator's later lines may
   have 256 bytes, and it may be quiet for as long as it likes.
+- A wrong token gets `ERROR wrong token`, however many words it has. A first line that isn't UTF-8, or
+  is only `OPERATOR`, is a bad request.
 - A full server turns newcomers away, and drops no subscriber or operator to make room.
 - In a folder, hidden files and subfolders are skipped. A feed is named by its file's name,
   percent-encoded, so files in different folders can share a name. A file that's given twice is

@@ -97,7 +97,7 @@ Everything is a line of text. A client's first line is one of these:
 | `SUBSCRIBE SPEED INSTRUMENT...` | Start a replay. A speed is from 0.001 to 1000000, with up to three decimals. `*` is every instrument. |
 | `WINDOW FROM START UNTIL SPEED INSTRUMENT...` | Start a replay of part of the day. The first three are timestamps, with FROM ≤ START ≤ UNTIL. |
 | `RESUME ID SEQUENCE` | Carry on after the last message that arrived whole, or 0 if none did. |
-| `OPERATOR TOKEN` | Sign in to give commands. The reply is `OK`. |
+| `OPERATOR TOKEN` | Sign in to give commands. The reply is `OK`. The token is the rest of the line, without the blanks around it. Spaces inside it have to match exactly. |
 
 After that, a subscriber may send `ADD INSTRUMENT`, with one name. Each gets one answer, in order. Any
 other line, or one of over 256 bytes, is ignored. A subscriber is sent these:

@@ -88,10 +88,12 @@ test "a bad request is refused, and its connection is closed" {
     ("HELLO", "bad request"),
     ("", "bad request"),
     ("PAUSE", "bad request"),
+    ("POST / HTTP/1.1\r\nHost: x\r\n\r\nSUBSCRIBE 1 IBM", "bad request"),
     ("RESUME 00 -1", "bad request"),
     ("RESUME 00 0", "unknown subscription"),
     ("OPERATOR", "bad request"),
     ("OPERATOR 0123456789abcdeF\nPAUSE", "wrong token"),
+    ("OPERATOR 0123456789abcdef HTTP/1.1", "wrong token"),
     ("SUBSCRIBE 1", "bad request"),
     ("SUBSCRIBE 0 IBM", "bad request"),
     ("SUBSCRIBE 1 IBM IMB", "unknown instrument IMB"),
@@ -201,6 +203,14 @@ test "a token is the rest of the line, and the spaces inside it have to match" {
     since = checkpoint()
     expect send("olga", "{request}\nPAUSE\n") == reply
     for word in phrase.words() { expect not since.was_logged(word) }
+  })
+}
+
+test "a token may be as long as the server allows, or look like HTTP" {
+  secret = each("a b".pad_end(16_384, 'c'), "/index HTTP/1.1")
+  settings: List<Str> = ["OPERATOR_TOKENS=olga:{secret}", "--listen", "127.0.0.1:8090", "nyse"]
+  scenarios.run(main, settings: settings, files: [("nyse", nyse)], () => {
+    expect send("olga", "OPERATOR {secret}\n") == "OK\n"
   })
 }
 

@@ -25,6 +25,10 @@ const options: listener.Options = listener.Options {
   // The queue suits short requests. Behind busy streams it admits one client every 20 ms, so an
   // operator could wait for seconds.
   queues_new_callers: false,
+
+  // A token can make a first line look like HTTP. What a web page sends is still a bad request,
+  // after which nothing more is read.
+  http: true,
 }
 
 // Serves until the process is told to stop. Returns false if it couldn't listen.
@@ -56,7 +60,8 @@ type Greeting =
   | operator(token: Text)
 
 fn parse_greeting(line: [u8], tape: Tape) -> Greeting? fails UnknownInstrument {
-  words = (try line.utf8()).words().list()
+  text = (try line.utf8()).trim()
+  words = text.words().list()
   match words {
     ["SUBSCRIBE", speed, _, ..] =>
       :subscribe(try parse_speed(speed), tape.select(words[2..].map(word => copy word)), none)
@@ -65,7 +70,7 @@ fn parse_greeting(line: [u8], tape: Tape) -> Greeting? fails UnknownInstrument {
       :subscribe(try parse_speed(speed), tape.select(words[5..].map(word => copy word)), window)
     }
     ["RESUME", id, number] => :resume(id, try Size.of(try number.parse_digits(10)))
-    ["OPERATOR", token] => :operator(token)
+    ["OPERATOR", _, ..] => :operator(text.trim_prefix("OPERATOR").trim())
     else => none
   }
 }
