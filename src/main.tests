@@ -129,6 +129,25 @@ test "the server doesn't start without good feeds and options" {
   })
 }
 
+test "the server doesn't start if a CR is anywhere but at the end of a line" {
+  (feed, line_number) = each(
+    ("1 A x\r2 A y\r3 B z\r", 1),
+    ("1 A x\n2 A y\rz\n", 2),
+    ("1 A x\r\r\n", 1),
+    ("1 A x\n\r\r\n", 2),
+  )
+  scenarios.run(main, autostart: false, files: [("f", feed)], () => {
+    outcome = run_command("--listen 127.0.0.1:8090 f")
+    expect outcome.exit_code == 1 and outcome.stderr.contains("line {line_number} of f ")
+  })
+}
+
+test "a line may end with one CR, before its LF or the end of the file" {
+  with_feeds(["f"], [("f", "1 A x\r\n\r\n2 A y\r")], () => {
+    expect send("ann", "SUBSCRIBE 1 A\n") == "OK\nMSG 1 f 1 A x\nMSG 2 f 2 A y\nEND 2\n"
+  })
+}
+
 test "a command that a subscriber sends is ignored" {
   with_server(() => {
     expect send("ann", "SUBSCRIBE 1 GE\nPAUSE\n") == "OK\n"
