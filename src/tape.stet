@@ -39,6 +39,22 @@ pub type Tape {
     message.feed < @feeds.size and is_read_from(message, @feeds[message.feed], @instruments)
   }
 
+  // No message can hide another in its payload.
+  claim every message in @messages {
+    message.feed < @feeds.size and is_one_line(message, @feeds[message.feed].contents)
+  }
+
+spec fn is_one_line(message: Message, contents: [u8]) -> Bool {
+  every at in message.start..min(message.end, contents.size) { contents[at] is not '\r' | '\n' }
+}
+
+// Whether each CR before `end` is followed by an LF or by the end of the file.
+spec fn has_no_stray_cr(contents: [u8], end: Int) -> Bool {
+  every at in 0..min(end, contents.size - 1) {
+    if contents[at] == '\r' { contents[at + 1] == '\n' }
+  }
+}
+
 spec fn is_line_start(contents: [u8], at: Size) -> Bool {
   at < contents.size and (at == 0 or contents[at - 1] == '\n')
 }
@@ -108,6 +124,10 @@ pub fn merge(take feeds: List<Feed>) -> Tape fails FeedError {
     }
   }
 
+  claim if succeeds {
+    every feed in result.feeds { has_no_stray_cr(feed.contents, feed.contents.size) }
+  }
+
   var messages = List<Message>(), instruments = Map<Text, Size>()
   for position, feed in feeds {
     add_messages(edit messages, edit instruments, feed, position)
@@ -148,14 +168,17 @@ fn add_messages(
     messages[at].feed == position and is_read_from(messages[at], feed, instruments)
   }
 
+  claim every at in old messages.size..messages.size { is_one_line(messages[at], feed.contents) }
   claim if succeeds {
     has_lines(messages, feed.contents, position, feed.contents.size)
+      and has_no_stray_cr(feed.contents, feed.contents.size)
   }
 
   var start = 0, line_number = 1
   while start < feed.contents.size {
     invariant start >= feed.contents.size or is_line_start(feed.contents, start)
     invariant has_lines(messages, feed.contents, position, start)
+    invariant has_no_stray_cr(feed.contents, start)
     invariant every message in messages {
       message.feed < position or (message.feed == position and message.start < start)
     }
