@@ -119,5 +119,6 @@
   percent-encoded, so files in different folders can share a name. A file that's given twice is
   replayed twice. The server doesn't start if a link in a folder leads out of it.
 - A file whose timestamps go backward is accepted, and its messages are sent in timestamp order.
-- Blank lines in a feed are skipped, and a line may end with CR LF. The server doesn't start if any
-  other line is malformed, or if there are no messages at all.
+- Blank lines in a feed are skipped. A line may end with one CR, before its LF or the end of the file. A
+  CR anywhere else makes it malformed, even if it's otherwise blank. The server doesn't start if a line
+  is malformed, and names the file and the line. Nor does it start if there are no messages at all.

@@ -73,8 +73,9 @@ The instrument stays through resumes. After a seek, it's like those that you ask
 ## Feeds and options
 Each line of a feed is `TIMESTAMP INSTRUMENT PAYLOAD`, with single spaces. A timestamp is a whole
 number of nanoseconds, from any epoch that the feeds share. The payload is optional, and is passed on
-untouched. Equal timestamps go in the order of their files on the command line, and then of their
-lines. A folder stands for its files, in order of name.
+untouched. Lines end with LF or CR LF, and the server doesn't start if one has a CR inside it. Equal
+timestamps go in the order of their files on the command line, and then of their lines. A folder stands
+for its files, in order of name.
 
 The feeds are held in memory. Ten million messages (440 MB) load in under two seconds, and take
 850 MB, or 1.2 GB while they load. A subscription takes up to a bit for each instrument in the feeds,
@@ -121,6 +122,8 @@ An operator sends `PAUSE`, `RESUME`, `SPEED SPEED` or `SEEK TIMESTAMP`, and gets
 ## What's proved, and what's tested
 **Proved of the merge:**
 - Every line of a feed that isn't blank becomes exactly one message, and there are no others.
+- No message has a CR or an LF in it. Feeds are refused if they have a CR that isn't just before an LF
+  or the end of its file.
 - The messages are in timestamp order, with ties by file and then by line.
 - A new subscriber is signed up for all the messages of the instruments that it named, and no others.
 

@@ -50,8 +50,8 @@ test "a subscriber gets its instruments in order, with ties in the order of the 
   })
 }
 
-test "a payload is passed on untouched, whatever its bytes" {
-  bytes = List.filled_by(256, i => u8(i)).filter(byte => byte != '\n')
+test "a payload is passed on untouched, whatever its bytes other than CR and LF" {
+  bytes = List.filled_by(256, i => u8(i)).filter(byte => byte is not '\n' | '\r')
   line = concat(["007 Zürich  ", bytes, " \t "])
   with_feeds(["feed"], [("feed", concat([line, "\r\n"]))], () => {
     reply = write_bytes("ann", "SUBSCRIBE 1 Zürich\r\n", 100ms)

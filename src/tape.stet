@@ -185,6 +185,7 @@ fn add_messages(
 
     (whole_line, _) = feed.contents[start..].cut('\n')
     line = whole_line.strip_suffix("\r") else whole_line
+    if line.has('\r') { fail :bad_line(feed.name, line_number) }
     if not line.trim().is_empty() {
       (time, name) = parse_line(line) else fail :bad_line(feed.name, line_number)
       instrument = instruments.get_or_insert(name, instruments.size)
