@@ -3,6 +3,7 @@
 import exec
 import net
 import settings
+import sockets { Sockets }
 import streams { LineReader }
 
 pub const token = "0123456789abcdef"
@@ -25,6 +26,17 @@ pub fn Client.read_id(edit self) -> Text { @read_line().strip_prefix("OK ") else
 pub fn Client.expect_line(edit self, expected: Str) {
   line = @read_line()
   if line != expected { panic("{line} came in place of {expected}") }
+}
+
+// Reads as fast as it can, until it's canceled or the connection ends.
+pub fn Client.discard_input(self) {
+  var input = List<u8>()
+  while Net.read(@socket, edit input, 64 << 10) is :ok(_) { input.clear() }
+}
+
+// Otherwise the system may buffer megabytes for a client that has been reading quickly.
+pub fn Client.set_receive_buffer(self, size: Size) {
+  :done = Sockets.set_option(@socket, :receive_buffer, :number(size)) else panic("it wasn't set")
 }
 
 pub fn Client.send(self, text: Str) { @socket.add(text.bytes) }
