@@ -674,6 +674,12 @@ pub fn Subscription.pull(edit self, now: MonotonicTime) -> Step {
     not @is_owed_before(@pace.reading, from: @next)
   }
 
+  // It doesn't stay slow once it's being sent the last of what's due, unless the search was cut
+  // short. So that doesn't depend on how soon it's next pulled.
+  claim if result is :send(_, _) and @standing is :slow and @due_end < old @due_end + max_scan {
+    @is_owed_before((old @pace).reading_at(now) + 1, from: @next)
+  }
+
   // A seek is announced once, before anything that follows it.
   claim if result is :warn(_) | :cut_off(_) {
     @has_news_of(old self)

@@ -95,6 +95,37 @@ test "a subscriber that catches up is warned again when it next falls behind" {
   expect subscription.judge_stall(limits, start + 5us) == :warned(3)
 }
 
+type Delay = Int where 0 <= it <= 3  // In microseconds, which a busy server may take over any turn.
+type Turn = pull | stall
+
+test "a subscriber is warned just once each time that it falls behind, however late its turns are" (
+  turns: [(Delay, Turn); 30],
+  has_large_messages: Bool,
+) {
+  payload = if has_large_messages { "x".repeat(batch_size / 2) } else { "x" }
+  start = Clock.monotonic()
+  var subscription = subscribe(List.filled_by(99, i => "{i * 1000} A {payload}\n").join(""), start)
+  var elapsed = 0, is_warned = false, is_writing_the_last = false
+  for (delay, turn) in turns {
+    elapsed += delay
+    now = start + 1us * elapsed
+    if turn is :pull {
+      if is_writing_the_last { is_warned = false }
+      step = subscription.pull(now)
+      is_writing_the_last = step is :send(_, _) and subscription.sequence == elapsed + 1
+      if step is :wait(_) { is_warned = false }
+    } else {
+      backlog = elapsed + 1 - subscription.sequence
+      verdict = subscription.judge_stall(BacklogLimits { warn: 2, max: 99 }, now)
+      expect verdict == if backlog > 2 and not is_warned { :warned(backlog) } else { :tolerated }
+      if backlog > 2 {
+        is_warned = true
+        is_writing_the_last = false
+      }
+    }
+  }
+}
+
 test "a subscriber that comes back isn't warned of the backlog that it left behind" {
   start = Clock.monotonic()
   var subscription = subscribe(steady_feed(9), start)
