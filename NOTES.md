@@ -16,8 +16,8 @@
 3. I get every message of my instruments once, however the operator pauses, resumes or changes speed.
    If I asked for a window, that's every one in it. For one that I added, see rule 11.
 4. My sequence numbers rise by exactly one for each message.
-5. If I can't keep up, I'm warned. I'm cut off only if my backlog passes the limit, and then I'm told
-   the last sequence number that I was sent.
+5. Each time that I fall behind, I'm warned before I'm cut off, whoever else is connected. I'm cut off
+   only if my backlog passes the limit, and then I'm told the last sequence number that I was sent.
 6. When I reconnect with the last number that I got, I carry on with the very next message.
 7. Only an operator can pause, resume, change speed or seek.
 8. My window has exactly the messages that a whole replay has between those times, in the same order.
@@ -86,7 +86,8 @@
   than the limit becomes due, a subscriber that was keeping up can be cut off.
 - A backlog is only judged while the subscriber's socket is full, at once and then every tenth of a
   second. Within the limit, a subscriber may stop reading for as long as it likes.
-- A subscriber is warned once, and again only after it has caught up.
+- A subscriber is warned once, and again only after it has caught up. That's when the server has written
+  all that was due when it last looked, and the backlog wasn't found over the warning's mark meanwhile.
 - One that's cut off or taken over has ten minutes to read each of its last writes, and ten more to
   close the connection, and is then dropped. It can still resume.
 - A pause lasts until `RESUME`, through any `SPEED` or `SEEK`, and outlasts the operator's connection.

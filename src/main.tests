@@ -258,6 +258,22 @@ test "the limits come from the command line, and a slow subscriber is logged" {
   })
 }
 
+test "each time that a subscriber falls behind is logged" {
+  feed = List.filled_by(60, i => "{i * 1_000_000_000} A {"x".repeat(100_000)}\n").join("")
+  with_feeds(["--max-backlog", "20", "feed"], [("feed", feed)], () => {
+    _ = send("ann", "SUBSCRIBE 1 A\n")
+    since = checkpoint()
+    wait(10s)
+    expect send("ann", "").count("SLOW") == 1
+    wait(30s)
+    expect since.log_lines() == [
+      `warn: warned a slow subscriber connection=1 backlog=3`,
+      `warn: warned a slow subscriber connection=1 backlog=3`,
+      `warn: cut off a slow subscriber connection=1 backlog=21`,
+    ]
+  })
+}
+
 // Returns a feed whose first message fills a socket. If that isn't read, the backlog grows to each
 // of these sizes in turn, every ten seconds.
 fn feed_with_backlogs(backlogs: [Size]) -> Text {

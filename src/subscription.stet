@@ -57,8 +57,8 @@ pub type Subscription {
   claim every at in 0..@end { (at < @origin) == (@tape.messages[at].time < @first_time()) }
   claim @pace.reading >= @first_time()
 
-  // No warning is waiting for a subscriber that's keeping up.
-  claim if @standing is :keeping_up { @unannounced_warning is none }
+  // No warning is waiting for a subscriber that's keeping up, or about to be.
+  claim if @standing is :keeping_up | :catching_up { @unannounced_warning is none }
 
   // It can reach every message up to its window's end, and none outside the window. Without one, it
   // has no warm-up and its clock waits for nothing.
@@ -163,7 +163,11 @@ spec fn Subscription.is_owed_before(self, time: Int, from: Size) -> Bool {
   }
 }
 
-type Standing = keeping_up | slow | cut_off
+type Standing =
+  | keeping_up
+  | slow
+  | catching_up  // It was slow, and the last of what was due is being written.
+  | cut_off
 
 // A subscriber is warned once its backlog is over `warn`, and cut off once it's over `max`.
 pub data BacklogLimits { warn: Size, max: Size } where warn <= max
@@ -556,7 +560,7 @@ pub fn Subscription.judge_stall(edit self, limits: BacklogLimits, now: Monotonic
   }
 
   claim if old @unannounced_warning is not none { @unannounced_warning is not none }
-  claim if @is_behind_by_over(limits.warn) { @standing is not :keeping_up }
+  claim if @is_behind_by_over(limits.warn) { @standing is :slow | :cut_off }
 
   // It's warned once, with its backlog, and only if that's over the mark.
   claim if old @standing is :keeping_up and @is_behind_by_over(limits.warn) {
@@ -575,7 +579,9 @@ pub fn Subscription.judge_stall(edit self, limits: BacklogLimits, now: Monotonic
 
   // The connection goes by the verdict, and gives up on a subscriber after the last two.
   claim match result {
-    :tolerated | :undecided => @standing == old @standing and @standing is not :cut_off
+    :tolerated | :undecided => @standing is not :cut_off
+      and (@standing == old @standing
+        or (old @standing is :catching_up and @is_behind_by_over(limits.warn)))
     :warned(backlog) => old @standing is :keeping_up and @standing is :slow and backlog == @backlog
     :cut_off(backlog) =>
       old @standing is not :cut_off and backlog == @backlog and backlog > limits.max
@@ -591,11 +597,8 @@ pub fn Subscription.judge_stall(edit self, limits: BacklogLimits, now: Monotonic
   if @is_warming_up { return :tolerated }
   is_counted = @find_due(now)
   is_first_offense = @standing is :keeping_up and @backlog > limits.warn
-  if is_first_offense {
-    @standing = :slow
-    @unannounced_warning = @backlog
-  }
-
+  if is_first_offense { @unannounced_warning = @backlog }
+  if @backlog > limits.warn { @standing = :slow }
   if @backlog > limits.max {
     @standing = :cut_off
     return :cut_off(@backlog)
@@ -670,9 +673,11 @@ pub fn Subscription.pull(edit self, now: MonotonicTime) -> Step {
   }
 
   // It can only be warned again once it has caught up.
-  claim if old @standing is :slow and @standing is :keeping_up {
+  claim if old @standing is :slow and @standing is not :slow {
     not @is_owed_before(@pace.reading, from: @next)
   }
+
+  claim if old @standing is :keeping_up | :catching_up { @standing is :keeping_up }
 
   // It doesn't stay slow once it's being sent the last of what's due, unless the search was cut
   // short. So that doesn't depend on how soon it's next pulled.
@@ -713,18 +718,22 @@ pub fn Subscription.pull(edit self, now: MonotonicTime) -> Step {
 
   if @unannounced_warning.take() is some(backlog) { return :warn(backlog) }
   if @standing is :cut_off { return :cut_off(@sequence) }
+
+  // On a busy server more may be due by now, and at every later pull too.
+  if @standing is :catching_up { @standing = :keeping_up }
   if @unannounced_seek.take() is some(time) { return :announce_seek(time) }
 
-  // A backlog is sent before any more is looked for.
-  is_caught_up = @backlog == 0 and @find_due(now)
+  // A backlog is sent before any more is looked for, except to see if a slow subscriber's is over.
+  is_counted = (@backlog == 0 or @standing is :slow) and @find_due(now)
   if @backlog > 0 {
     last_sequence = @sequence
     positions = @take_batch()
+    if @standing is :slow and is_counted and @backlog == 0 { @standing = :catching_up }
     return if positions.is_empty() { :wait(0s) } else { :send(last_sequence + 1, positions) }
   }
 
   @next = @due_end  // Otherwise a rare message would be late while the gap was crossed again.
-  if not is_caught_up { return :wait(0s) }
+  if not is_counted { return :wait(0s) }
   @standing = :keeping_up  // It has caught up, so it will be warned again if it falls behind.
   if @is_warming_up {
     @is_warming_up = false
@@ -762,7 +771,7 @@ fn Subscription.find_due(edit self, now: MonotonicTime) -> Bool {
       or (@selection.has(@tape.messages[@due_end])
         and not @pace.is_due(@tape.messages[@due_end].time))
   } else {
-    old @due_end < @due_end < @end
+    @due_end == old @due_end + max_scan and @due_end < @end
   }
 
   // The clock starts in the call after the one that picked `LIVE`, since only by then has the

@@ -95,6 +95,17 @@ test "a subscriber that catches up is warned again when it next falls behind" {
   expect subscription.judge_stall(limits, start + 5us) == :warned(3)
 }
 
+test "a subscriber hasn't caught up if it falls behind again in writing the last of its backlog" {
+  start = Clock.monotonic()
+  var subscription = subscribe(steady_feed(9), start)
+  expect subscription.judge_stall(limits, start + 2us) == :warned(3)
+  expect subscription.pull(start + 2us) == :warn(3)
+  expect subscription.pull(start + 3us) == :send(1, [0, 1, 2, 3])
+  expect subscription.judge_stall(limits, start + 6us) == :tolerated
+  expect subscription.judge_stall(limits, start + 8us) == :cut_off(5)
+  expect subscription.pull(start + 8us) == :cut_off(4)
+}
+
 type Delay = Int where 0 <= it <= 3  // In microseconds, which a busy server may take over any turn.
 type Turn = pull | stall
 
