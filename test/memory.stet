@@ -61,49 +61,62 @@ fn check_full_memory(port: net.Port) {
   panic("the memory never filled")
 }
 
-// Adds every instrument, and returns false if the server says that it's full.
+fn symbol(number: Int) -> Text { "I{number.zero_pad(6)}" }
+
+// Adds every instrument, and returns false if there's no room for one.
 fn add_all(edit client: Client) -> Bool {
   for first in 0..instrument_count by 1000 {
-    client.send(List.filled_by(1000, i => "ADD S{first + i}\n").join(""))
-    var next = first
-    while next < first + 1000 {
+    names = List.filled_by(1000, i => symbol(first + i))
+    client.send(names.map(name => "ADD {name}\n").join(""))
+    var had_room = true
+    for name in names {
       line = client.read_line()
-      if line == "ERROR the server is full" { return false }
-      if line.starts_with("ADDED S{next} ") {
-        next += 1
-      } else if line != "END 1" {
-        panic("the request for S{next} was answered with {line}")
+      if line == "FULL {name}" {
+        had_room = false
+      } else if line != "ADDED {name} 0" {
+        panic("the request for {name} was answered with {line}")
       }
     }
+
+    if not had_room { return false }
   }
 
   true
 }
 
-fn subscribe_to_end(port: net.Port) -> Client {
+fn subscribe(port: net.Port) -> Client {
   var client = connect(port, "SUBSCRIBE 1 A")
   _ = client.read_id()
-  for line in ["MSG 1 options 0 A", "END 1"] { client.expect_line(line) }
-
   client
 }
 
-// Added instruments are kept too. When they fill the memory, only the one that asks is affected.
+// Added instruments are kept too. When they fill the memory, nobody loses a stream.
 fn check_additions(port: net.Port) {
   var operator = connect(port, "OPERATOR {token}")
   operator.expect_line("OK")
-  var bystander = subscribe_to_end(port)
-  var crowd = List.filled_by(20, _ => subscribe_to_end(port))
+  operator.command("PAUSE")
+  var bystander = subscribe(port)
+  var crowd = List.filled_by(20, _ => subscribe(port))
   for i, edit client in crowd {
     if add_all(edit client) { continue }
     if i == 0 {
       panic("there was no room for even one subscriber to add everything")
     }
 
-    client.expect_close()
-    operator.command("SEEK 0")
-    for line in ["SEEK 0", "MSG 2 options 0 A", "END 2"] { bystander.expect_line(line) }
+    client.send("ADD A\n")
+    client.expect_line("ADDED A 0")
+    bystander.send("ADD A\nADD I000007\nADD Z\n")
+    for line in ["ADDED A 0", "FULL I000007", "UNKNOWN Z"] { bystander.expect_line(line) }
 
+    operator.command("RESUME")
+    for line in ["MSG 1 many 400000 A x", "END 1"] { bystander.expect_line(line) }
+
+    // A seek frees what the additions took.
+    operator.command("PAUSE")
+    operator.command("SEEK 0")
+    bystander.expect_line("SEEK 0")
+    bystander.send("ADD I000007\n")
+    bystander.expect_line("ADDED I000007 0")
     return
   }
 
@@ -118,5 +131,8 @@ fn main() {
 
   io.save("options", "0 A\n" + List.filled_by(instrument_count, i => "0 S{i}\n").join(""))
   with_server("options", memory: "128M", port => check_full_memory(port))
-  with_server("options", memory: "128M", port => check_additions(port))
+
+  others = List.filled_by(instrument_count, i => "{i} {symbol(i)}\n").join("")
+  io.save("many", "{others}400000 A x\n")
+  with_server("many", memory: "128M", port => check_additions(port))
 }
