@@ -1,4 +1,5 @@
 // These tests run the real main on a simulated disk, network and clock.
+import runtime
 import tasks
 import server/scenarios {
   checkpoint, run_command, send_sigterm, wait, write_bytes, write_bytes_until,
@@ -742,5 +743,39 @@ test "an ADD on a connection that has been taken over changes nothing" {
       .ends_with("x\nERROR resumed on another connection\n")
     wait(1m)
     expect send("new", "") == "MSG 2 feed 10000000000 A\nEND 2\n"
+  })
+}
+
+type Happening = add_a | add_b | add_z | memory_fills | memory_empties | seek
+
+test "however short memory is, each ADD gets its answer and the stream carries on" (
+  happenings: [Happening; 8],
+) {
+  set_time_limit(120s)
+  with_paused_feeds(() => {
+    _ = send("ann", "SUBSCRIBE 1000 A\n")
+    var is_short = false, has_b = false
+    for happening in happenings {
+      match happening {
+        :add_a => expect send("ann", "ADD A\n") == lines(["ADDED A 10s"])
+        :add_b => {
+          has_b = has_b or not is_short
+          expect send("ann", "ADD B\n") == lines([if has_b { "ADDED B 10s" } else { "FULL B" }])
+        }
+        :add_z => expect send("ann", "ADD Z\n") == "UNKNOWN Z\n"
+        :memory_fills | :memory_empties => {
+          is_short = happening is :memory_fills
+          runtime.simulate_memory_shortage(is_short)
+        }
+        :seek => {
+          _ = send("olga", "SEEK 0\n")
+          expect send("ann", "") == lines(["SEEK 10s"])
+        }
+      }
+    }
+
+    _ = send("olga", "RESUME\n")
+    expect send("ann", "")
+      == stream(1, if has_b { "a1 b1 a2 a3 a4 b2 a5" } else { "a1 a2 a3 a4 a5" })
   })
 }
