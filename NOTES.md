@@ -4,9 +4,6 @@
 1. What should a second `ADD` of an instrument say, if a resume has turned the clock back to before
    the first one's timestamp? The clock's own time would promise messages that a repeated `ADD` mustn't
    bring. So for now it gives the first one's timestamp again, which keeps rule 11.
-2. What should an `ADD` get when memory is short? Each one takes memory, and running out would end
-   every stream. So for now it gets `ERROR the server is full`, which keeps rule 12. That closes the
-   connection, and the subscriber can resume without the instrument.
 
 ## Rules that must always hold
 1. I get my messages in timestamp order. Equal timestamps come in the order of their files on the
@@ -28,7 +25,7 @@
     with pauses added.
 11. Once I'm told `ADDED`, I get each of that instrument's messages from that timestamp on, once, and
     none of them early. A window's times still apply.
-12. My `ADD` changes nothing for any other subscriber.
+12. My `ADD` changes nothing in any other subscriber's stream.
 13. Any token that the server accepts at startup can sign in, and no other can.
 
 ## Other rules
@@ -44,8 +41,8 @@
 - An added instrument lasts through resumes, with the same first timestamp, even if its `ADDED` was lost
   with the connection. An answer isn't sent again. After a new seek, the instrument is like those that
   were asked for at the start, warm-up and all. A `SEEK` that a resume repeats isn't a new seek.
-- Adding one that the subscriber already has changes none of its messages. Like any `ADDED` that comes
-  after `END`, it's followed by another `END`. `UNKNOWN` isn't.
+- Adding one that the subscriber already has always gets `ADDED`, and changes none of its messages. Like
+  any `ADDED` that comes after `END`, it's followed by another `END`. `UNKNOWN` and `FULL` aren't.
 - A request is `ADD` and one name, in a whole line of up to 256 bytes without its LF or CR LF. Any other
   line that a subscriber sends is ignored. A name that isn't UTF-8 is unknown, and is sent back as it is.
 - Once about 32 KB of answers are waiting behind a full socket, the server reads no more from that
@@ -109,7 +106,8 @@
   So one client can take every slot, and then no operator can connect. It can also subscribe and leave
   10,000 times, and then nobody who was away can resume.
 - When memory is short, newcomers give way. Subscriptions that were left never expire, so if those are
-  what fills it, every `SUBSCRIBE`, `WINDOW` and `ADD` of a known instrument is refused until a restart.
+  what fills it, every `SUBSCRIBE` and `WINDOW` is refused until a restart, and every `ADD` of another
+  instrument gets `FULL`. What additions took is freed by a seek.
 - An instrument that's in no feed is refused, unless `*` is asked for too.
 - A first line may have 1 MiB and has to come whole within a minute. An operator's later lines may
   have 256 bytes, and it may be quiet for as long as it likes.

@@ -111,6 +111,7 @@ other line, or one of over 256 bytes, is ignored. A subscriber is sent these:
 | `SEEK TIMESTAMP` | The operator moved the replay to this time. A window stays as it was asked for. |
 | `ADDED INSTRUMENT TIMESTAMP` | The answer to an `ADD`. The instrument's messages from this time on will come, within any window. After `END`, it's followed by what's now left and another `END`. |
 | `UNKNOWN NAME` | The answer to an `ADD` of `*`, or of a name that's in no feed. The stream carries on. |
+| `FULL NAME` | The answer to an `ADD` that there's no room for. It adds nothing, the stream carries on, and you may ask again later. An instrument that you already have always gets `ADDED`. |
 | `END SEQUENCE` | That was the last message. The connection stays open, in case of a seek or an `ADD`. |
 | `SLOW BACKLOG` | A warning: at least this many messages were due and couldn't be sent. |
 | `CUT SEQUENCE` | The backlog passed the limit, and this was the last message sent. The connection closes. |
@@ -180,8 +181,9 @@ comes on time and that a subscriber who falls behind is noticed.
   numbers and your clock aren't disturbed.
 - It stays added. After the operator's next seek, you have it as if you had asked for it at the start.
 - An `ADD` adds nothing once its connection has been taken over.
-- Your `ADD` changes nobody else's messages, numbers or clock. But it uses memory that everyone shares,
-  and once that's short, anyone who sends an `ADD` can get `ERROR the server is full` and be disconnected.
+- Your `ADD` changes nobody else's messages, numbers or clock. But it uses memory that everyone shares.
+- It gets `FULL` only if there's no room and you don't have the instrument. Your subscription is then
+  still yours, with the same messages, numbers and clock. Telling whether there's room is only tested.
 
 **Proved of all the subscriptions together:**
 - A command applies to every one, connected or not. A pause lasts until the operator's `RESUME`, and

@@ -7,7 +7,7 @@ import server/listener { EndReason }
 import server/mailbox { Mailbox }
 import ./pace { Speed }
 import ./replay { AddOutcome, Replay, ResumeError, Seat }
-import ./subscription { Addition, BacklogLimits, Control, Step, Verdict }
+import ./subscription { BacklogLimits, Control, Step, Verdict }
 import ./tape { Selection, Tape }
 import ./window { Window }
 
@@ -33,7 +33,6 @@ pub type Reply =
   | step(Step?)
   | verdict(Verdict)
   | add_outcome(AddOutcome)
-  | memory_is_short
   | done
 
 // Answers calls until it's canceled.
@@ -63,8 +62,8 @@ fn answer(edit replay: Replay, take request: Request, now: MonotonicTime) -> Rep
     :pull(seat) => :step(replay.pull(seat, now))
     :judge_stall(seat) => :verdict(replay.judge_stall(seat, now))
     // Running out here would end every stream. If connections checked, many could pass at once.
-    :add(_, _) if not config.has_memory_for_growth() => :memory_is_short
-    :add(seat, instrument) => :add_outcome(replay.add(seat, instrument, now))
+    :add(seat, instrument) =>
+      :add_outcome(replay.add(seat, instrument, config.has_memory_for_growth(), now))
     :leave(seat) => {
       replay.leave(seat)
       :done
@@ -119,19 +118,9 @@ pub fn judge_stall(seat: Seat) -> Verdict fails EndReason {
   verdict
 }
 
-pub data MemoryIsShort {}
-
-// Returns none if another connection has resumed the subscription.
-pub fn add(seat: Seat, instrument: Size) -> Addition? fails EndReason | MemoryIsShort {
-  loop {
-    match call(:add(seat, instrument)) {
-      :add_outcome(:added(addition)) => return addition
-      :add_outcome(:still_resuming) => {}
-      :add_outcome(:lapsed) => return none
-      :memory_is_short => fail MemoryIsShort {}
-      else => panic("that's not how an add is answered")
-    }
-  }
+pub fn add(seat: Seat, instrument: Size) -> AddOutcome fails EndReason {
+  :add_outcome(outcome) = call(:add(seat, instrument)) else panic("that's how an add is answered")
+  outcome
 }
 
 pub fn control(command: Control) fails EndReason { _ = call(:control(command)) }

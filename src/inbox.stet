@@ -3,7 +3,7 @@ import server/listener { EndReason }
 import ./clock_task
 import ./replay { Seat }
 import ./requests { RequestReader }
-import ./tape { Tape }
+import ./tape { Tape, Timestamp }
 
 const max_answers_size = 32 << 10
 
@@ -12,7 +12,6 @@ pub type Inbox {
   reader: RequestReader = RequestReader(),
   answers: List<u8> = [],
   is_open: Bool = true,
-  pub readonly was_refused: Bool = false,  // Memory was short, so the connection has to end.
 }
 
 pub fn Inbox.new(take seat: Seat) -> Inbox { Inbox { seat } }
@@ -37,12 +36,18 @@ pub fn Inbox.receive(edit self, tape: Tape, input: [u8]) fails EndReason {
 fn Inbox.add(edit self, tape: Tape, name: [u8]) fails EndReason {
   instrument =
     tape.instrument_named(name) else return @answers.append(concat(["UNKNOWN ", name, "\n"]))
-  outcome = clock_task.add(@seat, instrument) catch clock_task.MemoryIsShort(_) {
-    @was_refused = true
-    return @close()
+  loop {
+    match clock_task.add(@seat, instrument) {
+      :added(addition) =>
+        return @answer(addition.seek, concat(["ADDED ", name, " {addition.start}\n"]))
+      :no_room(seek) => return @answer(seek, concat(["FULL ", name, "\n"]))
+      :still_resuming => {}
+      :lapsed => return @close()
+    }
   }
+}
 
-  addition = outcome else return @close()
-  if addition.seek is some(time) { @answers.extend("SEEK {time}\n") }
-  @answers.append(concat(["ADDED ", name, " {addition.start}\n"]))
+fn Inbox.answer(edit self, earlier_seek: Timestamp?, line: [u8]) {
+  if earlier_seek is some(time) { @answers.extend("SEEK {time}\n") }
+  @answers.extend(line)
 }

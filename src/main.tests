@@ -779,3 +779,23 @@ test "however short memory is, each ADD gets its answer and the stream carries o
       == stream(1, if has_b { "a1 b1 a2 a3 a4 b2 a5" } else { "a1 a2 a3 a4 a5" })
   })
 }
+
+test "FULL isn't followed by another END" {
+  with_window_feeds(() => {
+    _ = send_until("ann", "SUBSCRIBE 1000 A\n", "END")
+    runtime.simulate_memory_shortage(true)
+    expect send("ann", "ADD B\n") == "FULL B\n"
+  })
+}
+
+test "FULL comes in its turn during a stall, after an earlier seek and before a later one" {
+  with_feeds(["feed"], [("feed", feed_with_backlogs([1]) + "20000000000 B\n")], () => {
+    _ = start_stalled("ann")
+    runtime.simulate_memory_shortage(true)
+    _ = send("olga", lines(["PAUSE", "SEEK 1s"]))
+    _ = write_bytes("ann", "ADD B\nADD Z\nADD A\n", 0s)
+    _ = send("olga", lines(["SEEK 2s"]))
+    expect send("ann", "")
+      .ends_with("x\n" + lines(["SEEK 1s", "FULL B", "UNKNOWN Z", "ADDED A 1s", "SEEK 2s"]))
+  })
+}

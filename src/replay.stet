@@ -1,7 +1,7 @@
 // Every subscription, and which connection holds it. Nothing here waits or reads a clock.
 import ./pace { Speed }
 import ./subscription { Addition, BacklogLimits, Control, Step, Subscription, Verdict }
-import ./tape { Selection, Tape }
+import ./tape { Selection, Tape, Timestamp }
 import ./window { Window }
 
 const max_departed = 10_000
@@ -54,7 +54,8 @@ pub type ResumeError = unknown_subscription | not_sent
 
 pub type AddOutcome =
   | added(Addition)
-  | still_resuming  // Its clock hasn't been turned back yet, so ask again at once.
+  | no_room(seek: Timestamp?)  // As with an Addition, the seek has to be announced first.
+  | still_resuming             // Its clock hasn't been turned back yet, so ask again at once.
   | lapsed
 
 spec fn Replay.honors(self, seat: Seat) -> Bool {
@@ -193,16 +194,22 @@ pub fn Replay.judge_stall(edit self, seat: Seat, now: MonotonicTime) -> Verdict 
   entry.subscription.judge_stall(limits, now)
 }
 
-pub fn Replay.add(edit self, seat: Seat, instrument: Size, now: MonotonicTime) -> AddOutcome {
+pub fn Replay.add(
+  edit self,
+  seat: Seat,
+  instrument: Size,
+  has_room: Bool,
+  now: MonotonicTime,
+) -> AddOutcome {
   // Only this seat's own subscription gains the instrument, and not until a resume has found its
-  // place.
+  // place. It's refused only if it would take room that there isn't, and then it keeps its seat.
   claim if not (old self).honors(seat) {
     result is :lapsed and identical(self, old self)
   } else if (old @entries)[seat.id].resuming_after is some(number) {
     @honors(seat)
       and result is :still_resuming
       and @entries[seat.id].has_resumed((old @entries)[seat.id], number, now)
-  } else {
+  } else if has_room or (old @entries)[seat.id].subscription.has_instrument(instrument) {
     @honors(seat)
       and @entries[seat.id].resuming_after is none
       and result is :added(addition)
@@ -210,14 +217,27 @@ pub fn Replay.add(edit self, seat: Seat, instrument: Size, now: MonotonicTime) -
         (@entries[seat.id].subscription, addition),
         added_to((old @entries)[seat.id].subscription, instrument, now),
       )
+  } else {
+    @honors(seat)
+      and @entries[seat.id].resuming_after is none
+      and result is :no_room(seek)
+      and identical(
+        (@entries[seat.id].subscription, seek),
+        told_of_seek((old @entries)[seat.id].subscription),
+      )
   }
 
   claim @differs_only_at(seat.id, old self) and @departed == old @departed
 
   edit entry = @held_by(seat) else return :lapsed
-  last_sequence = entry.resuming_after else return :added(entry.subscription.add(instrument, now))
-  entry.resume_after(last_sequence, now)
-  :still_resuming
+  if entry.resuming_after is some(last_sequence) {
+    entry.resume_after(last_sequence, now)
+    :still_resuming
+  } else if has_room or entry.subscription.has_instrument(instrument) {
+    :added(entry.subscription.add(instrument, now))
+  } else {
+    :no_room(entry.subscription.take_seek())
+  }
 }
 
 // Applies a command to every subscription, even one that's waiting to be resumed. A pause also
@@ -279,4 +299,9 @@ fn added_to(
 ) -> (Subscription, Addition) {
   addition = subscription.add(instrument, now)
   (subscription, addition)
+}
+
+fn told_of_seek(take subscription: Subscription) -> (Subscription, Timestamp?) {
+  seek = subscription.take_seek()
+  (subscription, seek)
 }

@@ -11,7 +11,7 @@ test "a seat that has lapsed can't touch its subscription" {
   second = replay.resume("id", 0, now)
   expect replay.pull(first, now) is none
   expect replay.judge_stall(first, now) == :already_over
-  expect replay.add(first, 0, now) == :lapsed
+  expect replay.add(first, 0, each(true, false), now) == :lapsed
   replay.leave(first)
   expect replay.departed.is_empty()
   expect replay.pull(second, now) == :send(1, [0])
@@ -109,9 +109,9 @@ test "an ADD waits for a resume to find its place and turn its clock back" {
   now = start + 2s
   var replay = replay_after_gaps(start)
   seat = replay.resume("id", 1, now)
-  var outcome = replay.add(seat, 1, now)
+  var outcome = replay.add(seat, 1, true, now)
   expect outcome == :still_resuming
-  while outcome == :still_resuming { outcome = replay.add(seat, 1, now) }
+  while outcome == :still_resuming { outcome = replay.add(seat, 1, true, now) }
 
   expect outcome == :added(Addition { seek: none, start: 1001 })
   expect next_step(edit replay, seat, now) == :send(2, [gap])

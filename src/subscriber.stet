@@ -69,11 +69,6 @@ fn take_input(edit connection: Connection, edit inbox: Inbox, tape: Tape) fails 
 // Returns false after the connection's last line.
 fn take_step(edit connection: Connection, edit inbox: Inbox, tape: Tape, watch: tasks.Watch) -> Bool
     fails EndReason {
-  if inbox.was_refused {
-    deliver_last(edit connection, edit inbox, tape, "ERROR the server is full\n")
-    return false
-  }
-
   step = clock_task.pull(inbox.seat) else {
     deliver_last(edit connection, edit inbox, tape, "ERROR resumed on another connection\n")
     return false

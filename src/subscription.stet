@@ -341,6 +341,18 @@ fn Subscription.seek(edit self, time: Timestamp, now: MonotonicTime) {
   @was_told_of_end = false
 }
 
+pub fn Subscription.has_instrument(self, instrument: Size) -> Bool {
+  @selection.start_of(instrument) is not none
+}
+
+// Returns the time of a seek that hasn't been announced, and counts it as announced.
+pub fn Subscription.take_seek(edit self) -> Timestamp? {
+  claim result == old @unannounced_seek
+  claim identical(self, Subscription { ..old self, unannounced_seek: none })
+
+  @unannounced_seek.take()
+}
+
 // Adds an instrument's messages that haven't become due, and counts the answer as given.
 pub fn Subscription.add(edit self, instrument: Size, now: MonotonicTime) -> Addition {
   // It's promised every message of the instrument in its window from the answer's time on. Each is
