@@ -13,7 +13,7 @@ pub type Client { socket: net.Conn, lines: LineReader }
 pub fn connect(port: net.Port, request: Str) -> Client {
   socket = net.connect("127.0.0.1", port)
   socket.add("{request}\n".bytes)
-  Client { socket, lines: LineReader.new(1024) }
+  Client { socket, lines: LineReader.new(1 << 20) }
 }
 
 pub fn Client.read_line(edit self) -> Text {
