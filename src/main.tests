@@ -787,15 +787,3 @@ test "FULL isn't followed by another END" {
     expect send("ann", "ADD B\n") == "FULL B\n"
   })
 }
-
-test "FULL comes in its turn during a stall, after an earlier seek and before a later one" {
-  with_feeds(["feed"], [("feed", feed_with_backlogs([1]) + "20000000000 B\n")], () => {
-    _ = start_stalled("ann")
-    runtime.simulate_memory_shortage(true)
-    _ = send("olga", lines(["PAUSE", "SEEK 1s"]))
-    _ = write_bytes("ann", "ADD B\nADD Z\nADD A\n", 0s)
-    _ = send("olga", lines(["SEEK 2s"]))
-    expect send("ann", "")
-      .ends_with("x\n" + lines(["SEEK 1s", "FULL B", "UNKNOWN Z", "ADDED A 1s", "SEEK 2s"]))
-  })
-}

@@ -5,13 +5,16 @@ import tasks
 import server/listener { Connection, EndReason }
 import ./clock_task { Holder }
 import ./inbox { Inbox }
+import ./outbox { Batch, Outbox }
 import ./replay { Seat }
 import ./tape { Tape }
 
 const stall_check_interval = 100ms
-const last_lines_timeout = 10m    // How long a subscriber that's been cut off has to read why.
-const input_poll_interval = 1ms   // Looking before every step would slow a long search by a fifth.
+const last_lines_timeout = 10m  // How long a subscriber that's been cut off has to read why.
+const input_poll_interval = 1ms  // Looking before every step would slow a long search by a fifth.
 const input_chunk_size = 4 << 10  // Its answers can take five times as much.
+const piece_size = 60 << 10  // This much is offered to a socket at once, and isn't kept.
+const waiting_piece_size = 1 << 10  // This much is kept while the socket is full.
 
 pub fn serve(edit connection: Connection, tape: Tape, holder: Holder) fails EndReason {
   // Only its backlog gets a subscriber cut off, however long it goes without sending or reading.
@@ -74,8 +77,11 @@ fn take_step(edit connection: Connection, edit inbox: Inbox, tape: Tape, watch: 
     return false
   }
 
-  lines: List<u8> = match step {
-    :send(first_sequence, positions) => message_lines(tape, first_sequence, positions)
+  lines: List<u8> = match take step {
+    :send(first_sequence, positions) => {
+      deliver(edit connection, edit inbox, tape, [], Batch(first_sequence, positions))
+      return true
+    }
     :announce_seek(time) => "SEEK {time}\n".into_bytes()
     :announce_live(time) => "LIVE {time}\n".into_bytes()
     :announce_end(last_sequence) => "END {last_sequence}\n".into_bytes()
@@ -99,43 +105,34 @@ fn take_step(edit connection: Connection, edit inbox: Inbox, tape: Tape, watch: 
   true
 }
 
-fn message_lines(tape: Tape, first_sequence: Int, positions: [Size]) -> List<u8> {
-  var lines = List<u8>()
-  for offset, position in positions {
-    message = tape.messages[position]
-    lines.extend("MSG {first_sequence + offset} {tape.feed_name(message)} ")
-    lines.extend(tape.line(message))
-    lines.push('\n')
-  }
-
-  lines
-}
-
 fn deliver_last(edit connection: Connection, edit inbox: Inbox, tape: Tape, line: [u8])
     fails EndReason {
   inbox.close()
   deliver(edit connection, edit inbox, tape, line)
 }
 
-// Sends whole lines, after the answers that were given before they were picked.
-fn deliver(edit connection: Connection, edit inbox: Inbox, tape: Tape, lines: [u8])
-    fails EndReason {
-  if not inbox.has_answers() { return write(edit connection, edit inbox, tape, lines) }
-  all_lines = concat([inbox.take_answers(), lines])
-  write(edit connection, edit inbox, tape, all_lines)
-}
-
+// Sends whole lines and then messages, after the answers that were given before they were picked.
 // A subscriber is only judged while its socket is full, so it isn't blamed for a burst that it
 // reads as fast as it's sent.
-fn write(edit connection: Connection, edit inbox: Inbox, tape: Tape, lines: [u8]) fails EndReason {
-  :sent(count) = Net.write_some(connection.socket, lines) else fail :aborted
-  if count == lines.size { return }
+fn deliver(
+  edit connection: Connection,
+  edit inbox: Inbox,
+  tape: Tape,
+  lines: [u8],
+  take batch: Batch = Batch.empty(),
+) fails EndReason {
+  var outbox = Outbox(concat([inbox.take_answers(), lines]), batch)
+  write_what_fits(connection.socket, edit outbox, tape)
+  if outbox.is_empty() { return }
 
   // What came with the first line has to be taken in before `listen` reads past it.
   if connection.buffered_size() > 0 { take_input(edit connection, edit inbox, tape) }
   socket = connection.socket
   (failure, _, listened) = tasks.race(
-    () => finish_write(edit connection, lines[count..]),
+    () => {
+      finish_write(edit connection, edit outbox, tape) catch reason { return some(reason) }
+      none
+    },
     // If the clock task has ended, so does the connection.
     () => supervise_stall(inbox.seat) catch _ {},
     () => listen(socket, inbox, tape),
@@ -145,10 +142,23 @@ fn write(edit connection: Connection, edit inbox: Inbox, tape: Tape, lines: [u8]
   inbox = listened
 }
 
-fn finish_write(edit connection: Connection, rest: [u8]) -> EndReason? {
-  connection.send(rest) catch reason { return reason }
-  connection.flush() catch reason { return reason }
-  none
+fn write_what_fits(socket: net.ConnId, edit outbox: Outbox, tape: Tape) fails EndReason {
+  while not outbox.is_empty() {
+    piece = outbox.peek(tape, piece_size)
+    :sent(count) = Net.write_some(socket, piece.bytes) else fail :aborted
+    if count < piece.bytes.size { return outbox.skip(outbox.peek(tape, count)) }
+    outbox.skip(piece)
+  }
+}
+
+fn finish_write(edit connection: Connection, edit outbox: Outbox, tape: Tape) fails EndReason {
+  while not outbox.is_empty() {
+    piece = outbox.peek(tape, waiting_piece_size)
+    connection.send(piece.bytes)
+    connection.flush()
+    outbox.skip(piece)
+    write_what_fits(connection.socket, edit outbox, tape)
+  }
 }
 
 // Takes in input during a stall, until it's canceled. A subscriber may be stuck in a write of its

@@ -3,6 +3,7 @@
 import fake_net { Faults, Network }
 import json
 import net { Signal }
+import runtime
 import streams { LineReader }
 import system { FakeEnv }
 import tasks
@@ -740,6 +741,23 @@ test "answers and seeks in a stall are announced in the order in which they happ
     "ADDED B 9000000001",
   ]
   expect lines.size == 7 and lines[5].ends_with(" 9000000000 B") and lines[6].starts_with("END")
+}
+
+test "FULL comes in its turn too, after an earlier seek and before a later one" {
+  ann = asking_in_stall([(1000, "ADD B\nADD Z\nADD A\n")])
+  olga = operator_sending([(501, "SEEK 1000000000"), (1201, "SEEK 8500000000")])
+  (heard, _) = tasks.all(
+    () => run(feed_that_stalls(), [ann, olga]),
+    () => {
+      _ = tasks.sleep(100ms)
+      runtime.simulate_memory_shortage(true)
+    },
+  )
+
+  lines = all_but_a(heard)
+  expect lines[..6]
+    == ["OK", "SEEK 1000000000", "FULL B", "UNKNOWN Z", "ADDED A 1500000001", "SEEK 8500000000"]
+  expect lines[6..] == ["END {count_in_order(heard, "ann")}"]
 }
 
 test "a subscriber that's being cut off is answered first" {
