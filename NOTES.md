@@ -27,6 +27,7 @@
     none of them early. A window's times still apply.
 12. My `ADD` changes nothing in any other subscriber's stream.
 13. Any token that the server accepts at startup can sign in, and no other can.
+14. Once I'm told `OK`, no other subscriber's stalling or adding ends my connection.
 
 ## Other rules
 ### Adding an instrument
@@ -105,9 +106,12 @@
 - The server is for a trusted network. Anyone who can connect can subscribe, with no token or quota.
   So one client can take every slot, and then no operator can connect. It can also subscribe and leave
   10,000 times, and then nobody who was away can resume.
-- When memory is short, newcomers give way. Subscriptions that were left never expire, so if those are
-  what fills it, every `SUBSCRIBE` and `WINDOW` is refused until a restart, and every `ADD` of another
-  instrument gets `FULL`. What additions took is freed by a seek.
+- Each subscriber's connection has memory set aside for a stall, until its last line is written. If
+  there's no room for that, a `SUBSCRIBE`, `WINDOW` or `RESUME` gets `ERROR the server is full` in place
+  of `OK`. Such a resume changes nothing, even for a connection that it would have taken over.
+- Subscriptions that were left never expire, so if those are what fills the memory, every `SUBSCRIBE` and
+  `WINDOW` is refused until a restart, and every `ADD` of another instrument gets `FULL`. What additions
+  took is freed by a seek.
 - An instrument that's in no feed is refused, unless `*` is asked for too.
 - A first line may have 1 MiB and has to come whole within a minute. An operator's later lines may
   have 256 bytes, and it may be quiet for as long as it likes.

@@ -83,6 +83,10 @@ and 10,000 are kept for resumes, so allow another 1.25 GB for each million instr
 instrument that a subscriber adds takes some tens of bytes more, until the next seek. New subscribers
 and additions are refused once 70% of the memory is in use.
 
+A subscriber's connection takes about 14 KB, and another 56 KB is set aside in case it stalls. New
+subscribers, additions and reconnects are all refused if that would come to over 85% of the memory. So
+with `STET_MEMORY=256M` and two million messages (92 MB), there's room for about 700 subscribers.
+
 | Setting | Meaning |
 |-|-|
 | `--listen HOST:PORT` | Where subscribers and operators connect. Anyone who can reach it can subscribe. |
@@ -115,7 +119,7 @@ other line, or one of over 256 bytes, is ignored. A subscriber is sent these:
 | `END SEQUENCE` | That was the last message. The connection stays open, in case of a seek or an `ADD`. |
 | `SLOW BACKLOG` | A warning: at least this many messages were due and couldn't be sent. |
 | `CUT SEQUENCE` | The backlog passed the limit, and this was the last message sent. The connection closes. |
-| `ERROR REASON` | The connection closes. |
+| `ERROR REASON` | The connection closes. After `ERROR the server is full`, which comes in place of `OK`, you may try again later, even with a `RESUME`. |
 
 An operator sends `PAUSE`, `RESUME`, `SPEED SPEED` or `SEEK TIMESTAMP`, and gets `OK` or
 `ERROR bad command`. NOTES.md has the finer points.

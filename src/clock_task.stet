@@ -2,11 +2,11 @@
 // a time and never waits for a socket, so no subscriber can hold up another.
 import codec
 import tasks
-import server/config
 import server/listener { EndReason }
 import server/mailbox { Mailbox }
 import ./pace { Speed }
 import ./replay { AddOutcome, Replay, ResumeError, Seat }
+import ./room { Room, Share }
 import ./subscription { BacklogLimits, Control, Step, Verdict }
 import ./tape { Selection, Tape }
 import ./window { Window }
@@ -24,12 +24,14 @@ pub type Request =
   | pull(Seat)
   | judge_stall(Seat)
   | add(Seat, instrument: Size)
+  | finish(Seat)
   | leave(Seat)
   | control(Control)
 
 pub type Reply =
   | seated(Seat)
   | refused(ResumeError)
+  | full
   | step(Step?)
   | verdict(Verdict)
   | add_outcome(AddOutcome)
@@ -37,11 +39,16 @@ pub type Reply =
 
 // Answers calls until it's canceled.
 pub fn run(tape: Frozen<Tape>, limits: BacklogLimits) {
-  var replay = Replay(tape, limits)
-  mailbox.serve(Calls, request => answer(edit replay, request, Clock.monotonic()))
+  var replay = Replay(tape, limits), room = Room()
+  mailbox.serve(Calls, request => answer(edit replay, edit room, request, Clock.monotonic()))
 }
 
-fn answer(edit replay: Replay, take request: Request, now: MonotonicTime) -> Reply {
+fn answer(
+  edit replay: Replay,
+  edit room: Room,
+  take request: Request,
+  now: MonotonicTime,
+) -> Reply {
   // Nobody can guess an id, since it's 16 random bytes that were drawn for it.
   claim before Replay.subscribe(_, id, _, _, _, _) {
     any Random.bytes(_) returned bytes { bytes.size >= 16 and id == codec.hex(bytes) }
@@ -51,20 +58,36 @@ fn answer(edit replay: Replay, take request: Request, now: MonotonicTime) -> Rep
   claim before Replay.obey(_, control, at) { old request == :control(control) and at == now }
   claim if old request is :control(_) { Replay.obey called }
 
+  // Nobody is given a seat unless there's room for its connection.
+  claim if result is :seated(seat) {
+    Room.has_spare(_, Share.usual.size) returned true
+      and Room.set_share(_, seat.number, :usual) called
+  }
+
+  // If connections checked for room themselves, many could pass at once.
   match take request {
-    :subscribe(selection, speed, window) =>
-      :seated(replay.subscribe(codec.hex(Random.bytes(16)), selection, speed, now, window))
+    :subscribe(selection, speed, window) => {
+      if not room.allows_growth(Share.usual.size) { return :full }
+      seat = replay.subscribe(codec.hex(Random.bytes(16)), selection, speed, now, window)
+      room.set_share(seat.number, :usual)
+      :seated(seat)
+    }
     :resume(id, last_sequence) => {
+      if not room.has_spare(Share.usual.size) { return :full }
       seat = replay.resume(id, last_sequence, now) catch e { return :refused(e) }
+      room.set_share(seat.number, :usual)
       changes_to(id).wake_all()  // The connection that had it may still be open.
       :seated(seat)
     }
     :pull(seat) => :step(replay.pull(seat, now))
     :judge_stall(seat) => :verdict(replay.judge_stall(seat, now))
-    // Running out here would end every stream. If connections checked, many could pass at once.
-    :add(seat, instrument) =>
-      :add_outcome(replay.add(seat, instrument, config.has_memory_for_growth(), now))
+    :add(seat, instrument) => :add_outcome(replay.add(seat, instrument, room.allows_growth(), now))
+    :finish(seat) => {
+      room.set_share(seat.number, :finished)
+      :done
+    }
     :leave(seat) => {
+      room.set_share(seat.number, :finished)
       replay.leave(seat)
       :done
     }
@@ -94,15 +117,18 @@ fn leave(seat: Seat) {
 
 pub fn subscribe(take selection: Selection, speed: Speed, window: Window? = none) -> Holder
     fails EndReason {
-  :seated(seat) =
-    call(:subscribe(selection, speed, window)) else panic("that's how a subscribe is answered")
-  Holder { seat }
+  match call(:subscribe(selection, speed, window)) {
+    :seated(seat) => Holder { seat }
+    :full => fail EndReason.full
+    else => panic("that's not how a subscribe is answered")
+  }
 }
 
 pub fn resume(id: Str, last_sequence: Size) -> Holder fails EndReason | ResumeError {
   match call(:resume(id, last_sequence)) {
     :seated(seat) => Holder { seat }
     :refused(reason) => fail reason
+    :full => fail EndReason.full
     else => panic("that's not how a resume is answered")
   }
 }
@@ -122,5 +148,8 @@ pub fn add(seat: Seat, instrument: Size) -> AddOutcome fails EndReason {
   :add_outcome(outcome) = call(:add(seat, instrument)) else panic("that's how an add is answered")
   outcome
 }
+
+// Gives back the memory of a connection that has written its last line.
+pub fn finish(seat: Seat) fails EndReason { _ = call(:finish(seat)) }
 
 pub fn control(command: Control) fails EndReason { _ = call(:control(command)) }

@@ -40,14 +40,15 @@ pub fn serve(edit connection: Connection, tape: Tape, holder: Holder) fails EndR
 
     // The watch begins before the pull, so that a command that comes just after it isn't missed.
     is_open = changes.watch(watch => take_step(edit connection, edit inbox, tape, watch))
-    if not is_open { return hang_up(edit connection) }
+    if not is_open { return hang_up(edit connection, seat) }
   }
 }
 
 // Gives the subscriber time to read its last lines. If the socket were closed now, any input would
 // reset it, and what the system hadn't sent yet would be lost.
-fn hang_up(edit connection: Connection) fails EndReason {
+fn hang_up(edit connection: Connection, seat: Seat) fails EndReason {
   Net.shutdown(connection.socket)
+  clock_task.finish(seat)
   tasks.limit_waits(last_lines_timeout, () => {
     loop {
       connection.mark_idle()

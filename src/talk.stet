@@ -20,7 +20,7 @@ const greeting_timeout = 1m
 const options: listener.Options = listener.Options {
   shutdown_timeout: 4s,
   files_per_connection: 0,
-  memory_per_connection: 128 << 10,  // That allows for a batch that's waiting to be sent.
+  memory_per_connection: 128 << 10,  // This only sets the number of slots. See room.stet.
 
   // The queue suits short requests. Behind busy streams it admits one client every 20 ms, so an
   // operator could wait for seconds.
@@ -89,12 +89,10 @@ fn handle_connection(edit connection: Connection, tape: Tape, operator_tokens: T
     return connection.send("ERROR unknown instrument {e.name}\n")
   }
 
-  greeting = parsed else return connection.send("ERROR bad request\n")
-  match greeting {
-    :subscribe(speed, selection, window) => {
-      if not config.has_memory_for_growth() { fail listener.EndReason.full }
+  greeting = (take parsed) else return connection.send("ERROR bad request\n")
+  match take greeting {
+    :subscribe(speed, selection, window) =>
       subscriber.serve(edit connection, tape, clock_task.subscribe(selection, speed, window))
-    }
     :resume(id, last_sequence) => {
       holder = clock_task.resume(id, last_sequence) catch ResumeError(reason) {
         return connection.send(match reason {

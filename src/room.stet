@@ -1,0 +1,39 @@
+// The memory that's set aside for subscribers' connections, so that all of them can stall at once.
+// Near its limit the runtime stops whichever task next needs memory, however well that one behaves.
+import serving
+import server/config
+
+// The runtime begins to stop tasks at 87.5%. The rest is for connections that have no share, and
+// for what one step uses and gives back.
+const max_percent = 85
+const page_size = 4 << 10
+
+// The most that a connection can come to hold, beyond what it does while it's idle.
+pub table Share | size: Size {
+  finished      | 0
+  usual         | 56 << 10
+}
+
+// Connections are known by their seats' numbers.
+pub type Room { sizes: Map<Int, Size> = Map(), total: Size = 0 }
+  claim @total == @sizes.values().sum()
+
+pub fn Room.new() -> Room { Room {} }
+
+// Whether this much more could be set aside.
+pub fn Room.has_spare(self, size: Size) -> Bool {
+  not serving.lasts_past(max_percent, (@total + size).ceil_div(page_size))
+}
+
+// Whether a subscription may be made or added to, with this much more set aside. That stops sooner,
+// since it outlasts the connection, and those that were left need room to come back.
+pub fn Room.allows_growth(self, size: Size = 0) -> Bool {
+  config.has_memory_for_growth() and @has_spare(size)
+}
+
+pub fn Room.set_share(edit self, connection: Int, share: Share) {
+  @total -= @sizes.swap_remove(connection) else 0
+  if share is :finished { return }
+  @sizes[connection] = share.size
+  @total += share.size
+}
