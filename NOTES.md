@@ -47,8 +47,8 @@
 - A request is `ADD` and one name, in a whole line of up to 256 bytes without its LF or CR LF. Any other
   line that a subscriber sends is ignored. A name that isn't UTF-8 is unknown, and is sent back as it is.
 - Once about 32 KB of answers are waiting behind a full socket, the server reads no more from that
-  subscriber until it reads. No request is lost, but one that sends hundreds of KB of them has to read
-  too, or its own write may block.
+  subscriber until it reads. If memory is short, that may be 2 KB. No request is lost, though it's taken
+  later, and a subscriber that sends hundreds of KB of them has to read too, or its own write may block.
 - A request has no effect, and may get no answer, once the connection has been taken over or the server
   has begun to write `CUT`.
 

@@ -83,9 +83,10 @@ and 10,000 are kept for resumes, so allow another 1.25 GB for each million instr
 instrument that a subscriber adds takes some tens of bytes more, until the next seek. New subscribers
 and additions are refused once 70% of the memory is in use.
 
-A subscriber's connection takes about 14 KB, and another 56 KB is set aside in case it stalls. New
-subscribers, additions and reconnects are all refused if that would come to over 85% of the memory. So
-with `STET_MEMORY=256M` and two million messages (92 MB), there's room for about 700 subscribers.
+A subscriber's connection takes about 14 KB, and another 64 KB is set aside in case it stalls, or 320 KB
+while it has many requests waiting. New subscribers, additions and reconnects are all refused if that
+would come to over 85% of the memory. So with `STET_MEMORY=256M` and two million messages (92 MB),
+there's room for about 660 subscribers.
 
 | Setting | Meaning |
 |-|-|

@@ -19,12 +19,12 @@ const changed = tasks.Notify.new()
 pub fn changes_to(id: Str) -> tasks.Notify { changed.derive_from_text(id) }
 
 pub type Request =
-  | subscribe(Selection, Speed, Window?)
-  | resume(id: Text, last_sequence: Size)
+  | subscribe(Selection, Speed, Window?, Share)
+  | resume(id: Text, last_sequence: Size, share: Share)
   | pull(Seat)
   | judge_stall(Seat)
   | add(Seat, instrument: Size)
-  | finish(Seat)
+  | resize(Seat, Share)
   | leave(Seat)
   | control(Control)
 
@@ -60,32 +60,30 @@ fn answer(
 
   // Nobody is given a seat unless there's room for its connection.
   claim if result is :seated(seat) {
-    Room.has_spare(_, Share.usual.size) returned true
-      and Room.set_share(_, seat.number, :usual) called
+    old request is :subscribe(_, _, _, share) | :resume(_, _, share)
+      and Room.has_spare(_, share.size) returned true
+      and Room.set_share(_, seat.number, share) called
   }
 
   // If connections checked for room themselves, many could pass at once.
   match take request {
-    :subscribe(selection, speed, window) => {
-      if not room.allows_growth(Share.usual.size) { return :full }
+    :subscribe(selection, speed, window, share) => {
+      if not room.allows_growth(share.size) { return :full }
       seat = replay.subscribe(codec.hex(Random.bytes(16)), selection, speed, now, window)
-      room.set_share(seat.number, :usual)
+      room.set_share(seat.number, share)
       :seated(seat)
     }
-    :resume(id, last_sequence) => {
-      if not room.has_spare(Share.usual.size) { return :full }
+    :resume(id, last_sequence, share) => {
+      if not room.has_spare(share.size) { return :full }
       seat = replay.resume(id, last_sequence, now) catch e { return :refused(e) }
-      room.set_share(seat.number, :usual)
+      room.set_share(seat.number, share)
       changes_to(id).wake_all()  // The connection that had it may still be open.
       :seated(seat)
     }
     :pull(seat) => :step(replay.pull(seat, now))
     :judge_stall(seat) => :verdict(replay.judge_stall(seat, now))
     :add(seat, instrument) => :add_outcome(replay.add(seat, instrument, room.allows_growth(), now))
-    :finish(seat) => {
-      room.set_share(seat.number, :finished)
-      :done
-    }
+    :resize(seat, share) => if room.resize(seat.number, share) { :done } else { :full }
     :leave(seat) => {
       room.set_share(seat.number, :finished)
       replay.leave(seat)
@@ -115,17 +113,22 @@ fn leave(seat: Seat) {
   _ = call(:leave(seat)) catch _ {}
 }
 
-pub fn subscribe(take selection: Selection, speed: Speed, window: Window? = none) -> Holder
-    fails EndReason {
-  match call(:subscribe(selection, speed, window)) {
+pub fn subscribe(
+  take selection: Selection,
+  speed: Speed,
+  window: Window? = none,
+  share: Share = :usual,
+) -> Holder fails EndReason {
+  match call(:subscribe(selection, speed, window, share)) {
     :seated(seat) => Holder { seat }
     :full => fail EndReason.full
     else => panic("that's not how a subscribe is answered")
   }
 }
 
-pub fn resume(id: Str, last_sequence: Size) -> Holder fails EndReason | ResumeError {
-  match call(:resume(id, last_sequence)) {
+pub fn resume(id: Str, last_sequence: Size, share: Share = :usual) -> Holder
+    fails EndReason | ResumeError {
+  match call(:resume(id, last_sequence, share)) {
     :seated(seat) => Holder { seat }
     :refused(reason) => fail reason
     :full => fail EndReason.full
@@ -149,7 +152,9 @@ pub fn add(seat: Seat, instrument: Size) -> AddOutcome fails EndReason {
   outcome
 }
 
-// Gives back the memory of a connection that has written its last line.
-pub fn finish(seat: Seat) fails EndReason { _ = call(:finish(seat)) }
+// Changes a connection's share of memory. Returns false if there's no room for a larger one.
+pub fn resize(seat: Seat, share: Share) -> Bool fails EndReason {
+  call(:resize(seat, share)) is :done
+}
 
 pub fn control(command: Control) fails EndReason { _ = call(:control(command)) }

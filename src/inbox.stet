@@ -3,34 +3,68 @@ import server/listener { EndReason }
 import ./clock_task
 import ./replay { Seat }
 import ./requests { RequestReader }
+import ./room { Share }
 import ./tape { Tape, Timestamp }
 
+// Without these, subscribers that asked and never read could fill the server's memory.
+const usual_answers_size = 2 << 10  // More than this takes a large share.
 const max_answers_size = 32 << 10
+const slice_size = 256  // This much input is answered at once, which can take five times as much.
 
 pub type Inbox {
   pub readonly seat: Seat,
+  share: Share,
+  unread: List<u8> = [],  // Input that's waiting until there's room for its answers.
   reader: RequestReader = RequestReader(),
   answers: List<u8> = [],
   is_open: Bool = true,
 }
 
-pub fn Inbox.new(take seat: Seat) -> Inbox { Inbox { seat } }
+pub fn Inbox.new(take seat: Seat, share: Share) -> Inbox { Inbox { seat, share } }
 
 pub fn Inbox.has_answers(self) -> Bool { not @answers.is_empty() }
 
-// Without this, a subscriber that asked and never read could fill the server's memory.
-pub fn Inbox.has_room(self) -> Bool { @answers.size < max_answers_size }
+// While this is so, it mustn't be given more input.
+pub fn Inbox.has_unread(self) -> Bool { not @unread.is_empty() }
 
 // These have to be written before any step that's pulled from now on.
 pub fn Inbox.take_answers(edit self) -> List<u8> { replace(edit @answers, []) }
 
+// Gives back a large share that's no longer needed. Answers that were taken must have been written.
+pub fn Inbox.shrink_share(edit self) fails EndReason {
+  if @share is :large and not @has_answers() and not @has_unread() { _ = @resize(:usual) }
+}
+
 // Ignores all later requests.
 pub fn Inbox.close(edit self) { @is_open = false }
 
+// Carries out as many requests as there's room to answer, beginning with any that were left unread.
 pub fn Inbox.receive(edit self, tape: Tape, input: [u8]) fails EndReason {
-  for name in @reader.read(input) {
-    if @is_open { @add(tape, name) }
+  all_input = replace(edit @unread, []) + input
+  var rest = all_input[..]
+  while @is_open and not rest.is_empty() {
+    if not @make_room() {
+      @unread = copy rest
+      return
+    }
+
+    slice = rest.first_items(slice_size)
+    rest = rest[slice.size..]
+    for name in @reader.read(slice) {
+      if @is_open { @add(tape, name) }
+    }
   }
+}
+
+fn Inbox.make_room(edit self) -> Bool fails EndReason {
+  @answers.size < usual_answers_size
+    or (@answers.size < max_answers_size and (@share is :large or @resize(:large)))
+}
+
+fn Inbox.resize(edit self, share: Share) -> Bool fails EndReason {
+  if not clock_task.resize(@seat, share) { return false }
+  @share = share
+  true
 }
 
 fn Inbox.add(edit self, tape: Tape, name: [u8]) fails EndReason {

@@ -8,10 +8,13 @@ import server/config
 const max_percent = 85
 const page_size = 4 << 10
 
-// The most that a connection can come to hold, beyond what it does while it's idle.
+// The most that a connection can come to hold, beyond what it does while it's idle. The usual share
+// is for a stall's tasks, its batch, and a few KB of requests and answers. The large one is for as
+// many as an Inbox ever keeps.
 pub table Share | size: Size {
   finished      | 0
-  usual         | 56 << 10
+  usual         | 64 << 10
+  large         | 320 << 10
 }
 
 // Connections are known by their seats' numbers.
@@ -29,6 +32,14 @@ pub fn Room.has_spare(self, size: Size) -> Bool {
 // since it outlasts the connection, and those that were left need room to come back.
 pub fn Room.allows_growth(self, size: Size = 0) -> Bool {
   config.has_memory_for_growth() and @has_spare(size)
+}
+
+// Returns false, and changes nothing, if the share is larger and there's no room for it.
+pub fn Room.resize(edit self, connection: Int, share: Share) -> Bool {
+  growth = share.size - (@sizes.get(connection) else 0)
+  if growth > 0 and not @has_spare(growth) { return false }
+  @set_share(connection, share)
+  true
 }
 
 pub fn Room.set_share(edit self, connection: Int, share: Share) {

@@ -7,14 +7,20 @@ import ./clock_task { Holder }
 import ./inbox { Inbox }
 import ./outbox { Batch, Outbox }
 import ./replay { Seat }
+import ./room { Share }
 import ./tape { Tape }
 
 const stall_check_interval = 100ms
-const last_lines_timeout = 10m  // How long a subscriber that's been cut off has to read why.
+const last_lines_timeout = 10m   // How long a subscriber that's been cut off has to read why.
 const input_poll_interval = 1ms  // Looking before every step would slow a long search by a fifth.
-const input_chunk_size = 4 << 10  // Its answers can take five times as much.
-const piece_size = 60 << 10  // This much is offered to a socket at once, and isn't kept.
+const input_chunk_size = 4 << 10
+const piece_size = 60 << 10         // This much is offered to a socket at once, and isn't kept.
 const waiting_piece_size = 1 << 10  // This much is kept while the socket is full.
+
+// A long first line is read in large pieces, so a lot of requests may have been read with it.
+pub fn first_share(connection: Connection) -> Share {
+  if connection.buffered_size() > input_chunk_size { :large } else { :usual }
+}
 
 pub fn serve(edit connection: Connection, tape: Tape, holder: Holder) fails EndReason {
   // Only its backlog gets a subscriber cut off, however long it goes without sending or reading.
@@ -25,12 +31,13 @@ pub fn serve(edit connection: Connection, tape: Tape, holder: Holder) fails EndR
   seat = holder.seat
   changes = clock_task.changes_to(seat.id)
   log_arrival(connection, seat)
-  var inbox = Inbox(seat)
+  var inbox = Inbox(seat, first_share(connection))
   deliver(edit connection, edit inbox, tape, "OK {seat.id}\n")
   var polled_at = Clock.monotonic()
   loop {
     // A subscriber that's behind may never be told to wait, so its input has to be looked for too.
-    if connection.buffered_size() > 0 or Clock.monotonic() - polled_at >= input_poll_interval {
+    has_input = connection.buffered_size() > 0 or inbox.has_unread()
+    if has_input or Clock.monotonic() - polled_at >= input_poll_interval {
       take_input(edit connection, edit inbox, tape)
       polled_at = Clock.monotonic()
     }
@@ -41,6 +48,7 @@ pub fn serve(edit connection: Connection, tape: Tape, holder: Holder) fails EndR
     // The watch begins before the pull, so that a command that comes just after it isn't missed.
     is_open = changes.watch(watch => take_step(edit connection, edit inbox, tape, watch))
     if not is_open { return hang_up(edit connection, seat) }
+    inbox.shrink_share()
   }
 }
 
@@ -48,7 +56,7 @@ pub fn serve(edit connection: Connection, tape: Tape, holder: Holder) fails EndR
 // reset it, and what the system hadn't sent yet would be lost.
 fn hang_up(edit connection: Connection, seat: Seat) fails EndReason {
   Net.shutdown(connection.socket)
-  clock_task.finish(seat)
+  _ = clock_task.resize(seat, :finished)
   tasks.limit_waits(last_lines_timeout, () => {
     loop {
       connection.mark_idle()
@@ -63,7 +71,7 @@ fn take_input(edit connection: Connection, edit inbox: Inbox, tape: Tape) fails 
   connection.skip(input.size)
 
   // The end of the input is left for the next wait to notice, once what's due has been sent.
-  if input.is_empty() {
+  if input.is_empty() and not inbox.has_unread() {
     _ = Net.read_some(connection.socket, edit input, input_chunk_size)
   }
 
@@ -166,10 +174,11 @@ fn finish_write(edit connection: Connection, edit outbox: Outbox, tape: Tape) fa
 // own, and not read again until that's done.
 fn listen(socket: net.ConnId, take inbox: Inbox, tape: Tape) -> Inbox {
   var input = List<u8>()
-  while inbox.has_room() and Net.read(socket, edit input, input_chunk_size) is :ok(_) {
+  loop {
     // The end of the stall mustn't lose a request that has been read, or its answer.
     tasks.uncanceled(forever, () => inbox.receive(tape, input)) catch _ { inbox.close() }
     input.clear()
+    if inbox.has_unread() or Net.read(socket, edit input, input_chunk_size) is not :ok(_) { break }
   }
 
   _ = tasks.sleep(forever)

@@ -90,11 +90,12 @@ fn handle_connection(edit connection: Connection, tape: Tape, operator_tokens: T
   }
 
   greeting = (take parsed) else return connection.send("ERROR bad request\n")
+  share = subscriber.first_share(connection)
   match take greeting {
     :subscribe(speed, selection, window) =>
-      subscriber.serve(edit connection, tape, clock_task.subscribe(selection, speed, window))
+      subscriber.serve(edit connection, tape, clock_task.subscribe(selection, speed, window, share))
     :resume(id, last_sequence) => {
-      holder = clock_task.resume(id, last_sequence) catch ResumeError(reason) {
+      holder = clock_task.resume(id, last_sequence, share) catch ResumeError(reason) {
         return connection.send(match reason {
           :unknown_subscription => "ERROR unknown subscription\n"
           :not_sent => "ERROR that sequence number hasn't been sent\n"

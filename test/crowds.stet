@@ -64,6 +64,7 @@ fn check_crowd(port: net.Port, feed: Feed, habit: Habit) {
   _ = tasks.sleep(1s)
   operator.command("RESUME")
   bystanders[0].expect_notice(feed, "END {feed.size}")
+  operator.command("PAUSE")  // So a request that had to wait for room gets the same time.
   for edit subscriber in stalled {
     read_backtest(edit subscriber, feed, habit.early_adds + habit.late_adds)
   }

@@ -38,7 +38,7 @@ pub fn admit(port: net.Port, count: Size, request: Str) -> List<Subscriber> {
 pub fn Subscriber.next_notice(edit self, feed: Feed) -> Text {
   loop {
     line = @client.read_line()
-    if line != feed.message(@sequence + 1) { return line }
+    if not line.starts_with("MSG ") or line != feed.message(@sequence + 1) { return line }
     @sequence += 1
   }
 }
