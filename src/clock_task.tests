@@ -1,3 +1,4 @@
+import runtime
 import ./helpers { tape_of }
 
 // Runs the clock task until the scene is over.
@@ -17,6 +18,23 @@ test "subscriptions whose connections have ended don't pile up" with Calls = mai
     expect resume(ids[1], 0).seat.id == ids[1]
     expect pull(connected.seat) == :send(1, [0])
   })
+}
+
+test "a resume that there's no room for changes nothing, and works once someone has left" {
+  now = Clock.monotonic()
+  var replay = Replay(Frozen.of(tape_of(["0 A\n"])), BacklogLimits { warn: 0, max: 0 })
+  ann = replay.subscribe("ann", :everything, 1.0, now)
+  bob = replay.subscribe("bob", :everything, 1.0, now)
+
+  // Bob and a crowd with later numbers take all of the room.
+  runtime.simulate_memory_shortage(true)
+  var room = Room(), number = bob.number
+  while room.resize(number, :large) or room.resize(number, :usual) { number += 100 }
+
+  expect answer(edit replay, edit room, :resume("ann", 0, :usual), now) is :full
+  expect replay.pull(ann, now) == :send(1, [0])
+  _ = answer(edit replay, edit room, :leave(bob), now)
+  expect answer(edit replay, edit room, :resume("ann", 0, :usual), now) is :seated(_)
 }
 
 table Doing        | wakes_it: Bool {

@@ -787,3 +787,13 @@ test "FULL isn't followed by another END" {
     expect send("ann", "ADD B\n") == "FULL B\n"
   })
 }
+
+test "when memory is short, a new subscription is refused before a resume is" {
+  with_server(() => {
+    id = subscribe_for_id("ann")
+    runtime.simulate_memory_shortage(true)
+    reply = write_bytes("bob", "{each("SUBSCRIBE", "WINDOW 0 0 0")} 1 IBM\n", 1s)
+    expect reply.bytes() == "ERROR the server is full\n" and reply.is_closed()
+    expect send("cat", "RESUME {id} 0\n") == "OK\nMSG 1 nyse 1000000000 IBM a\n"
+  })
+}

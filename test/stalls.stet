@@ -49,6 +49,10 @@ fn check_too_many(feed: Feed) {
   with_readers(feed, 16_000, (port, operator) => {
     var stalled = admit(port, 1000, "SUBSCRIBE 10 A")
     stall_until_cut(edit operator, edit stalled, feed)
+
+    // Those that were cut off are still connected, but their room is free again.
+    back = stalled[..100].map(old => if_admitted(connect(port, "RESUME {old.id} 0")))
+    if back.any(subscriber => subscriber is none) { panic("a resume was refused") }
   })
 }
 
