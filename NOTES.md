@@ -1,9 +1,7 @@
 # Notes
 
 ## Open questions
-1. What should a second `ADD` of an instrument say, if a resume has turned the clock back to before
-   the first one's timestamp? The clock's own time would promise messages that a repeated `ADD` mustn't
-   bring. So for now it gives the first one's timestamp again, which keeps rule 11.
+None.
 
 ## Rules that must always hold
 1. I get my messages in timestamp order. Equal timestamps come in the order of their files on the
@@ -25,7 +23,7 @@
     with pauses added.
 11. Once I'm told `ADDED`, I get each of that instrument's messages from that timestamp on, once, and
     none of them early. A window's times still apply.
-12. My `ADD` changes nothing in any other subscriber's stream.
+12. My `ADD` changes nothing for any other subscriber, except that it uses room that others may ask for.
 13. Any token that the server accepts at startup can sign in, and no other can.
 14. Once I'm told `OK`, no other subscriber's stalling or adding ends my connection.
 
@@ -37,11 +35,14 @@
 - That's a nanosecond past the clock's time, unless the clock has stood still since it was set: by
   subscribing, a seek, a warm-up or a resume. Then it's that time, so an added instrument has no warm-up.
   A resume between two messages with one timestamp, whatever their instruments, leaves that one due.
-- An `ADD` is taken when it arrives, even while the subscriber's socket is full. Its answer comes after
-  the `SEEK` of any earlier seek, and before that of any later one.
+- If a resume has turned the clock back to before the timestamp that an instrument was added from,
+  another `ADD` of it gives that timestamp again.
+- An `ADD` is taken when it arrives, even while the subscriber's socket is full. Its `ADDED` or `FULL`
+  comes after the `SEEK` of any earlier seek, and every answer comes before that of any later one.
 - An added instrument lasts through resumes, with the same first timestamp, even if its `ADDED` was lost
   with the connection. An answer isn't sent again. After a new seek, the instrument is like those that
-  were asked for at the start, warm-up and all. A `SEEK` that a resume repeats isn't a new seek.
+  were asked for at the start, warm-up and all. A `SEEK` that a resume repeats isn't a new seek, though
+  it looks the same. So it doesn't bring the instrument's earlier messages, and leaves no gap for them.
 - Adding one that the subscriber already has always gets `ADDED`, and changes none of its messages. Like
   any `ADDED` that comes after `END`, it's followed by another `END`. `UNKNOWN` and `FULL` aren't.
 - A request is `ADD` and one name, in a whole line of up to 256 bytes without its LF or CR LF. Any other
@@ -86,6 +87,8 @@
   second. Within the limit, a subscriber may stop reading for as long as it likes.
 - A subscriber is warned once, and again only after it has caught up. That's when the server has written
   all that was due when it last looked, and the backlog wasn't found over the warning's mark meanwhile.
+- A warning waits behind what the subscriber hasn't read, so it can come too late to act on. `CUT` may be
+  the very next line.
 - One that's cut off or taken over has ten minutes to read each of its last writes, and ten more to
   close the connection, and is then dropped. It can still resume.
 - A pause lasts until `RESUME`, through any `SPEED` or `SEEK`, and outlasts the operator's connection.
@@ -97,10 +100,12 @@
 - On a resume that isn't sent `LIVE`, a clock that has passed the next message is turned back to it, so
   the subscriber starts without its old backlog.
 - Commands also apply to subscriptions that are waiting to be resumed. A resume from at or before the
-  latest seek starts with that `SEEK`, and numbers what follows from the number that was given.
+  latest seek starts with that `SEEK`, and numbers what follows from the number that was given. So
+  messages that were lost before the seek leave no gap, and a number can come to stand for another one.
 - The 10,000 subscriptions that were left most recently can be resumed. None survives a restart.
 - A subscriber that closes its sending side has left, once it has been sent what's due, which includes
-  a whole warm-up, its `LIVE` and the answers to its requests.
+  a whole warm-up, its `LIVE` and the answers to its requests. If more was still to come, as it may be
+  for `nc -N`, the connection closes with no `END` or `ERROR`.
 
 ### The server and its feeds
 - The server is for a trusted network. Anyone who can connect can subscribe, with no token or quota.
@@ -112,6 +117,7 @@
 - Subscriptions that were left never expire, so if those are what fills the memory, every `SUBSCRIBE` and
   `WINDOW` is refused until a restart, and every `ADD` of another instrument gets `FULL`. What additions
   took is freed by a seek.
+- If the feeds alone fill 70% of the memory, the server still starts, and refuses every subscriber.
 - An instrument that's in no feed is refused, unless `*` is asked for too.
 - A first line may have 1 MiB and has to come whole within a minute. An operator's later lines may
   have 256 bytes, and it may be quiet for as long as it likes.
@@ -120,8 +126,15 @@
 - A full server turns newcomers away, and drops no subscriber or operator to make room.
 - In a folder, hidden files and subfolders are skipped. A feed is named by its file's name,
   percent-encoded, so files in different folders can share a name. A file that's given twice is
-  replayed twice. The server doesn't start if a link in a folder leads out of it.
-- A file whose timestamps go backward is accepted, and its messages are sent in timestamp order.
+  replayed twice, and so is one with a copy or a link beside it in a folder, such as an editor's `a~`.
+  The log doesn't list the feeds. The server doesn't start if a link in a folder leads out of it.
+- A file name that isn't UTF-8 gives a feed name that doesn't decode to it. The Latin-1 for `zürich`
+  becomes `z%F4%8F%BB%BCrich`, and not `z%FCrich`.
+- A file whose timestamps go backward is accepted, and its messages are sent in timestamp order. So one
+  stray early timestamp, such as 0, starts the day there, and every `SUBSCRIBE` waits out the gap with
+  no word of why. A `WINDOW` or a seek gets past it.
+- A file's last line needs no ending. So one that was cut short is sent as a whole message if it still
+  has a timestamp and an instrument.
 - Blank lines in a feed are skipped. A line may end with one CR, before its LF or the end of the file. A
   CR anywhere else makes it malformed, even if it's otherwise blank. The server doesn't start if a line
   is malformed, and names the file and the line. Nor does it start if there are no messages at all.

@@ -1,5 +1,8 @@
 # Reviews
 
+These describe the server as it was. The first review's point 1 has since been fixed, as have the
+second's bugs 1 and 2 and its points 4 and 5. The owner let the rest stand, and NOTES.md gives them.
+
 ## 2027-01-07, after `ADD` (at 635f1bf)
 **No bug found.** All of this was tried on the built server:
 - Ten clients at once, with and without windows, that added, stalled, were cut off and resumed, while
