@@ -153,6 +153,8 @@ a crash.
   otherwise. A long backlog may take several checks to count.
 - You're warned before you're cut off, and not again until you've caught up or reconnected. `CUT` gives
   the number of your last message.
+- Once the server finds that it's sending you the last of what's due, you're warned afresh the next time,
+  however much more is due by your next turn. That's unless you fall behind in that very write.
 - When you reconnect, you carry on just after the number that you give, with no backlog or warning
   left over. Each number since the latest seek still stands for the same message.
 - The server searches the feeds for you a few thousand messages at a time, and each turn gets closer.
@@ -193,9 +195,13 @@ comes on time and that a subscriber who falls behind is noticed.
 **Proved of all the subscriptions together:**
 - A command applies to every one, connected or not. A pause lasts until the operator's `RESUME`, and
   also holds those that are made during it.
-- An id is made of at least 16 random bytes. A reconnect is accepted if it has the exact id and a
-  number that has been sent, and never otherwise. The old connection then loses the subscription.
-- Other subscriptions have no bearing on what you're sent next, or on why a reconnect is refused.
+- An id is made of at least 16 random bytes. If there's room, a reconnect is accepted if it has the exact
+  id and a number that has been sent, and never otherwise. The old connection then loses the subscription.
+- Other subscriptions have no bearing on what you're sent next, or on why a reconnect is refused, unless
+  the server is full.
+- Nobody gets a subscription or resumes one unless a check of the memory has found room for its
+  connection, and that's then set aside. That it's enough, so that others' stalls and additions end no
+  connection, is only tested.
 - A subscription is forgotten only once it has been left, and 10,000 others have been left since.
 - A connection gives no command until its token has been accepted. The check of the token is
   Stet's own.
@@ -206,8 +212,9 @@ writing the lines, that `LIVE` and `END` come, that each `ADD` gets one answer a
 the stream, ignoring a subscriber's other input, the time limits on connections, what a connection
 keeps in memory, a full server or memory, a shutdown, and keeping ids and tokens out of the log and of
 refusals. The tests compare a subscription with a plain model, script clients on a simulated network,
-and run a million messages, a backtest of four million, 500 subscribers, the longest first lines,
-floods of `ADD` and crowds of resumes and warm-ups through the built server.
+and run a million messages, a backtest of four million, the longest first lines, floods of `ADD`, a
+subscriber that falls behind twice among fifty others, and crowds of resumes, warm-ups and up to 1,000
+stalls through the built server. Which tokens can sign in is tested with drawn ones.
 
 **Neither:** how late a message is when the machine is overloaded, and how long a new client then
 waits to be let in.
@@ -218,5 +225,7 @@ waits to be let in.
 | feed_files, tape | Read the feeds, and merge them |
 | pace, window, subscription, replay | The rules: a clock, a part of the day, one subscriber's stream, and all the subscriptions |
 | clock_task | The one task that owns that state |
+| room | The memory that's set aside for connections |
 | talk, subscriber, operator | The connections |
+| outbox | The lines that a connection is writing, a piece at a time |
 | requests, inbox | Find a subscriber's `ADD` lines, and carry them out |

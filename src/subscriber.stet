@@ -14,6 +14,7 @@ const stall_check_interval = 100ms
 const last_lines_timeout = 10m   // How long a subscriber that's been cut off has to read why.
 const input_poll_interval = 1ms  // Looking before every step would slow a long search by a fifth.
 const input_chunk_size = 4 << 10
+
 const piece_size = 60 << 10         // This much is offered to a socket at once, and isn't kept.
 const waiting_piece_size = 1 << 10  // This much is kept while the socket is full.
 
