@@ -84,6 +84,34 @@ test "a folder stands for its own visible files, in order of name" {
   })
 }
 
+test "every feed that's named is replayed, even twice or beside an editor's copy" {
+  files: List<(Str, [u8])> = [("x/f", "1 A x\n"), ("x/f~", "1 A x\n"), ("y/f", "1 A y\n")]
+  with_feeds(["y/f", "x", "y/f"], files, () => {
+    expect send("ann", "SUBSCRIBE 1 A\n")
+      == "OK\nMSG 1 f 1 A y\nMSG 2 f 1 A x\nMSG 3 f~ 1 A x\nMSG 4 f 1 A y\nEND 4\n"
+  })
+}
+
+test "a stray early timestamp starts the day, and a window or a seek gets past it" {
+  feed = "34200000000000 A x\n0 HB\n34200001000000 A TRADE 23"
+  rest = "MSG 1 f 34200000000000 A x\nMSG 2 f 34200001000000 A TRADE 23\nEND 2\n"
+  with_feeds(["f"], [("f", feed)], () => {
+    expect send("ann", "SUBSCRIBE 1 A\n") == "OK\n"
+    expect write_bytes("ann", "", 1s).bytes().is_empty()
+    expect send("bob", "WINDOW 0 34200000000000 34201000000000 1 A\n")
+      == "OK\nLIVE 34200000000000\n{rest}"
+    expect send("olga", "OPERATOR {token}\nSEEK 34200000000000\n") == "OK\nOK\n"
+    expect send("ann", "") == "SEEK 34200000000000\n{rest}"
+  })
+}
+
+test "a first line that isn't UTF-8 is a bad request" {
+  with_server(() => {
+    reply = write_bytes("ann", concat(["SUBSCRIBE 1 ", [0xff], "\n"]), 1s)
+    expect reply.bytes() == "ERROR bad request\n" and reply.is_closed()
+  })
+}
+
 test "a bad request is refused, and its connection is closed" {
   (request, reason) = each(
     ("HELLO", "bad request"),
@@ -97,6 +125,9 @@ test "a bad request is refused, and its connection is closed" {
     ("OPERATOR 0123456789abcdef HTTP/1.1", "wrong token"),
     ("SUBSCRIBE 1", "bad request"),
     ("SUBSCRIBE 0 IBM", "bad request"),
+    ("SUBSCRIBE 20x A", "bad request"),
+    ("SUBSCRIBE 1,5 A", "bad request"),
+    ("subscribe 1 A", "bad request"),
     ("SUBSCRIBE 1 IBM IMB", "unknown instrument IMB"),
     ("WINDOW 20000000000 10000000000 40000000000 1 IBM", "bad request"),
     ("WINDOW 0 30000000000 20000000000 1 IBM", "bad request"),
@@ -140,6 +171,13 @@ test "the server doesn't start if a CR is anywhere but at the end of a line" {
   scenarios.run(main, autostart: false, files: [("f", feed)], () => {
     outcome = run_command("--listen 127.0.0.1:8090 f")
     expect outcome.exit_code == 1 and outcome.stderr.contains("line {line_number} of f ")
+  })
+}
+
+test "the server doesn't start if a feed begins with a byte-order mark" {
+  scenarios.run(main, autostart: false, files: [("f", "\u{feff}1 A x\n")], () => {
+    outcome = run_command("--listen 127.0.0.1:8090 f")
+    expect outcome.exit_code == 1 and outcome.stderr.contains("line 1 of f ")
   })
 }
 
@@ -231,6 +269,23 @@ test "a token may be as long as the server allows, or look like HTTP" {
   settings: List<Str> = ["OPERATOR_TOKENS=olga:{secret}", "--listen", "127.0.0.1:8090", "nyse"]
   scenarios.run(main, settings: settings, files: [("nyse", nyse)], () => {
     expect send("olga", "OPERATOR {secret}\n") == "OK\n"
+  })
+}
+
+test "each of several operators signs in, and is named in the log" {
+  tokens = "OPERATOR_TOKENS=olga:first-long-secret,ivan:second-long-secret"
+  settings: List<Str> = [tokens, "--listen", "127.0.0.1:8090", "f"]
+  scenarios.run(main, settings: settings, files: [("f", "0 A x\n")], () => {
+    since = checkpoint()
+    expect send("olga", "OPERATOR first-long-secret\n") == "OK\n"
+    expect send("ivan", "OPERATOR second-long-secret\n") == "OK\n"
+    expect send("olga", "PAUSE\n") == "OK\n"
+    expect send("ann", "SUBSCRIBE 1 A\n") == "OK\n"
+    expect send("ivan", "resume\n") == "ERROR bad command\n" and send("ann", "") == ""
+    expect send("ivan", "RESUME\n") == "OK\n"
+    expect send("ann", "") == "MSG 1 f 0 A x\nEND 1\n"
+    expect since.was_logged(`paused operator="olga"`)
+    expect since.was_logged(`resumed operator="ivan"`)
   })
 }
 
@@ -721,6 +776,21 @@ test "an added instrument stays on another connection, which may add one with it
       == "OK\n" + stream(1, "a1 a2 a3 a4 b2 a5")
     expect without_id(send_until("cat", "RESUME {id} 0\nADD B\n", "END"))
       == "OK\n{answer}\n" + stream(1, "a1 a2 a3 a4 b2 a5")
+  })
+}
+
+test "a SEEK that a resume repeats doesn't bring all of an added instrument, but a new one does" {
+  with_feeds(["f"], [("f", "10 A a1\n20 B b1\n30 A a2\n")], () => {
+    _ = send("olga", "OPERATOR {token}\nPAUSE\n")
+    id = exchange("ann", "SUBSCRIBE 1 A\n").words().list()[1]
+    _ = send("olga", "SEEK 15\nRESUME\n")
+    expect send("ann", "") == "SEEK 15\nMSG 1 f 30 A a2\nEND 1\n"
+    expect send("ann", "ADD B\n").words().list() is ["ADDED", "B", start, "END", "1"]
+      and start.to_int() is some(time)
+      and time > 30
+    expect exchange("bob", "RESUME {id} 0\n") == "OK {id}\nSEEK 15\nMSG 1 f 30 A a2\nEND 1\n"
+    _ = send("olga", "SEEK 15\n")
+    expect send("bob", "") == "SEEK 15\nMSG 2 f 20 B b1\nMSG 3 f 30 A a2\nEND 3\n"
   })
 }
 

@@ -139,6 +139,17 @@ test "each subscriber's replay starts when it subscribes, and runs at its own sp
   ]
 }
 
+test "a speed may have an exponent, a plus sign, a bare point or trailing zeros" {
+  (speed, delay_ms) = each(("1e1", 100), ("+2", 500), ("2.", 500), ("2.0000", 500), (".5", 2000))
+  heard = run("0 A x\n1000000000 A y\n", [subscriber("ann", 1, "{speed} A")])
+  expect timeline(heard, "ann") == [
+    "1 OK",
+    "1 MSG 1 feed0 0 A x",
+    "{1 + delay_ms} MSG 2 feed0 1000000000 A y",
+    "{1 + delay_ms} END 2",
+  ]
+}
+
 test "a pause holds every subscriber, even one that joins during it" {
   heard = run(day, [
     subscriber("ann", 100, "1 A"),
