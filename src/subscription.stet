@@ -397,9 +397,9 @@ pub fn Subscription.add(edit self, instrument: Size, now: MonotonicTime) -> Addi
     was_told_of_end: false,
   })
 
+  seek = @take_seek()
   @pace.advance(now)
   @was_told_of_end = false
-  seek = @unannounced_seek.take()
   start = @pace.first_not_due()
 
   // A resume may have turned the clock back to before the instrument was first added.
@@ -565,16 +565,10 @@ pub fn Subscription.judge_stall(edit self, limits: BacklogLimits, now: Monotonic
   }
 
   claim (@standing is :cut_off) == (old @standing is :cut_off or @is_behind_by_over(limits.max))
-
-  // Nobody is cut off without a warning.
-  claim if old @standing is :keeping_up and @standing is not :keeping_up {
-    @unannounced_warning is not none
-  }
-
-  claim if old @unannounced_warning is not none { @unannounced_warning is not none }
   claim if @is_behind_by_over(limits.warn) { @standing is :slow | :cut_off }
 
-  // It's warned once, with its backlog, and only if that's over the mark.
+  // It's warned once, with its backlog, and only if that's over the mark. That's the only way to
+  // stop keeping up, so nobody is cut off without a warning.
   claim if old @standing is :keeping_up and @is_behind_by_over(limits.warn) {
     @unannounced_warning == @backlog
   } else {
@@ -607,7 +601,8 @@ pub fn Subscription.judge_stall(edit self, limits: BacklogLimits, now: Monotonic
 
   if @standing is :cut_off { return :already_over }
   if @is_warming_up { return :tolerated }
-  is_counted = @find_due(now)
+  @run_clock(now)
+  is_counted = @find_due()
   is_first_offense = @standing is :keeping_up and @backlog > limits.warn
   if is_first_offense { @unannounced_warning = @backlog }
   if @backlog > limits.warn { @standing = :slow }
@@ -736,7 +731,12 @@ pub fn Subscription.pull(edit self, now: MonotonicTime) -> Step {
   if @unannounced_seek.take() is some(time) { return :announce_seek(time) }
 
   // A backlog is sent before any more is looked for, except to see if a slow subscriber's is over.
-  is_counted = (@backlog == 0 or @standing is :slow) and @find_due(now)
+  var is_counted = false
+  if @backlog == 0 or @standing is :slow {
+    @run_clock(now)
+    is_counted = @find_due()
+  }
+
   if @backlog > 0 {
     last_sequence = @sequence
     positions = @take_batch()
@@ -763,21 +763,24 @@ pub fn Subscription.pull(edit self, now: MonotonicTime) -> Step {
   :announce_end(@sequence)
 }
 
-// Adds messages that have become due to the backlog. Returns true if there are no more, which
-// leaves `due_end` at a selected message that isn't due, or at `end`.
-fn Subscription.find_due(edit self, now: MonotonicTime) -> Bool {
-  claim @due_end <= old @due_end + max_scan
-  claim identical(self, Subscription {
-    ..old self,
-    pace: @pace,
-    due_end: @due_end,
-    backlog: @backlog,
-  })
-
+// Brings the clock up to date, and starts it if it was held for a warm-up that's over. That's in
+// the call after the one that picked `LIVE`, since only by then has the connection begun to write
+// that line. On a busy server, it may have had to wait for its turn.
+fn Subscription.run_clock(edit self, now: MonotonicTime) {
+  claim identical(self, Subscription { ..old self, pace: @pace })
   claim @pace.reading == (old @pace).reading_at(now)
     and @pace.read_at == max(old @pace.read_at, now)
   claim @pace.speed == old @pace.speed and @pace.is_paused == old @pace.is_paused
   claim @pace.is_held == @is_warming_up and @pace.was_due == old @pace.was_due
+
+  if @is_warming_up { @pace.advance(now) } else { @pace.release(now) }
+}
+
+// Adds the messages that the clock has reached to the backlog. Returns true if there are no more,
+// which leaves `due_end` at a selected message that isn't due, or at `end`.
+fn Subscription.find_due(edit self) -> Bool {
+  claim @due_end <= old @due_end + max_scan
+  claim identical(self, Subscription { ..old self, due_end: @due_end, backlog: @backlog })
   claim if result {
     @due_end == @end
       or (@selection.has(@tape.messages[@due_end])
@@ -786,9 +789,6 @@ fn Subscription.find_due(edit self, now: MonotonicTime) -> Bool {
     @due_end == old @due_end + max_scan and @due_end < @end
   }
 
-  // The clock starts in the call after the one that picked `LIVE`, since only by then has the
-  // connection begun to write that line. On a busy server, it may have had to wait for its turn.
-  if @is_warming_up { @pace.advance(now) } else { @pace.release(now) }
   limit = min(@due_end + max_scan, @end)
   while @due_end < limit {
     message = @tape.messages[@due_end]
