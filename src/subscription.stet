@@ -2,6 +2,7 @@
 must only panic explicitly  // This runs in the clock task, where a panic ends the whole server.
 
 import ./pace { Pace, Speed }
+import ./rehearsal { Rehearsal, begin_warm_up }
 import ./tape { Message, Selection, Start, Tape, Timestamp }
 import ./window { Window }
 
@@ -17,7 +18,7 @@ const max_scan = 4096
 pub type Subscription {
   tape: Frozen<Tape>,
   selection: Selection,
-  window: Window? = none,  // Without one, it has the whole day.
+  rehearsal: Rehearsal? = none,  // Without one, it has the whole day.
   pace: Pace,
   origin: Size = 0,  // Where it began, or where the latest seek landed.
   next: Size = 0,
@@ -31,10 +32,6 @@ pub type Subscription {
   unannounced_warning: Size? = none,
   unannounced_seek: Timestamp? = none,
   was_told_of_end: Bool = false,
-  is_warming_up: Bool = false,  // Whether `LIVE` is still to come.
-  live_time: Timestamp = 0,     // The time that `LIVE` gives.
-  live_sequence: Int = 0,       // The number of the last message before the latest `LIVE`.
-  live_position: Size = 0,      // A place between that message and the next.
 }
   claim @origin <= @next <= @due_end <= @end <= @tape.messages.size
 
@@ -62,47 +59,53 @@ pub type Subscription {
 
   // It can reach every message up to its window's end, and none outside the window. Without one, it
   // has no warm-up and its clock waits for nothing.
-  claim if @window is some(window) {
+  claim if @window() is some(window) {
     (every at, message in @tape.messages { (at < @end) == (message.time < window.until) })
       and every at in @origin..@end {
         @tape.messages[at].time >= max(window.from, @last_seek else 0)
       }
   } else {
-    @end == @tape.messages.size and not @is_warming_up and not @pace.is_held
+    @end == @tape.messages.size and not @pace.is_held
   }
 
-  // A window's clock stands at the time of `LIVE` throughout the warm-up, and never goes below it.
-  claim if @window is some(window) {
-    @live_time == max(window.start, @last_seek else @tape.messages[0].time)
-      and @pace.reading >= @live_time
+  // A window's clock never goes below the time of `LIVE`.
+  claim if @rehearsal is some(rehearsal) {
+    rehearsal.live_time == max(rehearsal.window.start, @last_seek else @tape.messages[0].time)
+      and @pace.reading >= rehearsal.live_time
   }
 
-  claim if @is_warming_up {
+  // It stands at that time throughout the warm-up.
+  claim if @rehearsal is some(Rehearsal { live_time, stage: :warming_up, .. }) {
     @pace.is_held
-      and @pace.reading == @live_time
+      and @pace.reading == live_time
       and not @pace.was_due
-      and every at in @origin..@due_end {
-        if @selection.has(@tape.messages[at]) { @tape.messages[at].time < @live_time }
-      }
+      and @has_only_earlier(live_time, to: @due_end)
   }
 
   // After `LIVE`, nothing of the warm-up is left to become backlog, even for a resume.
-  claim if @window is not none and not @is_warming_up {
-    @origin <= @live_position <= @next
-      and (every at in @origin..@live_position {
-        if @selection.has(@tape.messages[at]) { @tape.messages[at].time < @live_time }
-      })
-      and not @is_owed_before(@live_time, from: @live_position)
-      and @origin_sequence <= @live_sequence
-      and @sequence
-        == @live_sequence + count_selected(@tape.messages[@live_position..@next], @selection)
+  claim if @rehearsal is some(Rehearsal { live_time, stage: :live(sequence, position), .. }) {
+    @origin <= position <= @next
+      and @has_only_earlier(live_time, to: position)
+      and not @is_owed_before(live_time, from: position)
+      and @origin_sequence <= sequence
+      and @sequence == sequence + count_selected(@tape.messages[position..@next], @selection)
   }
 
+spec fn Subscription.window(self) -> Window? { @rehearsal?.window }
+
+// Whether `LIVE` is still to come.
+fn Subscription.is_warming_up(self) -> Bool { @rehearsal?.stage == :warming_up }
+
+// The number of the last message before `LIVE`, unless that's still to come or there's no window.
+spec fn Subscription.live_sequence(self) -> Int? {
+  if @rehearsal?.stage is some(:live(sequence, _)) { sequence } else { none }
+}
+
 // The time from which it has messages, which is that of its window or of the latest seek.
-spec fn Subscription.first_time(self) -> Int { max(@window?.from else 0, @last_seek else 0) }
+spec fn Subscription.first_time(self) -> Int { max(@window()?.from else 0, @last_seek else 0) }
 
 spec fn Subscription.has_day_of(self, other: Subscription) -> Bool {
-  identical(@tape, other.tape) and @window == other.window and @end == other.end
+  identical(@tape, other.tape) and @window() == other.window() and @end == other.end
 }
 
 spec fn Subscription.has_messages_of(self, other: Subscription) -> Bool {
@@ -110,7 +113,7 @@ spec fn Subscription.has_messages_of(self, other: Subscription) -> Bool {
 }
 
 spec fn Subscription.is_in_window(self, message: Message) -> Bool {
-  if @window is some(window) { window.from <= message.time < window.until } else { true }
+  if @window() is some(window) { window.from <= message.time < window.until } else { true }
 }
 
 // Whether each sequence number stands for the same message in both.
@@ -122,8 +125,7 @@ spec fn Subscription.has_news_of(self, other: Subscription) -> Bool {
   @unannounced_seek == other.unannounced_seek
     and @last_seek == other.last_seek
     and @was_told_of_end == other.was_told_of_end
-    and @is_warming_up == other.is_warming_up
-    and @live_sequence == other.live_sequence
+    and @rehearsal == other.rehearsal
 }
 
 spec fn count_selected(messages: [Message], selection: Selection) -> Int {
@@ -160,6 +162,13 @@ spec fn Subscription.selected_between(self, from: Int, to: Int) -> [Int] {
 spec fn Subscription.is_owed_before(self, time: Int, from: Size) -> Bool {
   any at in from..min(@end, @tape.messages.size) {
     @selection.has(@tape.messages[at]) and @tape.messages[at].time < time
+  }
+}
+
+// Whether every selected message from the origin to a position is from before a time.
+spec fn Subscription.has_only_earlier(self, time: Int, to: Size) -> Bool {
+  every at in @origin..min(to, @tape.messages.size) {
+    if @selection.has(@tape.messages[at]) { @tape.messages[at].time < time }
   }
 }
 
@@ -208,8 +217,8 @@ pub spec fn Subscription.is_new(
 ) -> Bool {
   identical(@tape, tape)
     and identical(@selection, selection)
-    and @window == window
-    and @is_warming_up == (window is not none)
+    and @window() == window
+    and @is_warming_up() == (window is not none)
     and @pace.reading == max(tape.messages[0].time, window?.start else 0)
     and @pace.read_at == now
     and @pace.speed == speed
@@ -237,30 +246,17 @@ pub fn Subscription.new(
   var pace = Pace(tape.first_time(), now, speed, is_paused)
   part = window else return Subscription { end: tape.messages.size, tape, selection, pace }
 
-  // While the clock stands at this time, all of the warm-up is due and nothing else is.
-  live_time = max(part.start, tape.first_time())
-  pace.hold_at(live_time, now)
+  rehearsal = begin_warm_up(part, tape.first_time(), edit pace, now)
   origin = tape.position_of(part.from)
   end = tape.position_of(part.until)
-  Subscription {
-    tape,
-    selection,
-    window,
-    pace,
-    origin,
-    next: origin,
-    due_end: origin,
-    end,
-    is_warming_up: true,
-    live_time,
-  }
+  Subscription { tape, selection, rehearsal, pace, origin, next: origin, due_end: origin, end }
 }
 
 pub spec fn Subscription.is_paused(self) -> Bool { @pace.is_paused }
 
 // A seek's time is moved up to the first timestamp, and to the beginning of the window.
 spec fn Subscription.time_sought(self, time: Timestamp) -> Timestamp {
-  max(time, max(@tape.messages[0].time, @window?.from else 0))
+  max(time, max(@tape.messages[0].time, @window()?.from else 0))
 }
 
 // Whether this is `before`, once a command has been carried out.
@@ -277,8 +273,8 @@ pub spec fn Subscription.has_obeyed(
 
   // Only a seek moves a subscriber in the tape, makes its clock jump or begins a warm-up.
   is_in_place = if control is :seek(time) {
-    @pace.reading == max(@time_sought(time), @window?.start else 0)
-      and @is_warming_up == (@window is not none)
+    @pace.reading == max(@time_sought(time), @window()?.start else 0)
+      and @is_warming_up() == (@window() is not none)
       and @selection.is_whole_of(before.selection)
       and @origin == @next
       and every at in 0..@end {
@@ -321,11 +317,9 @@ pub fn Subscription.obey(edit self, control: Control, now: MonotonicTime) {
 fn Subscription.seek(edit self, time: Timestamp, now: MonotonicTime) {
   // Otherwise `SEEK 0` would wait out all the years from the epoch to the recorded day.
   var start = max(time, @tape.first_time())
-  if @window is some(window) {
+  if @rehearsal?.window is some(window) {
     start = max(start, window.from)
-    @is_warming_up = true
-    @live_time = max(start, window.start)
-    @pace.hold_at(@live_time, now)
+    @rehearsal = begin_warm_up(window, start, edit @pace, now)
   } else {
     @pace.jump_to(start, now)
   }
@@ -392,10 +386,13 @@ pub fn Subscription.add(edit self, instrument: Size, now: MonotonicTime) -> Addi
     pace: @pace,
     next: @next,
     due_end: @due_end,
-    live_position: @live_position,
+    rehearsal: @rehearsal,
     unannounced_seek: none,
     was_told_of_end: false,
   })
+
+  // Its window and its warm-up are as they were.
+  claim @window() == (old self).window() and @live_sequence() == (old self).live_sequence()
 
   seek = @take_seek()
   @pace.advance(now)
@@ -412,16 +409,18 @@ pub fn Subscription.add(edit self, instrument: Size, now: MonotonicTime) -> Addi
   spec before = self
   @due_end = min(@due_end, position)
   @next = min(@next, position)
-  @live_position = min(@live_position, position)
   @selection.add(instrument, start)
   proof counts_alike(@tape.messages, before.selection, @selection, @origin, before.next, position)
   proof counts_alike(
     @tape.messages, before.selection, @selection, before.next, before.due_end, position,
   )
-  if @window is not none and not @is_warming_up {
-    proof counts_alike(
-      @tape.messages, before.selection, @selection, before.live_position, before.next, position,
-    )
+  if edit @rehearsal is some(rehearsal) {
+    if rehearsal.stage is :live(sequence, live_position) {
+      proof counts_alike(
+        @tape.messages, before.selection, @selection, live_position, before.next, position,
+      )
+      rehearsal.stage = :live(sequence, min(live_position, position))
+    }
   }
 
   Addition { seek, start }
@@ -438,7 +437,7 @@ pub spec fn Subscription.has_resumed(
 ) -> Bool {
   is_in_place = if is_done {
     @sequence == last_sequence
-      and (@is_warming_up or not @is_owed_before(@pace.reading, from: @next))
+      and (@is_warming_up() or not @is_owed_before(@pace.reading, from: @next))
   } else {
     last_sequence <= @sequence <= before.sequence
   }
@@ -451,10 +450,10 @@ pub spec fn Subscription.has_resumed(
       == if last_sequence <= before.origin_sequence { @last_seek } else { before.unannounced_seek }
 
   // A window is owed `LIVE` again, unless it has had a message since the latest one.
-  is_past_warm_up = not before.is_warming_up and last_sequence > before.live_sequence
-  knows_of_live = @is_warming_up == (@window is not none and not is_past_warm_up)
-    and @live_sequence == before.live_sequence
-    and @pace.is_held == (@is_warming_up or before.pace.is_held)
+  is_past_warm_up = before.live_sequence() is some(sequence) and last_sequence > sequence
+  knows_of_live = @is_warming_up() == (@window() is not none and not is_past_warm_up)
+    and (@is_warming_up() or @rehearsal == before.rehearsal)
+    and @pace.is_held == (@is_warming_up() or before.pace.is_held)
 
   // Since the latest seek, each number still stands for the same message.
   keeps_its_numbers = @has_messages_of(before)
@@ -477,9 +476,9 @@ pub fn Subscription.resume_after(edit self, last_sequence: Size, now: MonotonicT
   // It searches only so far, from where it was, where the latest seek landed or where `LIVE` was.
   claim old @next - max_scan <= @next <= old @next + max_scan
     or (last_sequence <= old @origin_sequence and @next <= @origin + max_scan)
-    or (@is_warming_up
-      and not old @is_warming_up
-      and @live_position - max_scan <= @next <= @live_position + max_scan)
+    or (@is_warming_up()
+      and (old @rehearsal)?.stage is some(:live(_, position))
+      and position - max_scan <= @next <= position + max_scan)
 
   // Each call gets closer: first back to the number, and then on to the next message.
   claim if not result {
@@ -492,7 +491,7 @@ pub fn Subscription.resume_after(edit self, last_sequence: Size, now: MonotonicT
 
   // Unless it waits for `LIVE`, its clock goes back no further than it takes to leave nothing
   // overdue.
-  claim if not @is_warming_up and @pace.reading_at(now) != (old @pace).reading_at(now) {
+  claim if not @is_warming_up() and @pace.reading_at(now) != (old @pace).reading_at(now) {
     @is_owed_before(@pace.reading + 1, from: @next)
   }
 
@@ -505,19 +504,19 @@ pub fn Subscription.resume_after(edit self, last_sequence: Size, now: MonotonicT
   }
 
   // Unless it has had a message since `LIVE`, it may have missed that line too.
-  if @window is not none and last_sequence <= @live_sequence {
-    if not @is_warming_up and @sequence > @live_sequence {
-      @next = @live_position
-      @sequence = @live_sequence
+  if @rehearsal is some(Rehearsal { window, live_time, stage: :live(sequence, position) })
+      and last_sequence <= sequence {
+    if @sequence > sequence {
+      @next = position
+      @sequence = sequence
     }
 
     // Wherever it was, all that now counts as sent is from the warm-up.
     prove every at in @origin..@next {
-      if @selection.has(@tape.messages[at]) { @tape.messages[at].time < @live_time }
+      if @selection.has(@tape.messages[at]) { @tape.messages[at].time < live_time }
     }
 
-    @is_warming_up = true
-    @pace.hold_at(@live_time, now)
+    @rehearsal = begin_warm_up(window, live_time, edit @pace, now)
   }
 
   earliest = @next - max_scan
@@ -547,12 +546,12 @@ pub fn Subscription.resume_after(edit self, last_sequence: Size, now: MonotonicT
 
   // Its clock waits for it, or it would come back to the same backlog that got it cut off.
   is_partway = @sequence > @origin_sequence and @tape.messages[@next - 1].time == upcoming.time
-  if not @is_warming_up { @pace.hold_back_to(upcoming.time, is_partway, now) }
+  if not @is_warming_up() { @pace.hold_back_to(upcoming.time, is_partway, now) }
   true
 }
 
 spec fn Subscription.is_behind_by_over(self, limit: Size) -> Bool {
-  not @is_warming_up and @backlog > limit
+  not @is_warming_up() and @backlog > limit
 }
 
 // Judges a subscriber whose socket is full, by as much of its backlog as has been counted.
@@ -560,7 +559,7 @@ pub fn Subscription.judge_stall(edit self, limits: BacklogLimits, now: Monotonic
   claim @due_end <= old @due_end + max_scan
 
   // However slowly a warm-up is read, nothing comes of it.
-  claim if @is_warming_up {
+  claim if @is_warming_up() {
     identical(self, old self) and result is :tolerated | :already_over
   }
 
@@ -577,7 +576,7 @@ pub fn Subscription.judge_stall(edit self, limits: BacklogLimits, now: Monotonic
   }
 
   // It's only let off once every message that's overdue has been counted.
-  claim if result is :tolerated and not @is_warming_up {
+  claim if result is :tolerated and not @is_warming_up() {
     not @is_owed_before(@pace.reading, from: @due_end)
   }
 
@@ -600,7 +599,7 @@ pub fn Subscription.judge_stall(edit self, limits: BacklogLimits, now: Monotonic
   claim if @pace.is_held { old @pace.is_held }
 
   if @standing is :cut_off { return :already_over }
-  if @is_warming_up { return :tolerated }
+  if @is_warming_up() { return :tolerated }
   @run_clock(now)
   is_counted = @find_due()
   is_first_offense = @standing is :keeping_up and @backlog > limits.warn
@@ -637,24 +636,24 @@ pub fn Subscription.pull(edit self, now: MonotonicTime) -> Step {
   claim if result is :send(_, positions) {
     every at in positions {
       @is_in_window(@tape.messages[at])
-        and (@tape.messages[at].time < (@window?.start else 0)) == @is_warming_up
+        and (@tape.messages[at].time < (@window()?.start else 0)) == @is_warming_up()
     }
   }
 
   // `LIVE` ends a warm-up, and gives the time at which the clock is still standing.
   claim if result is :announce_live(time) {
-    old @is_warming_up
-      and not @is_warming_up
-      and @live_sequence == @sequence
-      and time == @live_time
+    (old self).is_warming_up()
+      and not @is_warming_up()
+      and @live_sequence() == @sequence
+      and @rehearsal?.live_time == time
       and time == @pace.reading
       and @pace.is_held
   } else {
-    @is_warming_up == old @is_warming_up and @live_sequence == old @live_sequence
+    @rehearsal == old @rehearsal
   }
 
   // It's never kept waiting, even by a pause, until it has had `LIVE` and its clock is released.
-  claim if result is :wait(time) and time != 0s { not @is_warming_up and not @pace.is_held }
+  claim if result is :wait(time) and time != 0s { not @is_warming_up() and not @pace.is_held }
   claim if @pace.is_held { old @pace.is_held }
 
   // None of them is early, and the clock isn't disturbed.
@@ -705,7 +704,7 @@ pub fn Subscription.pull(edit self, now: MonotonicTime) -> Step {
 
   // A subscriber isn't told that it has everything while it's owed a message, or `LIVE`.
   claim if result is :announce_end(last_sequence) {
-    last_sequence == @sequence and not @is_warming_up and every at in @next..@tape.messages.size {
+    last_sequence == @sequence and not @is_warming_up() and every at in @next..@tape.messages.size {
       not (@selection.has(@tape.messages[at]) and @is_in_window(@tape.messages[at]))
     }
   }
@@ -747,11 +746,9 @@ pub fn Subscription.pull(edit self, now: MonotonicTime) -> Step {
   @next = @due_end  // Otherwise a rare message would be late while the gap was crossed again.
   if not is_counted { return :wait(0s) }
   @standing = :keeping_up  // It has caught up, so it will be warned again if it falls behind.
-  if @is_warming_up {
-    @is_warming_up = false
-    @live_sequence = @sequence
-    @live_position = @next
-    return :announce_live(@live_time)
+  if @rehearsal is some(rehearsal) and rehearsal.stage is :warming_up {
+    @rehearsal = Rehearsal { ..rehearsal, stage: :live(@sequence, @next) }
+    return :announce_live(rehearsal.live_time)
   }
 
   if @due_end < @end {
@@ -771,9 +768,9 @@ fn Subscription.run_clock(edit self, now: MonotonicTime) {
   claim @pace.reading == (old @pace).reading_at(now)
     and @pace.read_at == max(old @pace.read_at, now)
   claim @pace.speed == old @pace.speed and @pace.is_paused == old @pace.is_paused
-  claim @pace.is_held == @is_warming_up and @pace.was_due == old @pace.was_due
+  claim @pace.is_held == @is_warming_up() and @pace.was_due == old @pace.was_due
 
-  if @is_warming_up { @pace.advance(now) } else { @pace.release(now) }
+  if @is_warming_up() { @pace.advance(now) } else { @pace.release(now) }
 }
 
 // Adds the messages that the clock has reached to the backlog. Returns true if there are no more,
