@@ -495,29 +495,78 @@ pub fn Subscription.resume_after(edit self, last_sequence: Size, now: MonotonicT
     @is_owed_before(@pace.reading + 1, from: @next)
   }
 
-  if last_sequence <= @origin_sequence {
-    // It has had nothing since the seek, which skips whatever it missed before that.
-    if last_sequence < @sequence { @next = @origin }
-    @origin_sequence = last_sequence
-    @sequence = last_sequence
-    @unannounced_seek = @last_seek
+  @start_afresh()
+  @go_back_over_live(last_sequence, now)
+  @go_back_over_seek(last_sequence)
+  if not @search_back_to(last_sequence) { return false }
+  if not @search_for_next_message() { return false }
+  @hold_clock_for_next_message(now)
+  true
+}
+
+// Forgets the backlog, and what the last connection was told or was about to be.
+fn Subscription.start_afresh(edit self) {
+  @due_end = @next
+  @backlog = 0
+  @standing = :keeping_up
+  @unannounced_warning = none
+  @was_told_of_end = false
+}
+
+// Unless it has had a message since `LIVE`, it may have missed that line too.
+fn Subscription.go_back_over_live(edit self, last_sequence: Size, now: MonotonicTime) {
+  proved require @due_end == @next
+
+  Rehearsal { window, live_time, stage: :live(sequence, position) } = @rehearsal else return
+  if last_sequence > sequence { return }
+  if @sequence > sequence {
+    @next = position
+    @due_end = position
+    @sequence = sequence
   }
 
-  // Unless it has had a message since `LIVE`, it may have missed that line too.
-  if @rehearsal is some(Rehearsal { window, live_time, stage: :live(sequence, position) })
-      and last_sequence <= sequence {
-    if @sequence > sequence {
-      @next = position
-      @sequence = sequence
-    }
-
-    // Wherever it was, all that now counts as sent is from the warm-up.
-    prove every at in @origin..@next {
-      if @selection.has(@tape.messages[at]) { @tape.messages[at].time < live_time }
-    }
-
-    @rehearsal = begin_warm_up(window, live_time, edit @pace, now)
+  // Wherever it was, all that now counts as sent is from the warm-up.
+  prove every at in @origin..@next {
+    if @selection.has(@tape.messages[at]) { @tape.messages[at].time < live_time }
   }
+
+  @rehearsal = begin_warm_up(window, live_time, edit @pace, now)
+}
+
+// If it has had nothing since the latest seek, that skips whatever it missed before.
+fn Subscription.go_back_over_seek(edit self, last_sequence: Size) {
+  proved require @due_end == @next and @is_past_any_live(last_sequence)
+
+  if last_sequence > @origin_sequence { return }
+  if last_sequence < @sequence {
+    @next = @origin
+    @due_end = @origin
+  }
+
+  @origin_sequence = last_sequence
+  @sequence = last_sequence
+  @unannounced_seek = @last_seek
+}
+
+// Whether going back to this number wouldn't cross a `LIVE`.
+spec fn Subscription.is_past_any_live(self, last_sequence: Int) -> Bool {
+  if @live_sequence() is some(sequence) { last_sequence > sequence } else { true }
+}
+
+// Counts messages as not sent, latest first. Returns true once it's back at the number.
+fn Subscription.search_back_to(edit self, last_sequence: Size) -> Bool {
+  proved require @due_end == @next and @is_past_any_live(last_sequence)
+  proved require @origin_sequence <= last_sequence <= @sequence
+  claim identical(self, Subscription {
+    ..old self,
+    next: @next,
+    due_end: @next,
+    sequence: @sequence,
+  })
+
+  claim old @next - max_scan <= @next <= old @next and last_sequence <= @sequence <= old @sequence
+  claim result == (@sequence == last_sequence)
+  claim if old @sequence == last_sequence { @next == old @next } else { @next < old @next }
 
   earliest = @next - max_scan
   while @sequence > last_sequence and @next > earliest {
@@ -529,25 +578,36 @@ pub fn Subscription.resume_after(edit self, last_sequence: Size, now: MonotonicT
     if @selection.has(@tape.messages[@next]) { @sequence -= 1 }
   }
 
-  if @sequence == last_sequence {
-    limit = min(@next + max_scan, @end)
-    while @next < limit and not @selection.has(@tape.messages[@next]) { @next += 1 }
-  }
+  @due_end = @next
+  @sequence == last_sequence
+}
+
+// Passes other instruments' messages. Returns true once it's at one of its own, or at the end.
+fn Subscription.search_for_next_message(edit self) -> Bool {
+  proved require @due_end == @next
+  claim identical(self, Subscription { ..old self, next: @next, due_end: @next })
+  claim old @next <= @next <= old @next + max_scan
+  claim if result { @is_at_a_message_or_the_end() } else { @next > old @next }
+
+  limit = min(@next + max_scan, @end)
+  while @next < limit and not @selection.has(@tape.messages[@next]) { @next += 1 }
 
   @due_end = @next
-  @backlog = 0
-  @standing = :keeping_up
-  @unannounced_warning = none
-  @was_told_of_end = false
-  if @sequence > last_sequence { return false }
-  if @next == @end { return true }
-  upcoming = @tape.messages[@next]
-  if not @selection.has(upcoming) { return false }
+  @is_at_a_message_or_the_end()
+}
 
-  // Its clock waits for it, or it would come back to the same backlog that got it cut off.
-  is_partway = @sequence > @origin_sequence and @tape.messages[@next - 1].time == upcoming.time
-  if not @is_warming_up() { @pace.hold_back_to(upcoming.time, is_partway, now) }
-  true
+fn Subscription.is_at_a_message_or_the_end(self) -> Bool {
+  @next == @end or @selection.has(@tape.messages[@next])
+}
+
+// Its clock waits for it, or it would come back to the same backlog that got it cut off.
+fn Subscription.hold_clock_for_next_message(edit self, now: MonotonicTime) {
+  proved require @due_end == @next and @is_at_a_message_or_the_end()
+
+  if @next == @end or @is_warming_up() { return }
+  time = @tape.messages[@next].time
+  is_partway = @sequence > @origin_sequence and @tape.messages[@next - 1].time == time
+  @pace.hold_back_to(time, is_partway, now)
 }
 
 spec fn Subscription.is_behind_by_over(self, limit: Size) -> Bool {
