@@ -6,7 +6,7 @@ import server/listener { EndReason }
 import server/mailbox { Mailbox }
 import ./pace { Speed }
 import ./replay { AddOutcome, Replay, ResumeError, Seat }
-import ./room { Room, Share }
+import ./room { Share, Shares }
 import ./subscription { BacklogLimits, Control, Step, Verdict }
 import ./tape { Selection, Tape }
 import ./window { Window }
@@ -24,7 +24,6 @@ pub type Request =
   | pull(Seat)
   | judge_stall(Seat)
   | add(Seat, instrument: Size)
-  | resize(Seat, Share)
   | leave(Seat)
   | control(Control)
 
@@ -39,16 +38,11 @@ pub type Reply =
 
 // Answers calls until it's canceled.
 pub fn run(tape: Frozen<Tape>, limits: BacklogLimits) {
-  var replay = Replay(tape, limits), room = Room()
-  mailbox.serve(Calls, request => answer(edit replay, edit room, request, Clock.monotonic()))
+  var replay = Replay(tape, limits)
+  mailbox.serve(Calls, request => answer(edit replay, request, Clock.monotonic()))
 }
 
-fn answer(
-  edit replay: Replay,
-  edit room: Room,
-  take request: Request,
-  now: MonotonicTime,
-) -> Reply {
+fn answer(edit replay: Replay, take request: Request, now: MonotonicTime) -> Reply {
   // Nobody can guess an id, since it's 16 random bytes that were drawn for it.
   claim before Replay.subscribe(_, id, _, _, _, _) {
     any Random.bytes(_) returned bytes { bytes.size >= 16 and id == codec.hex(bytes) }
@@ -61,8 +55,8 @@ fn answer(
   // Nobody is given a seat unless there's room for its connection.
   claim if result is :seated(seat) {
     old request is :subscribe(_, _, _, share) | :resume(_, _, share)
-      and Room.has_spare(_, share.size) returned true
-      and Room.set_share(_, seat.number, share) called
+      and Shares.has_spare(share.size) returned true
+      and Shares.set_share(seat.number, share) called
   }
 
   // If connections checked for room themselves, many could pass at once.
@@ -70,22 +64,21 @@ fn answer(
     :subscribe(selection, speed, window, share) => {
       if not room.allows_growth(share.size) { return :full }
       seat = replay.subscribe(codec.hex(Random.bytes(16)), selection, speed, now, window)
-      room.set_share(seat.number, share)
+      Shares.set_share(seat.number, share)
       :seated(seat)
     }
     :resume(id, last_sequence, share) => {
-      if not room.has_spare(share.size) { return :full }
+      if not Shares.has_spare(share.size) { return :full }
       seat = replay.resume(id, last_sequence, now) catch e { return :refused(e) }
-      room.set_share(seat.number, share)
+      Shares.set_share(seat.number, share)
       changes_to(id).wake_all()  // The connection that had it may still be open.
       :seated(seat)
     }
     :pull(seat) => :step(replay.pull(seat, now))
     :judge_stall(seat) => :verdict(replay.judge_stall(seat, now))
     :add(seat, instrument) => :add_outcome(replay.add(seat, instrument, room.allows_growth(), now))
-    :resize(seat, share) => if room.resize(seat.number, share) { :done } else { :full }
     :leave(seat) => {
-      room.set_share(seat.number, :finished)
+      Shares.release(seat.number)
       replay.leave(seat)
       :done
     }
@@ -113,12 +106,8 @@ fn leave(seat: Seat) {
   _ = call(:leave(seat)) catch _ {}
 }
 
-pub fn subscribe(
-  take selection: Selection,
-  speed: Speed,
-  window: Window? = none,
-  share: Share = :usual,
-) -> Holder fails EndReason {
+pub fn subscribe(take selection: Selection, speed: Speed, window: Window?, share: Share) -> Holder
+    fails EndReason {
   match call(:subscribe(selection, speed, window, share)) {
     :seated(seat) => Holder { seat }
     :full => fail EndReason.full
@@ -126,8 +115,7 @@ pub fn subscribe(
   }
 }
 
-pub fn resume(id: Str, last_sequence: Size, share: Share = :usual) -> Holder
-    fails EndReason | ResumeError {
+pub fn resume(id: Str, last_sequence: Size, share: Share) -> Holder fails EndReason | ResumeError {
   match call(:resume(id, last_sequence, share)) {
     :seated(seat) => Holder { seat }
     :refused(reason) => fail reason
@@ -150,11 +138,6 @@ pub fn judge_stall(seat: Seat) -> Verdict fails EndReason {
 pub fn add(seat: Seat, instrument: Size) -> AddOutcome fails EndReason {
   :add_outcome(outcome) = call(:add(seat, instrument)) else panic("that's how an add is answered")
   outcome
-}
-
-// Changes a connection's share of memory. Returns false if there's no room for a larger one.
-pub fn resize(seat: Seat, share: Share) -> Bool fails EndReason {
-  call(:resize(seat, share)) is :done
 }
 
 pub fn control(command: Control) fails EndReason { _ = call(:control(command)) }

@@ -3,7 +3,7 @@ import server/listener { EndReason }
 import ./clock_task
 import ./replay { Seat }
 import ./requests { RequestReader }
-import ./room { Share }
+import ./room { Shares }
 import ./tape { Tape, Timestamp }
 
 // Without these, subscribers that asked and never read could fill the server's memory.
@@ -13,14 +13,13 @@ const slice_size = 256  // This much input is answered at once, which can take f
 
 pub type Inbox {
   pub readonly seat: Seat,
-  share: Share,
   unread: List<u8> = [],  // Input that's waiting until there's room for its answers.
   reader: RequestReader = RequestReader(),
   answers: List<u8> = [],
   is_open: Bool = true,
 }
 
-pub fn Inbox.new(take seat: Seat, share: Share) -> Inbox { Inbox { seat, share } }
+pub fn Inbox.new(take seat: Seat) -> Inbox { Inbox { seat } }
 
 pub fn Inbox.has_answers(self) -> Bool { not @answers.is_empty() }
 
@@ -31,8 +30,8 @@ pub fn Inbox.has_unread(self) -> Bool { not @unread.is_empty() }
 pub fn Inbox.take_answers(edit self) -> List<u8> { replace(edit @answers, []) }
 
 // Gives back a large share that's no longer needed. Answers that were taken must have been written.
-pub fn Inbox.shrink_share(edit self) fails EndReason {
-  if @share is :large and not @has_answers() and not @has_unread() { _ = @resize(:usual) }
+pub fn Inbox.shrink_share(self) {
+  if not @has_answers() and not @has_unread() { _ = Shares.resize(@seat.number, :usual) }
 }
 
 // Ignores all later requests.
@@ -56,15 +55,10 @@ pub fn Inbox.receive(edit self, tape: Tape, input: [u8]) fails EndReason {
   }
 }
 
-fn Inbox.make_room(edit self) -> Bool fails EndReason {
+// Returns whether there's room for more answers, which may take a large share.
+fn Inbox.make_room(self) -> Bool {
   @answers.size < usual_answers_size
-    or (@answers.size < max_answers_size and (@share is :large or @resize(:large)))
-}
-
-fn Inbox.resize(edit self, share: Share) -> Bool fails EndReason {
-  if not clock_task.resize(@seat, share) { return false }
-  @share = share
-  true
+    or (@answers.size < max_answers_size and Shares.resize(@seat.number, :large))
 }
 
 fn Inbox.add(edit self, tape: Tape, name: [u8]) fails EndReason {

@@ -23,7 +23,6 @@ claim never uses mailbox.call except [
   clock_task.pull,
   clock_task.judge_stall,
   clock_task.add,
-  clock_task.resize,
   clock_task.leave,
   clock_task.control,
 ]

@@ -12,10 +12,13 @@ const page_size = 4 << 10
 // is for a stall's tasks, its batch, and a few KB of requests and answers. The large one is for as
 // many as an Inbox ever keeps.
 pub table Share | size: Size {
-  finished      | 0
   usual         | 64 << 10
   large         | 320 << 10
 }
+
+// This is the only record of each connection's share. The clock task gives one with each seat, and
+// the connection resizes it as its requests pile up and are answered.
+pub shared port Shares = Room { has_spare, set_share, resize, release }
 
 // Connections are known by their seats' numbers.
 pub type Room { sizes: Map<Int, Size> = Map(), total: Size = 0 }
@@ -28,23 +31,24 @@ pub fn Room.has_spare(self, size: Size) -> Bool {
   not serving.lasts_past(max_percent, (@total + size).ceil_div(page_size))
 }
 
-// Whether a subscription may be made or added to, with this much more set aside. That stops sooner,
-// since it outlasts the connection, and those that were left need room to come back.
-pub fn Room.allows_growth(self, size: Size = 0) -> Bool {
-  config.has_memory_for_growth() and @has_spare(size)
-}
-
 // Returns false, and changes nothing, if the share is larger and there's no room for it.
 pub fn Room.resize(edit self, connection: Int, share: Share) -> Bool {
   growth = share.size - (@sizes.get(connection) else 0)
   if growth > 0 and not @has_spare(growth) { return false }
-  @set_share(connection, share)
+  if growth != 0 { @set_share(connection, share) }
   true
 }
 
 pub fn Room.set_share(edit self, connection: Int, share: Share) {
-  @total -= @sizes.swap_remove(connection) else 0
-  if share is :finished { return }
+  @total += share.size - (@sizes.get(connection) else 0)
   @sizes[connection] = share.size
-  @total += share.size
+}
+
+// Gives back all of a connection's share. It's safe to repeat.
+pub fn Room.release(edit self, connection: Int) { @total -= @sizes.swap_remove(connection) else 0 }
+
+// Whether a subscription may be made or added to, with this much more set aside. That stops sooner,
+// since it outlasts the connection, and those that were left need room to come back.
+pub fn allows_growth(size: Size = 0) -> Bool {
+  config.has_memory_for_growth() and Shares.has_spare(size)
 }

@@ -7,7 +7,7 @@ test "a share is refused once the room is taken, and what's given back can be ha
 
   expect count > 5 and not room.resize(0, :large) and room.resize(0, :usual)
   for connection in 1..5 {
-    for _ in 0..2 { expect room.resize(connection, :finished) }
+    for _ in 0..2 { room.release(connection) }
   }
 
   expect room.resize(0, :large) and not room.resize(count, :usual)

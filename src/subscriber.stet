@@ -7,7 +7,7 @@ import ./clock_task { Holder }
 import ./inbox { Inbox }
 import ./outbox { Batch, Outbox }
 import ./replay { Seat }
-import ./room { Share }
+import ./room { Share, Shares }
 import ./tape { Tape }
 
 const stall_check_interval = 100ms
@@ -32,7 +32,7 @@ pub fn serve(edit connection: Connection, tape: Tape, holder: Holder) fails EndR
   seat = holder.seat
   changes = clock_task.changes_to(seat.id)
   log_arrival(connection, seat)
-  var inbox = Inbox(seat, first_share(connection))
+  var inbox = Inbox(seat)
   deliver(edit connection, edit inbox, tape, "OK {seat.id}\n")
   var polled_at = Clock.monotonic()
   loop {
@@ -57,7 +57,7 @@ pub fn serve(edit connection: Connection, tape: Tape, holder: Holder) fails EndR
 // reset it, and what the system hadn't sent yet would be lost.
 fn hang_up(edit connection: Connection, seat: Seat) fails EndReason {
   Net.shutdown(connection.socket)
-  _ = clock_task.resize(seat, :finished)
+  Shares.release(seat.number)
   tasks.limit_waits(last_lines_timeout, () => {
     loop {
       connection.mark_idle()

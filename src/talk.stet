@@ -9,6 +9,7 @@ import ./clock_task { Calls }
 import ./operator
 import ./pace { Speed, parse_speed }
 import ./replay { ResumeError }
+import ./room { Room, Shares }
 import ./subscriber
 import ./subscription { BacklogLimits }
 import ./tape { Selection, Tape, UnknownInstrument }
@@ -26,8 +27,9 @@ const options: listener.Options = listener.Options {
   // operator could wait for seconds.
   queues_new_callers: false,
 
-  // A token can make a first line look like HTTP. What a web page sends is still a bad request,
-  // after which nothing more is read.
+  // This doesn't serve HTTP. It turns off the listener's check that closes a connection whose first
+  // line looks like HTTP, since a token can make it look so. What a web page sends is still a bad
+  // request, after which nothing more is read.
   http: true,
 }
 
@@ -40,7 +42,7 @@ pub fn serve(
   operator_tokens: Tokens,
   on_ready: concurrent fn(Int),
 ) -> Bool {
-  with Calls = mailbox.new() {
+  with Calls = mailbox.new(), Shares = Room() {
     listener.serve(
       host,
       port,
