@@ -13,9 +13,9 @@ test "however it's cut into pieces, an outbox has its notices and then each mess
   notices: Text = if has_notices { "UNKNOWN Z\nADDED B 1\n" } else { "" }
   batch = if positions.is_empty() { Batch.empty() } else { Batch(9, positions) }
 
-  var outbox = Outbox(copy notices.bytes, batch), written = List<u8>()
+  var outbox = Outbox(tape, copy notices.bytes, batch), written = List<u8>()
   for size in sizes + [100, 100] {
-    piece = outbox.peek(tape, size)
+    piece = outbox.peek(size)
     outbox.skip(piece)
     expect piece.bytes.size == size or (piece.bytes.size < size and outbox.is_empty())
     written.extend(piece.bytes)

@@ -6,6 +6,7 @@ import server/config { Tokens }
 import server/listener { Connection }
 import server/mailbox
 import ./clock_task { Calls }
+import ./inbox
 import ./operator
 import ./pace { Speed, parse_speed }
 import ./replay { ResumeError }
@@ -92,7 +93,7 @@ fn handle_connection(edit connection: Connection, tape: Tape, operator_tokens: T
   }
 
   greeting = (take parsed) else return connection.send("ERROR bad request\n")
-  share = subscriber.first_share(connection)
+  share = inbox.first_share(connection)
   match take greeting {
     :subscribe(speed, selection, window) =>
       subscriber.serve(edit connection, tape, clock_task.subscribe(selection, speed, window, share))
