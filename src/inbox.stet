@@ -10,13 +10,16 @@ import ./requests { RequestReader }
 import ./room { Share, Shares }
 import ./tape { Tape, Timestamp }
 
-const poll_interval = 1ms       // Looking before every step would slow a long search by a fifth.
-pub const chunk_size = 4 << 10  // This much is read at once.
+const poll_interval = 1ms  // Looking before every step would slow a long search by a fifth.
 
-// Without these, subscribers that asked and never read could fill the server's memory.
-const usual_answers_size = 2 << 10  // More than this takes a large share.
-const max_answers_size = 32 << 10
-const slice_size = 256  // This much input is answered at once, which can take five times as much.
+// Without these, subscribers that asked and never read could fill the server's memory. The shares
+// in room.stet have to cover them.
+pub const chunk_size = 4 << 10          // This much is read at once.
+pub const usual_answers_size = 2 << 10  // More than this takes a large share.
+pub const max_answers_size = 32 << 10
+
+// This much input is answered at once, which can take five times as much.
+pub const slice_size = 256
 
 pub type Inbox {
   pub readonly seat: Seat,

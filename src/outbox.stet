@@ -5,8 +5,8 @@ import server/listener { Connection, EndReason }
 import ./lines { add_message_header, max_framing_size }
 import ./tape { Tape }
 
-const piece_size = 60 << 10         // This much is offered to a socket at once, and isn't kept.
-const waiting_piece_size = 1 << 10  // This much is kept while the socket is full.
+const piece_size = 60 << 10             // This much is offered to a socket at once, and isn't kept.
+pub const waiting_piece_size = 1 << 10  // This much is kept in a stall. See room.stet.
 
 // Messages with consecutive numbers, each with its distance along the tape from the first.
 pub type Batch { first_sequence: Int = 0, first_position: Size = 0, distances: List<u16> = [] }

@@ -2,18 +2,44 @@
 // Near its limit the runtime stops whichever task next needs memory, however well that one behaves.
 import serving
 import server/config
+import ./inbox
+import ./outbox
+import ./subscription
 
 // The runtime begins to stop tasks at 87.5%. The rest is for connections that have no share, and
 // for what one step uses and gives back.
 const max_percent = 85
 const page_size = 4 << 10
 
-// The most that a connection can come to hold, beyond what it does while it's idle. The usual share
-// is for a stall's tasks, its batch, and a few KB of requests and answers. The large one is for as
-// many as an Inbox ever keeps.
+// The memory that's set aside for a connection, beyond what it holds while it's idle.
 pub table Share | size: Size {
   usual         | 64 << 10
-  large         | 320 << 10
+  large         | 320 << 10  // For one that has many requests or answers waiting.
+}
+
+// If one of these fails, a constant in the sum below has grown, and the share has to grow with it.
+// They come to 59 KB and 299 KB. README.md gives the shares, and how many subscribers they admit.
+claim stall_size(inbox.chunk_size, inbox.usual_answers_size) <= Share.usual.size
+claim stall_size(first_line_read_size, inbox.max_answers_size) <= Share.large.size
+
+const stall_tasks_size = 24 << 10      // An allowance for its two tasks, which take about 20 KB.
+const first_line_read_size = 64 << 10  // The most that the listener reads of a long line at once.
+
+// An estimate of the most that a stalled connection holds, given how much input and how many
+// answers its inbox may keep. Only the scripts in test/ show that it's enough.
+spec fn stall_size(unread_size: Int, answers_size: Int) -> Int {
+  batch = 2 * subscription.max_scan       // A u16 for each message of one step.
+  pieces = 2 * outbox.waiting_piece_size  // The outbox's, and the connection's copy.
+
+  // `listen` reads into a chunk of its own, and has a copy of the inbox.
+  input = inbox.chunk_size + 2 * unread_size
+
+  // The last slice of input can take the answers past their limit, since an answer can be
+  // five times as long as its request. They count once in the outbox, once in the inbox, and twice
+  // in its copy, whose list doubles as it grows.
+  answers = 4 * (answers_size + 5 * inbox.slice_size)
+
+  stall_tasks_size + batch + pieces + input + answers
 }
 
 // This is the only record of each connection's share. The clock task gives one with each seat, and

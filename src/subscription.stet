@@ -10,8 +10,9 @@ import ./window { Window }
 part subscription/sending, subscription/judging, subscription/resuming, subscription/adding
 
 // All subscribers share one task, so no call for one of them may do work that grows with the tape.
-// Every search stops after this many messages, and a later call carries on from there.
-const max_scan = 4096
+// Every search stops after this many messages, and a later call carries on from there. It also
+// limits a batch, which the shares in room.stet have to cover.
+pub const max_scan = 4096
 
 // The selected messages from `origin` to `next` have been sent. Those from there to `due_end` are
 // the backlog, and the rest aren't known to be due. A warm-up passes through the backlog a part at
