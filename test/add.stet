@@ -1,34 +1,27 @@
 // Checks that the built server takes an ADD from a subscriber that's stalled, busy or flooding it.
-import io
 import net
 import tasks
-import ./support/harness { Client, connect, with_server }
+import ./support/feeds { Feed }
+import ./support/harness { connect, with_server }
+import ./support/subscribers { expect_admitted }
 
 const second = 1_000_000_000
 const million = 1_000_000
+const feed = Feed { name: "feed", size: million, first_time: 10 * second, interval: 0 }
 
 fn check_stalled(port: net.Port) {
-  var client = connect(port, "SUBSCRIBE 1 A")
+  client = connect(port, "SUBSCRIBE 1 A")
   _ = tasks.sleep(1s)
   client.send("ADD B\n")
   _ = tasks.sleep(1s)
-  _ = client.read_id()
 
-  var sequence = 0, was_answered = false
-  while sequence < million or not was_answered {
-    line = client.read_line()
-    if line == "MSG {sequence + 1} feed {10 * second} A" {
-      sequence += 1
-    } else if line.starts_with("ADDED B ") and not was_answered {
-      was_answered = true
-    } else {
-      panic("after message {sequence} came {line}")
-    }
-  }
-
-  client.expect_line("MSG {million + 1} feed {16 * second} B")
-  client.expect_line("MSG {million + 2} feed {17 * second} A")
-  client.expect_line("END {million + 2}")
+  var subscriber = expect_admitted(client)
+  answer = subscriber.next_notice(feed)
+  if not answer.starts_with("ADDED B ") { subscriber.reject(answer) }
+  subscriber.expect_notice(feed, "MSG {million + 1} feed {16 * second} B")
+  if subscriber.sequence != million { panic("B came after message {subscriber.sequence}") }
+  subscriber.client.expect_line("MSG {million + 2} feed {17 * second} A")
+  subscriber.client.expect_line("END {million + 2}")
 }
 
 // These warm-ups are long searches, in which no socket is full and nobody is told to wait.
@@ -72,11 +65,14 @@ fn check_flood(port: net.Port) {
 }
 
 fn main() {
-  rest = "{10 * second} B\n{16 * second} B\n{17 * second} A\n"
-  io.save("feed", "{10 * second} A\n".repeat(million) + rest)
-  with_server("--max-backlog 2000000 --warn-backlog 2000000 feed", memory: "256M", port => {
-    check_stalled(port)
-    check_busy(port)
-    check_flood(port)
-  })
+  feed.save(followed_by: "{10 * second} B\n{16 * second} B\n{17 * second} A\n")
+  with_server(
+    "--max-backlog 2000000 --warn-backlog 2000000 {feed.path()}",
+    memory: "256M",
+    port => {
+      check_stalled(port)
+      check_busy(port)
+      check_flood(port)
+    },
+  )
 }

@@ -1,7 +1,7 @@
 // Checks that work for some subscribers doesn't hold up the built server's other clients.
 import io
 import net
-import ./support/harness { Client, connect, token, with_server }
+import ./support/harness { Client, connect, sign_in, with_server }
 
 fn read_to_end(edit clients: List<Client>) {
   for edit client in clients {
@@ -12,8 +12,7 @@ fn read_to_end(edit clients: List<Client>) {
 // Each resume has to search the whole day. An operator that speaks just after them has to be
 // answered long before they're done, however fast this machine is.
 fn check_resumes(port: net.Port, instrument: Str, last_sequence: Int) {
-  var operator = connect(port, "OPERATOR {token}")
-  _ = operator.read_line()
+  var operator = sign_in(port)
   var crowd = List.filled_by(100, _ => connect(port, "SUBSCRIBE 1 {instrument}"))
   var ids = List<Text>()
   for edit client in crowd { ids.push(client.read_id()) }
@@ -35,8 +34,7 @@ fn check_resumes(port: net.Port, instrument: Str, last_sequence: Int) {
 // Each warm-up has to search the whole day too. The operator and a new subscriber have to be
 // served long before they're done.
 fn check_warm_ups(port: net.Port) {
-  var operator = connect(port, "OPERATOR {token}")
-  _ = operator.read_line()
+  var operator = sign_in(port)
 
   start = Clock.monotonic()
   var crowd = List.filled_by(100, _ => connect(port, "WINDOW 0 1 1 1 LAST"))

@@ -1,7 +1,9 @@
 // Checks that clients can't use up the built server's memory, and so shut others out.
 import io
 import net
-import ./support/harness { Client, connect, token, with_server }
+import ./support/feeds { instrument_count, many_instruments, symbol }
+import ./support/harness { Client, connect, pause, token, with_server }
+import ./support/subscribers { fill_memory, if_admitted, subscribe }
 
 const max_line_size = 1 << 20
 
@@ -22,10 +24,7 @@ fn longest_line(kind: FirstLine, id: Str) -> Text {
   start + kind.filler.repeat((max_line_size - start.size) / kind.filler.size)
 }
 
-fn new_id(port: net.Port) -> Text {
-  var client = connect(port, "SUBSCRIBE 1 A")
-  client.read_id()
-}
+fn new_id(port: net.Port) -> Text { copy subscribe(port, "SUBSCRIBE 1 A").id }
 
 // However a client began, it holds little memory once it has been accepted.
 fn check_first_lines(port: net.Port, kind: FirstLine) {
@@ -38,89 +37,48 @@ fn check_first_lines(port: net.Port, kind: FirstLine) {
   }
 }
 
-const instrument_count = 400_000
-
 // A selection takes a bit for each instrument up to the last one that it has, and is kept for a
 // resume. When those fill the memory, newcomers are told so, and nobody else is affected.
 fn check_full_memory(port: net.Port) {
   first_id = new_id(port)
   for _ in 0..10_000 {
-    var client = connect(port, "SUBSCRIBE 1 S{instrument_count - 1}")
-    reply = client.read_line()
-    if reply.starts_with("OK ") { continue }
-    if reply != "ERROR the server is full" { panic("a subscriber was answered with {reply}") }
-
-    var first = connect(port, "RESUME {first_id} 0")
-    if first.read_id() != first_id or first.read_line() != "MSG 1 options 0 A" {
-      panic("the first subscriber couldn't resume")
+    if if_admitted(connect(port, "SUBSCRIBE 1 {symbol(instrument_count - 1)}")) is not none {
+      continue
     }
 
+    var first = subscribe(port, "RESUME {first_id} 0")
+    if first.id != first_id { panic("a resume was given another id") }
+    first.client.expect_line("MSG 1 options 0 A")
     return
   }
 
   panic("the memory never filled")
-}
-
-fn symbol(number: Int) -> Text { "I{number.zero_pad(6)}" }
-
-// Adds every instrument, and returns false if there's no room for one.
-fn add_all(edit client: Client) -> Bool {
-  for first in 0..instrument_count by 1000 {
-    names = List.filled_by(1000, i => symbol(first + i))
-    client.send(names.map(name => "ADD {name}\n").join(""))
-    var had_room = true
-    for name in names {
-      line = client.read_line()
-      if line == "FULL {name}" {
-        had_room = false
-      } else if line != "ADDED {name} 0" {
-        panic("the request for {name} was answered with {line}")
-      }
-    }
-
-    if not had_room { return false }
-  }
-
-  true
-}
-
-fn subscribe(port: net.Port) -> Client {
-  var client = connect(port, "SUBSCRIBE 1 A")
-  _ = client.read_id()
-  client
 }
 
 // Added instruments are kept too. When they fill the memory, nobody loses a stream.
 fn check_additions(port: net.Port) {
-  var operator = connect(port, "OPERATOR {token}")
-  operator.expect_line("OK")
-  operator.command("PAUSE")
-  var bystander = subscribe(port)
-  var crowd = List.filled_by(20, _ => subscribe(port))
-  for i, edit client in crowd {
-    if add_all(edit client) { continue }
-    if i == 0 {
-      panic("there was no room for even one subscriber to add everything")
-    }
-
-    client.send("ADD A\n")
-    client.expect_line("ADDED A 0")
-    bystander.send("ADD A\nADD I000007\nADD Z\n")
-    for line in ["ADDED A 0", "FULL I000007", "UNKNOWN Z"] { bystander.expect_line(line) }
-
-    operator.command("RESUME")
-    for line in ["MSG 1 many 400000 A x", "END 1"] { bystander.expect_line(line) }
-
-    // A seek frees what the additions took.
-    operator.command("PAUSE")
-    operator.command("SEEK 0")
-    bystander.expect_line("SEEK 0")
-    bystander.send("ADD I000007\n")
-    bystander.expect_line("ADDED I000007 0")
-    return
+  var operator = pause(port)
+  var bystander = subscribe(port, "SUBSCRIBE 1 A").client
+  var crowd = List.filled_by(20, _ => subscribe(port, "SUBSCRIBE 1 A"))
+  refused = fill_memory(edit crowd)
+  if refused == 0 {
+    panic("there was no room for even one subscriber to add everything")
   }
 
-  panic("the memory never filled")
+  crowd[refused].client.send("ADD A\n")
+  crowd[refused].client.expect_line("ADDED A 0")
+  bystander.send("ADD A\nADD I000007\nADD Z\n")
+  for line in ["ADDED A 0", "FULL I000007", "UNKNOWN Z"] { bystander.expect_line(line) }
+
+  operator.command("RESUME")
+  for line in ["MSG 1 many 400000 A x", "END 1"] { bystander.expect_line(line) }
+
+  // A seek frees what the additions took.
+  operator.command("PAUSE")
+  operator.command("SEEK 0")
+  bystander.expect_line("SEEK 0")
+  bystander.send("ADD I000007\n")
+  bystander.expect_line("ADDED I000007 0")
 }
 
 fn main() {
@@ -129,10 +87,9 @@ fn main() {
     for kind in FirstLine.all { check_first_lines(port, kind) }
   })
 
-  io.save("options", "0 A\n" + List.filled_by(instrument_count, i => "0 S{i}\n").join(""))
+  io.save("options", "0 A\n" + many_instruments(_ => 0))
   with_server("options", memory: "128M", port => check_full_memory(port))
 
-  others = List.filled_by(instrument_count, i => "{i} {symbol(i)}\n").join("")
-  io.save("many", "{others}400000 A x\n")
+  io.save("many", many_instruments(number => number) + "400000 A x\n")
   with_server("many", memory: "128M", port => check_additions(port))
 }

@@ -2,21 +2,28 @@
 import io
 import net
 import tasks
+import ./support/feeds { Feed }
 import ./support/harness { Client, connect, with_server }
+import ./support/subscribers { expect_admitted }
 
 const second = 1_000_000_000
 const start = 30 * second
 
-// Reads one feed's messages, each of which has its sequence number as its timestamp.
-fn expect_warm_up(edit client: Client, feed: Str, count: Int) {
-  _ = client.read_id()
-  for sequence in 1..=count { client.expect_line("MSG {sequence} {feed} {sequence} A") }
+// All of each is warm-up, and one more message follows it, a second after START.
+const million = Feed { name: "million", size: 1_000_000, first_time: 1, interval: 1 }
+const day = Feed { name: "day", size: 4_000_000, first_time: 1, interval: 1 }
 
-  client.expect_line("LIVE {start}")
+// Returns the client once it has read the whole feed, and then `LIVE`.
+fn read_warm_up(take client: Client, feed: Feed) -> Client {
+  var subscriber = expect_admitted(client)
+  subscriber.expect_notice(feed, "LIVE {start}")
+  if subscriber.sequence != feed.size { panic("LIVE came after message {subscriber.sequence}") }
+  take subscriber.client
 }
 
-fn save_feed(name: Path, count: Size) {
-  io.save(name, List.filled_by(count, i => "{i + 1} A\n").join("") + "{start + second} A\n")
+fn with_feed<E>(feed: Feed, scene: fn(net.Port) fails E) {
+  feed.save(followed_by: "{start + second} A\n")
+  with_server("--max-backlog 10 {feed.path()}", memory: "1G", scene)
 }
 
 // The limit on a backlog is 10, and this subscriber begins a million messages behind.
@@ -24,7 +31,7 @@ fn check_stalled_warm_up(port: net.Port) {
   subscribed_at = Clock.monotonic()
   var client = connect(port, "WINDOW 0 {start} {40 * second} 1 A")
   _ = tasks.sleep(3s)
-  expect_warm_up(edit client, "million", 1_000_000)
+  client = read_warm_up(client, million)
   client.expect_line("MSG 1000001 million {start + second} A")
   if Clock.monotonic() - subscribed_at < 4s { panic("the warm-up used up the rehearsal's time") }
   client.expect_line("END 1000001")
@@ -33,7 +40,7 @@ fn check_stalled_warm_up(port: net.Port) {
 fn check_backtest(port: net.Port) {
   var client = connect(port, "WINDOW 0 {start} {start} 0.001 *")
   client.stop_sending()
-  expect_warm_up(edit client, "day", 4_000_000)
+  client = read_warm_up(client, day)
   client.expect_line("END 4000000")
   client.expect_close()
 }
@@ -50,11 +57,8 @@ fn check_rare_backtest(port: net.Port) {
 }
 
 fn main() {
-  save_feed("million", 1_000_000)
-  with_server("--max-backlog 10 million", memory: "1G", port => check_stalled_warm_up(port))
-
-  save_feed("day", 4_000_000)
-  with_server("--max-backlog 10 day", memory: "1G", port => check_backtest(port))
+  with_feed(million, port => check_stalled_warm_up(port))
+  with_feed(day, port => check_backtest(port))
 
   io.save("rare", ("5 X\n".repeat(49_999) + "5 R\n").repeat(4))
   with_server("rare", memory: "1G", port => check_rare_backtest(port))

@@ -58,6 +58,20 @@ pub fn Client.command(edit self, line: Str) {
   if @read_line() != "OK" { panic("{line} was refused") }
 }
 
+// Returns an operator's connection.
+pub fn sign_in(port: net.Port) -> Client {
+  var operator = connect(port, "OPERATOR {token}")
+  operator.expect_line("OK")
+  operator
+}
+
+// Returns the connection of an operator that has paused the replay.
+pub fn pause(port: net.Port) -> Client {
+  var operator = sign_in(port)
+  operator.command("PAUSE")
+  operator
+}
+
 // Runs the server with these options and feeds, and a limit on its memory, until the scene is over.
 pub fn with_server<E>(arguments: Str, memory: Str, scene: fn(net.Port) fails E) {
   program = Env.get("PROGRAM") else panic("PROGRAM isn't set")

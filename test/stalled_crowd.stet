@@ -1,8 +1,9 @@
 // Checks that the built server ends nobody's connection when hundreds of others stop reading.
 import net
 import tasks
-import ./support/crowd { Feed, Subscriber, admit, if_admitted, pause }
-import ./support/harness { Client, connect, with_server }
+import ./support/feeds { Feed }
+import ./support/harness { Client, connect, pause, with_server }
+import ./support/subscribers { Subscriber, admit, if_admitted }
 
 // Runs a scene while ten subscribers read everything. It starts during a pause.
 fn with_readers<E>(
@@ -10,7 +11,7 @@ fn with_readers<E>(
   min_messages: Int,
   scene: concurrent fn(net.Port, edit Client) fails E,
 ) {
-  with_server("feeds/{feed.name}", memory: "256M", port => {
+  with_server("{feed.path()}", memory: "256M", port => {
     _ = pause(port)
     var readers = admit(port, 10, "SUBSCRIBE 1 A")
     if readers.size < 10 { panic("a reader was refused") }
@@ -38,10 +39,8 @@ fn stall_until_cut(edit operator: Client, edit stalled: List<Subscriber>, feed: 
   _ = tasks.sleep(8s)
   operator.command("PAUSE")
   for edit subscriber in stalled {
-    warning = subscriber.next_notice(feed)
-    if not warning.starts_with("SLOW ") { panic("{warning} came in place of a warning") }
-    last_line = subscriber.next_notice(feed)
-    if last_line != "CUT {subscriber.sequence}" { panic("{last_line} came in place of a CUT") }
+    subscriber.expect_warning(feed)
+    subscriber.expect_cut(feed)
   }
 }
 
@@ -87,12 +86,18 @@ fn check_large_messages(feed: Feed) {
 
 fn main() {
   name = "2027-01-06.XNAS.ITCH.channel-01.txt"
-  day = Feed { name, size: 2_000_000, interval: 500_000, payload: "x".repeat(30) }
+  day = Feed { name, size: 2_000_000, interval: 500_000, body: "A " + "x".repeat(30) }
   day.save()
   check_too_many(day)
   check_reconnects(day)
 
-  large = Feed { name: "large", size: 100, interval: 10_000_000, payload: "x".repeat(1_000_000) }
+  large = Feed {
+    name: "large",
+    size: 100,
+    interval: 10_000_000,
+    body: "A " + "x".repeat(1_000_000),
+  }
+
   large.save()
   check_large_messages(large)
 }

@@ -1,8 +1,11 @@
-// Checks the built server, for what a simulation can't show: real sockets, clocks and sizes.
+// Checks that the built server replays a day of a million messages from four feeds, in order and
+// never early, to subscribers that keep up, to one that's cut off, and to 500 at once.
 import io
 import net
 import tasks
-import ./support/harness { connect, token, with_server }
+import ./support/feeds { Recording }
+import ./support/harness { connect, pause, with_server }
+import ./support/subscribers { subscribe }
 
 const feed_count = 4
 const feed_size = 250_000
@@ -14,36 +17,41 @@ fn recorded_line(feed: Int, index: Int) -> Text {
   "{1_800_000_000_000_000_000 + index * interval.micros() * 1000} S{index % 1000} trade {feed}.{index}"
 }
 
-fn expected_line(sequence: Int) -> Text {
-  feed = (sequence - 1) % feed_count
-  "MSG {sequence} venue{feed} {recorded_line(feed, (sequence - 1) / feed_count)}"
+data MergedDay {}
+
+MergedDay is Recording {
+  fn message(self, sequence: Int) -> Text {
+    feed = (sequence - 1) % feed_count
+    "MSG {sequence} venue{feed} {recorded_line(feed, (sequence - 1) / feed_count)}"
+  }
 }
 
 // Reads the whole day, and resumes whenever it's cut off. Returns how often that was.
 fn read_day(port: net.Port, speed: Int, stall: Duration) -> Int {
   start = Clock.monotonic()
-  var client = connect(port, "SUBSCRIBE {speed} *")
-  id = client.read_id()
+  var subscriber = subscribe(port, "SUBSCRIBE {speed} *")
   _ = tasks.sleep(stall)
 
-  var sequence = 0, cut_count = 0, was_warned = false
+  var cut_count = 0, was_warned = false
   loop {
-    line = client.read_line()
-    if line == expected_line(sequence + 1) {
-      due = interval * (sequence / feed_count) / speed
-      if Clock.monotonic() - start < due { panic("message {sequence + 1} came early") }
-      sequence += 1
-    } else if line.starts_with("SLOW ") {
+    notice = subscriber.read_one(MergedDay {})
+    sequence = subscriber.sequence
+    line = notice else {
+      due = interval * ((sequence - 1) / feed_count) / speed
+      if Clock.monotonic() - start < due { panic("message {sequence} came early") }
+      continue
+    }
+
+    if line.starts_with("SLOW ") {
       was_warned = true
     } else if line == "CUT {sequence}" and was_warned {
-      client = connect(port, "RESUME {id} {sequence}")
-      _ = client.read_id()
+      subscriber.client = subscribe(port, "RESUME {subscriber.id} {sequence}").client
       cut_count += 1
       was_warned = false
     } else if line == "END {message_count}" and sequence == message_count {
       return cut_count
     } else {
-      panic("after message {sequence} came {line}")
+      subscriber.reject(line)
     }
   }
 }
@@ -56,9 +64,7 @@ fn check_whole_day(port: net.Port) {
 // Many subscribers join during a pause, and each gets the last message of its instrument from each
 // feed once the operator has moved them all to the end of the day.
 fn check_many_subscribers(port: net.Port) {
-  var operator = connect(port, "OPERATOR {token}")
-  if operator.read_line() != "OK" { panic("the operator was refused") }
-  operator.command("PAUSE")
+  var operator = pause(port)
   var clients = List.filled_by(500, i => connect(port, "SUBSCRIBE 0.001 S{i}"))
   for edit client in clients { _ = client.read_id() }
 

@@ -3,11 +3,11 @@
 import io
 import net
 import tasks
-import ./support/crowd { Feed, Subscriber, admit, pause }
-import ./support/harness { Client, with_server }
+import ./support/feeds { Feed, many_instruments, symbol }
+import ./support/harness { pause, with_server }
+import ./support/subscribers { Subscriber, admit, fill_memory }
 
 const crowd_size = 500
-const instrument_count = 400_000
 const day_end = 1_000_000_000_000_000_000
 
 // Each feed is more than a socket takes, and has as long a name as it can.
@@ -33,32 +33,20 @@ fn read_backtest(edit subscriber: Subscriber, feed: Feed, request_count: Size) {
     if line == "ADDED A {day_end}" {
       answer_count += 1
     } else if not has_ended and line != "LIVE {day_end}" {
-      panic("after message {subscriber.sequence} came {line.first_bytes(80)}")
+      subscriber.reject(line)
     }
   }
-}
-
-// Adds instruments until there's no room for one.
-fn fill_memory(edit adders: List<Subscriber>) {
-  for edit adder in adders {
-    for first in 0..instrument_count by 1000 {
-      adder.client.send(List.filled_by(1000, i => "ADD S{first + i}\n").join(""))
-      if List.filled_by(1000, _ => adder.client.read_line()).has("FULL S{first + 999}") { return }
-    }
-  }
-
-  panic("the memory never filled")
 }
 
 fn check_crowd(port: net.Port, feed: Feed, habit: Habit) {
   var operator = pause(port)
   var bystanders = admit(port, 1, "SUBSCRIBE 1 A")
-  var adders = admit(port, 4, "SUBSCRIBE 1 S0")
+  var adders = admit(port, 4, "SUBSCRIBE 1 {symbol(0)}")
   request = "WINDOW 0 {day_end} {day_end} 1 A" + " ".repeat(habit.padding)
   var stalled = admit(port, crowd_size, request + "\nADD A".repeat(habit.early_adds))
   if stalled.size < crowd_size / 5 { panic("only {stalled.size} were admitted") }
 
-  fill_memory(edit adders)
+  _ = fill_memory(edit adders)
   for subscriber in stalled { subscriber.client.send("ADD A\n".repeat(habit.late_adds)) }
 
   _ = tasks.sleep(1s)
@@ -76,14 +64,14 @@ fn check_crowd(port: net.Port, feed: Feed, habit: Habit) {
 }
 
 fn main() {
-  io.save("options", List.filled_by(instrument_count, i => "{day_end} S{i}\n").join(""))
+  io.save("options", many_instruments(_ => day_end))
   for shape in Shape.all {
     name = shape.name.pad_end(250, '_')
-    feed = Feed { name, size: shape.size, interval: 0, payload: "x".repeat(shape.payload_size) }
+    feed = Feed { name, size: shape.size, interval: 0, body: "A " + "x".repeat(shape.payload_size) }
     feed.save()
     for habit in Habit.all {
       Log.line("trying {shape} messages and a {habit} crowd")
-      with_server("feeds/{name} options", memory: "128M", port => check_crowd(port, feed, habit))
+      with_server("{feed.path()} options", memory: "128M", port => check_crowd(port, feed, habit))
     }
   }
 }
