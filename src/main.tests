@@ -1,25 +1,59 @@
-// These tests run the real main on a simulated disk, network and clock.
+// These tests run the real main on a simulated disk, network and clock. The helpers come first, and
+// then the tests by topic.
 import runtime
 import tasks
 import server/scenarios {
   checkpoint, run_command, send_sigterm, wait, write_bytes, write_bytes_until,
 }
-import ./helpers { without_id }
+import ./helpers { in_nanoseconds, small_day, small_day_from, token, without_id }
 
 with scenarios
 
-const token = "0123456789abcdef"
+// Feeds, and servers that replay them
+// -----------------------------------
+
 const nyse = "1000000000 IBM a\n3000000000 IBM c\n3000000000 GE d\n"
 const arca = "2000000000 GE b\n3000000000 IBM e\n11000000000 IBM f\n"
 
-fn with_feeds(operands: [Str], files: [(Str, [u8])], scene: fn()) {
-  options: List<Str> = ["OPERATOR_TOKENS=olga:0123456789abcdef", "--listen", "127.0.0.1:8090"]
+// Returns a feed whose first message fills a socket. If that isn't read, the backlog grows to each
+// of these sizes in turn, every ten seconds.
+fn feed_with_backlogs(backlogs: [Size]) -> Text {
+  var feed = "0 A {"x".repeat(200_000)}\n", count = 0
+  for i, backlog in backlogs {
+    feed.add("{(i + 1) * 10_000_000_000} A\n".repeat(backlog - count))
+    count = backlog
+  }
+
+  feed
+}
+
+fn with_tokens(tokens: Str, operands: [Str], files: [(Str, [u8])], scene: fn()) {
+  options: List<Str> = ["OPERATOR_TOKENS={tokens}", "--listen", "127.0.0.1:8090"]
   scenarios.run(main, settings: options + operands, files: files, scene)
+}
+
+fn with_feeds(operands: [Str], files: [(Str, [u8])], scene: fn()) {
+  with_tokens("olga:{token}", operands, files, scene)
 }
 
 fn with_server(scene: fn()) {
   with_feeds(["nyse", "arca"], [("nyse", nyse), ("arca", arca)], scene)
 }
+
+fn with_small_day(scene: fn()) {
+  with_feeds(["a", "b"], [("a", small_day_from(["a"])), ("b", small_day_from(["b"]))], scene)
+}
+
+// The scene begins with Olga signed in, and the replay paused.
+fn with_small_day_paused(scene: fn()) {
+  with_small_day(() => {
+    pause()
+    scene()
+  })
+}
+
+// What clients do, and what they expect
+// -------------------------------------
 
 // Sends text on the named connection, which stays open, and returns what arrives straight away.
 fn exchange(connection: Str, text: Str) -> Text {
@@ -36,6 +70,109 @@ fn send_until(connection: Str, text: Str, awaited: Str) -> Text {
 
   reply.bytes().utf8_lossy()
 }
+
+// Returns the id from a reply that begins with `OK ID`.
+fn id_in(reply: Str) -> Text {
+  reply.cut('\n').0.strip_prefix("OK ") else panic("{reply} came")
+}
+
+// Signs the operator in on the connection "olga", and pauses the replay.
+fn pause() { _ = send("olga", "OPERATOR {token}\nPAUSE\n") }
+
+// Subscribes to IBM at real-time speed, reads the first message, and returns the id.
+fn subscribe_for_id(connection: Str) -> Text { id_in(exchange(connection, "SUBSCRIBE 1 IBM\n")) }
+
+// Subscribes during a pause, so that the subscriber has stopped reading before its first message.
+// Returns its id.
+fn start_stalled(connection: Str) -> Text {
+  pause()
+  id = id_in(exchange(connection, "SUBSCRIBE 1 A\n"))
+  _ = send("olga", "RESUME\n")
+  id
+}
+
+// Returns the texts that someone might try who had nearly worked a secret out.
+fn near_misses(secret: Str) -> List<Text> {
+  var guesses: List<Text> = ["{secret}0", secret.upper_ascii()]
+  for at in 1..secret.size { guesses += [secret[..at], secret[at..]] }
+
+  for at in 0..secret.size {
+    guesses.push("{secret[..at]}{if secret[at] == '0' { 1 } else { 0 }}{secret[at + 1..]}")
+  }
+
+  guesses
+}
+
+// Returns the small day's messages with these payloads, numbered from `first`, and then their END.
+fn stream(first: Int, payloads: Str) -> Text {
+  var text = "", sequence = first - 1
+  for payload in payloads.words() {
+    message = small_day.first_where(line => line.ends_with(payload)) else panic("it's in a feed")
+    sequence += 1
+    text.add(in_nanoseconds(["MSG {sequence} {message}"]))
+  }
+
+  "{text}END {sequence}\n"
+}
+
+// Expects these lines after a delay, and nothing sooner. An exchange has just taken 100 ms of it.
+fn expect_after(connection: Str, delay: Duration, expected: [Str]) {
+  expect write_bytes(connection, "", delay - 110ms).bytes().is_empty()
+  expect write_bytes(connection, "", 20ms).bytes().utf8_lossy() == in_nanoseconds(expected)
+}
+
+fn expect_prompt_shutdown() {
+  since = checkpoint()
+  send_sigterm()
+  expect since.exit_codes() == [0] and checkpoint().at - since.at < 1000
+}
+
+// Starting up
+// -----------
+
+test "the server doesn't start without good feeds and options" {
+  (operands, exit_code, complaint) = each(
+    ("bad", 1, "line 2 of"),
+    ("empty", 1, "no messages"),
+    ("absent", 1, "absent"),
+    ("", 2, "FEED"),
+    ("--max-backlog -1 bad", 2, "--max-backlog"),
+    ("--max-backlog 5 --warn-backlog 6 bad", 2, "--warn-backlog is above"),
+  )
+  scenarios.run(main, autostart: false, files: [("bad", "1 A\nB\n"), ("empty", "")], () => {
+    outcome = run_command("--listen 127.0.0.1:8090 {operands}")
+    expect outcome.exit_code == exit_code and outcome.stderr.contains(complaint)
+  })
+}
+
+test "the server doesn't start if a CR is anywhere but at the end of a line" {
+  (feed, line_number) = each(
+    ("1 A x\r2 A y\r3 B z\r", 1),
+    ("1 A x\n2 A y\rz\n", 2),
+    ("1 A x\r\r\n", 1),
+    ("1 A x\n\r\r\n", 2),
+  )
+  scenarios.run(main, autostart: false, files: [("f", feed)], () => {
+    outcome = run_command("--listen 127.0.0.1:8090 f")
+    expect outcome.exit_code == 1 and outcome.stderr.contains("line {line_number} of f ")
+  })
+}
+
+test "the server doesn't start if a feed begins with a byte-order mark" {
+  scenarios.run(main, autostart: false, files: [("f", "\u{feff}1 A x\n")], () => {
+    outcome = run_command("--listen 127.0.0.1:8090 f")
+    expect outcome.exit_code == 1 and outcome.stderr.contains("line 1 of f ")
+  })
+}
+
+test "a server that can't listen says so by its exit code" {
+  with_server(() => {
+    expect run_command("--listen 127.0.0.1:8090 nyse").exit_code == 1
+  })
+}
+
+// Merging the feeds
+// -----------------
 
 test "a subscriber gets its instruments in order, with ties in the order of the command line" {
   with_server(() => {
@@ -60,13 +197,9 @@ test "a payload is passed on untouched, whatever its bytes other than CR and LF"
   })
 }
 
-test "a subscriber may pick thousands of instruments whose names are nearly alike" {
-  names = List.filled_by(9000, i => "OPTION.IBM.2027-03-19.CALL.{i}")
-  picked = List.filled_by(3000, i => names[3 * i])
-  with_feeds(["feed"], [("feed", names.map(name => "5 {name}\n").join(""))], () => {
-    expected = List.filled_by(3000, i => "MSG {i + 1} feed 5 {picked[i]}\n").join("")
-    reply = send_until("ann", "SUBSCRIBE 1 {picked.reversed().join(" ")}\n", "END")
-    expect without_id(reply) == "OK\n{expected}END 3000\n"
+test "a line may end with one CR, before its LF or the end of the file" {
+  with_feeds(["f"], [("f", "1 A x\r\n\r\n2 A y\r")], () => {
+    expect send("ann", "SUBSCRIBE 1 A\n") == "OK\nMSG 1 f 1 A x\nMSG 2 f 2 A y\nEND 2\n"
   })
 }
 
@@ -105,10 +238,16 @@ test "a stray early timestamp starts the day, and a window or a seek gets past i
   })
 }
 
-test "a first line that isn't UTF-8 is a bad request" {
-  with_server(() => {
-    reply = write_bytes("ann", concat(["SUBSCRIBE 1 ", [0xff], "\n"]), 1s)
-    expect reply.bytes() == "ERROR bad request\n" and reply.is_closed()
+// First lines, and quiet connections
+// ----------------------------------
+
+test "a subscriber may pick thousands of instruments whose names are nearly alike" {
+  names = List.filled_by(9000, i => "OPTION.IBM.2027-03-19.CALL.{i}")
+  picked = List.filled_by(3000, i => names[3 * i])
+  with_feeds(["feed"], [("feed", names.map(name => "5 {name}\n").join(""))], () => {
+    expected = List.filled_by(3000, i => "MSG {i + 1} feed 5 {picked[i]}\n").join("")
+    reply = send_until("ann", "SUBSCRIBE 1 {picked.reversed().join(" ")}\n", "END")
+    expect without_id(reply) == "OK\n{expected}END 3000\n"
   })
 }
 
@@ -121,8 +260,8 @@ test "a bad request is refused, and its connection is closed" {
     ("RESUME 00 -1", "bad request"),
     ("RESUME 00 0", "unknown subscription"),
     ("OPERATOR", "bad request"),
-    ("OPERATOR 0123456789abcdeF\nPAUSE", "wrong token"),
-    ("OPERATOR 0123456789abcdef HTTP/1.1", "wrong token"),
+    ("OPERATOR {token[..15]}F\nPAUSE", "wrong token"),
+    ("OPERATOR {token} HTTP/1.1", "wrong token"),
     ("SUBSCRIBE 1", "bad request"),
     ("SUBSCRIBE 0 IBM", "bad request"),
     ("SUBSCRIBE 20x A", "bad request"),
@@ -146,88 +285,54 @@ test "a bad request is refused, and its connection is closed" {
   })
 }
 
-test "the server doesn't start without good feeds and options" {
-  (operands, exit_code, complaint) = each(
-    ("bad", 1, "line 2 of"),
-    ("empty", 1, "no messages"),
-    ("absent", 1, "absent"),
-    ("", 2, "FEED"),
-    ("--max-backlog -1 bad", 2, "--max-backlog"),
-    ("--max-backlog 5 --warn-backlog 6 bad", 2, "--warn-backlog is above"),
-  )
-  scenarios.run(main, autostart: false, files: [("bad", "1 A\nB\n"), ("empty", "")], () => {
-    outcome = run_command("--listen 127.0.0.1:8090 {operands}")
-    expect outcome.exit_code == exit_code and outcome.stderr.contains(complaint)
-  })
-}
-
-test "the server doesn't start if a CR is anywhere but at the end of a line" {
-  (feed, line_number) = each(
-    ("1 A x\r2 A y\r3 B z\r", 1),
-    ("1 A x\n2 A y\rz\n", 2),
-    ("1 A x\r\r\n", 1),
-    ("1 A x\n\r\r\n", 2),
-  )
-  scenarios.run(main, autostart: false, files: [("f", feed)], () => {
-    outcome = run_command("--listen 127.0.0.1:8090 f")
-    expect outcome.exit_code == 1 and outcome.stderr.contains("line {line_number} of f ")
-  })
-}
-
-test "the server doesn't start if a feed begins with a byte-order mark" {
-  scenarios.run(main, autostart: false, files: [("f", "\u{feff}1 A x\n")], () => {
-    outcome = run_command("--listen 127.0.0.1:8090 f")
-    expect outcome.exit_code == 1 and outcome.stderr.contains("line 1 of f ")
-  })
-}
-
-test "a line may end with one CR, before its LF or the end of the file" {
-  with_feeds(["f"], [("f", "1 A x\r\n\r\n2 A y\r")], () => {
-    expect send("ann", "SUBSCRIBE 1 A\n") == "OK\nMSG 1 f 1 A x\nMSG 2 f 2 A y\nEND 2\n"
-  })
-}
-
-test "a command that a subscriber sends is ignored" {
+test "a first line that isn't UTF-8 is a bad request" {
   with_server(() => {
-    expect send("ann", "SUBSCRIBE 1 GE\nPAUSE\n") == "OK\n"
-    expect send_until("ann", "PAUSE\n", "END").ends_with("END 2\n")
+    reply = write_bytes("ann", concat(["SUBSCRIBE 1 ", [0xff], "\n"]), 1s)
+    expect reply.bytes() == "ERROR bad request\n" and reply.is_closed()
   })
 }
 
-test "a shutdown tells subscribers, and doesn't wait for their replays" {
+test "a first line may have up to 1 MiB" {
   with_server(() => {
+    request = "SUBSCRIBE 1 GE".pad_end(1 << 20)
+    expect send("ann", "{request}\n") == "OK\n"
+    expect send("bob", "{request} \n") == "ERROR the line is too long\n"
+  })
+}
+
+test "a first line has to come within a minute" {
+  with_server(() => {
+    for name in ["ann", "silent", "dawdler"] { _ = send(name, "") }
+
+    wait(30s)
+    _ = send("dawdler", "SUBSCRIBE")
+    wait(29s)
     expect send("ann", "SUBSCRIBE 0.001 GE\n") == "OK\n"
-    since = checkpoint()
-    send_sigterm()
-    expect since.exit_codes() == [0] and checkpoint().at - since.at < 1000
-    expect send("ann", "") == "ERROR the server is stopping\n"
+    expect not write_bytes("dawdler", " 1", 100ms).is_closed()
+    wait(2s)
+    for name in ["silent", "dawdler"] {
+      reply = write_bytes(name, "", 100ms)
+      expect reply.bytes().is_empty() and reply.is_closed()
+    }
+
+    expect not write_bytes("ann", "", 100ms).is_closed()
   })
 }
 
-test "a shutdown doesn't wait for a subscriber that has had its last line" {
+test "an operator and a subscriber may both be quiet for a week" {
   with_server(() => {
-    id = subscribe_for_id("old")
-    expect send("new", "RESUME {id} 1\n") == "OK\n"
-    since = checkpoint()
-    send_sigterm()
-    expect since.exit_codes() == [0] and checkpoint().at - since.at < 1000
-    expect send("old", "") == "ERROR resumed on another connection\n"
+    // The operator falls silent either between commands or in the middle of one.
+    (start, rest) = each(("", "RESUME\n"), ("RES", "UME\n"))
+    expect send("olga", "OPERATOR {token}\nPAUSE\n{start}") == "OK\nOK\n"
+    expect send("ann", "SUBSCRIBE 1 IBM\n") == "OK\n"
+    wait(7 * 24h)
+    expect send("olga", rest) == "OK\n"
+    expect send("ann", "") == "MSG 1 nyse 1000000000 IBM a\n"
   })
 }
 
-test "a shutdown tells an operator" {
-  with_server(() => {
-    expect send("olga", "OPERATOR {token}\nPAUSE\n") == "OK\nOK\n"
-    send_sigterm()
-    expect send("olga", "") == "ERROR the server is stopping\n"
-  })
-}
-
-test "a server that can't listen says so by its exit code" {
-  with_server(() => {
-    expect run_command("--listen 127.0.0.1:8090 nyse").exit_code == 1
-  })
-}
+// Operators and their tokens
+// --------------------------
 
 test "an operator's commands are logged, and a mistyped one changes nothing" {
   with_server(() => {
@@ -245,6 +350,22 @@ test "an operator's commands are logged, and a mistyped one changes nothing" {
   })
 }
 
+test "an operator's later lines may have up to 256 bytes" {
+  with_server(() => {
+    command = "PAUSE".pad_end(256)
+    expect send("olga", "OPERATOR {token}\n{command}\n") == "OK\nOK\n"
+    reply = write_bytes("olga", "{command} \n", 1s)
+    expect reply.bytes() == "ERROR the line is too long\n" and reply.is_closed()
+  })
+}
+
+test "a command that a subscriber sends is ignored" {
+  with_server(() => {
+    expect send("ann", "SUBSCRIBE 1 GE\nPAUSE\n") == "OK\n"
+    expect send_until("ann", "PAUSE\n", "END").ends_with("END 2\n")
+  })
+}
+
 test "a token is the rest of the line, and the spaces inside it have to match" {
   (request, reply) = each(
     ("OPERATOR correct horse battery staple", "OK\nOK\n"),
@@ -256,8 +377,7 @@ test "a token is the rest of the line, and the spaces inside it have to match" {
     ("OPERATOR  ", "ERROR bad request\n"),
   )
   phrase = "correct horse battery staple"
-  settings: List<Str> = ["OPERATOR_TOKENS=olga:{phrase}", "--listen", "127.0.0.1:8090", "nyse"]
-  scenarios.run(main, settings: settings, files: [("nyse", nyse)], () => {
+  with_tokens("olga:{phrase}", ["nyse"], [("nyse", nyse)], () => {
     since = checkpoint()
     expect send("olga", "{request}\nPAUSE\n") == reply
     for word in phrase.words() { expect not since.was_logged(word) }
@@ -266,16 +386,13 @@ test "a token is the rest of the line, and the spaces inside it have to match" {
 
 test "a token may be as long as the server allows, or look like HTTP" {
   secret = each("a b".pad_end(16_384, 'c'), "/index HTTP/1.1")
-  settings: List<Str> = ["OPERATOR_TOKENS=olga:{secret}", "--listen", "127.0.0.1:8090", "nyse"]
-  scenarios.run(main, settings: settings, files: [("nyse", nyse)], () => {
+  with_tokens("olga:{secret}", ["nyse"], [("nyse", nyse)], () => {
     expect send("olga", "OPERATOR {secret}\n") == "OK\n"
   })
 }
 
 test "each of several operators signs in, and is named in the log" {
-  tokens = "OPERATOR_TOKENS=olga:first-long-secret,ivan:second-long-secret"
-  settings: List<Str> = [tokens, "--listen", "127.0.0.1:8090", "f"]
-  scenarios.run(main, settings: settings, files: [("f", "0 A x\n")], () => {
+  with_tokens("olga:first-long-secret,ivan:second-long-secret", ["f"], [("f", "0 A x\n")], () => {
     since = checkpoint()
     expect send("olga", "OPERATOR first-long-secret\n") == "OK\n"
     expect send("ivan", "OPERATOR second-long-secret\n") == "OK\n"
@@ -299,6 +416,31 @@ test "without tokens, nobody is an operator" {
     },
   )
 }
+
+test "a near miss at an id or a token is refused like any other guess, and disturbs nobody" {
+  with_server(() => {
+    pause()
+    id = subscribe_for_id("ann")
+    since = checkpoint()
+    for i, guess in near_misses(id) {
+      for sequence in [0, 9] {
+        expect exchange("id-{i}-{sequence}", "RESUME {guess} {sequence}\n")
+          == "ERROR unknown subscription\n"
+      }
+    }
+
+    for i, guess in near_misses(token).filter(guess => guess.size >= 16) {
+      expect exchange("token-{i}", "OPERATOR {guess}\nRESUME\n") == "ERROR wrong token\n"
+    }
+
+    expect not since.was_logged(id[1..31]) and not since.was_logged(token[1..15])
+    expect send("ann", "") == ""
+    expect send("olga", "RESUME\n") == "OK\n" and send("ann", "") == "MSG 1 nyse 1000000000 IBM a\n"
+  })
+}
+
+// Subscribers that fall behind
+// ----------------------------
 
 test "the limits come from the command line, and a slow subscriber is logged" {
   feed = List.filled_by(40, i => "{i * 1_000_000_000} A {"x".repeat(100_000)}\n").join("")
@@ -328,27 +470,6 @@ test "each time that a subscriber falls behind is logged" {
       `warn: cut off a slow subscriber connection=1 backlog=21`,
     ]
   })
-}
-
-// Returns a feed whose first message fills a socket. If that isn't read, the backlog grows to each
-// of these sizes in turn, every ten seconds.
-fn feed_with_backlogs(backlogs: [Size]) -> Text {
-  var feed = "0 A {"x".repeat(200_000)}\n", count = 0
-  for i, backlog in backlogs {
-    feed.add("{(i + 1) * 10_000_000_000} A\n".repeat(backlog - count))
-    count = backlog
-  }
-
-  feed
-}
-
-// Subscribes during a pause, so that the subscriber has stopped reading before its first message.
-// Returns its id.
-fn start_stalled(connection: Str) -> Text {
-  _ = send("olga", "OPERATOR {token}\nPAUSE\n")
-  id = exchange(connection, "SUBSCRIBE 1 A\n").words().list()[1]
-  _ = send("olga", "RESUME\n")
-  id
 }
 
 test "a backlog may reach the limits that README.md gives, but not pass them" {
@@ -394,10 +515,8 @@ test "a subscriber that's within the limit may stop reading for a week" {
   })
 }
 
-// Subscribes to IBM at real-time speed, reads the first message, and returns the id.
-fn subscribe_for_id(connection: Str) -> Text {
-  exchange(connection, "SUBSCRIBE 1 IBM\n").words().list()[1]
-}
+// Resuming
+// --------
 
 test "a resume takes over from a connection that's still open, and its id isn't logged" {
   with_server(() => {
@@ -424,7 +543,7 @@ test "a resume takes over from a connection that's stalled, which is closed in t
 
 test "a subscriber can resume from far into the day" {
   with_feeds(["feed"], [("feed", "0 IBM\n".repeat(70_000) + "0 IBM last\n")], () => {
-    id = send_until("old", "SUBSCRIBE 1 IBM\n", "END").cut('\n').0.trim_prefix("OK ")
+    id = id_in(send_until("old", "SUBSCRIBE 1 IBM\n", "END"))
     expect send("new", "RESUME {id} 70000\n") == "OK\nMSG 70001 feed 0 IBM last\nEND 70001\n"
   })
 }
@@ -434,40 +553,6 @@ test "every digit of an id varies" {
     ids = List.filled_by(40, i => subscribe_for_id("client-{i}"))
     expect Set.of(ids).size == 40 and ids.all(id => id.size == 32)
     for at in 0..32 { expect Set.of(ids.map(id => id[at])).size >= 8 }
-  })
-}
-
-// Returns the texts that someone might try who had nearly worked a secret out.
-fn near_misses(secret: Str) -> List<Text> {
-  var guesses: List<Text> = ["{secret}0", secret.upper_ascii()]
-  for at in 1..secret.size { guesses += [secret[..at], secret[at..]] }
-
-  for at in 0..secret.size {
-    guesses.push("{secret[..at]}{if secret[at] == '0' { 1 } else { 0 }}{secret[at + 1..]}")
-  }
-
-  guesses
-}
-
-test "a near miss at an id or a token is refused like any other guess, and disturbs nobody" {
-  with_server(() => {
-    _ = send("olga", "OPERATOR {token}\nPAUSE\n")
-    id = subscribe_for_id("ann")
-    since = checkpoint()
-    for i, guess in near_misses(id) {
-      for sequence in [0, 9] {
-        expect exchange("id-{i}-{sequence}", "RESUME {guess} {sequence}\n")
-          == "ERROR unknown subscription\n"
-      }
-    }
-
-    for i, guess in near_misses(token).filter(guess => guess.size >= 16) {
-      expect exchange("token-{i}", "OPERATOR {guess}\nRESUME\n") == "ERROR wrong token\n"
-    }
-
-    expect not since.was_logged(id[1..31]) and not since.was_logged(token[1..15])
-    expect send("ann", "") == ""
-    expect send("olga", "RESUME\n") == "OK\n" and send("ann", "") == "MSG 1 nyse 1000000000 IBM a\n"
   })
 }
 
@@ -494,51 +579,288 @@ test "of several clients that resume at once, exactly one gets the rest of the s
   })
 }
 
-test "a first line may have up to 1 MiB" {
-  with_server(() => {
-    request = "SUBSCRIBE 1 GE".pad_end(1 << 20)
-    expect send("ann", "{request}\n") == "OK\n"
-    expect send("bob", "{request} \n") == "ERROR the line is too long\n"
+// Windows
+// -------
+
+const rehearsal = "WINDOW 0 30s 40s 2 A"
+const warm_up: List<Str> = ["MSG 1 a 10s A a1", "LIVE 30s"]
+const opening: List<Str> = ["MSG 2 a 30s A a2", "MSG 3 b 30s A a3"]
+const ending: List<Str> = ["MSG 4 a 32s A a4", "END 4"]
+
+test "a window's warm-up comes at once, and the rest at its speed" {
+  with_small_day(() => {
+    expect send("ann", in_nanoseconds([rehearsal])) == "OK\n" + in_nanoseconds(warm_up + opening)
+    expect_after("ann", 1s, ending)
+    wait(1m)
+    expect send("ann", "") == ""
   })
 }
 
-test "a first line has to come within a minute" {
-  with_server(() => {
-    for name in ["ann", "silent", "dawdler"] { _ = send(name, "") }
+test "a window may be all warm-up, have none, or be empty" {
+  with_small_day(() => {
+    expect send("ann", in_nanoseconds(["WINDOW 20s 40s 40s 0.001 *"])) == in_nanoseconds([
+      "OK",
+      "MSG 1 a 20s B b1",
+      "MSG 2 a 30s A a2",
+      "MSG 3 b 30s A a3",
+      "MSG 4 a 32s A a4",
+      "MSG 5 b 34s B b2",
+      "LIVE 40s",
+      "END 5",
+    ])
+    expect send("bob", in_nanoseconds(["WINDOW 40s 40s 41s 1 *"]))
+      == in_nanoseconds(["OK", "LIVE 40s", "MSG 1 a 40s A a5", "END 1"])
+    expect send("cat", in_nanoseconds(["WINDOW 0 0 10s 1 A"]))
+      == in_nanoseconds(["OK", "LIVE 10s", "END 0"])
+  })
+}
 
-    wait(30s)
-    _ = send("dawdler", "SUBSCRIBE")
-    wait(29s)
-    expect send("ann", "SUBSCRIBE 0.001 GE\n") == "OK\n"
-    expect not write_bytes("dawdler", " 1", 100ms).is_closed()
-    wait(2s)
-    for name in ["silent", "dawdler"] {
-      reply = write_bytes(name, "", 100ms)
-      expect reply.bytes().is_empty() and reply.is_closed()
+test "a pause holds a window's clock, but not its warm-up or LIVE" {
+  with_small_day(() => {
+    pause()
+    expect send("ann", in_nanoseconds([rehearsal])) == "OK\n" + in_nanoseconds(warm_up)
+    expect write_bytes("ann", "", 5s).bytes().is_empty()
+    (_, heard) = tasks.all(() => send("olga", "SPEED 1\nRESUME\n"), () => send("ann", ""))
+    expect heard == in_nanoseconds(opening)
+    expect_after("ann", 2s, ending)
+  })
+}
+
+test "a seek repeats as much of a window as is left, and never widens it" {
+  with_small_day(() => {
+    _ = send("olga", "OPERATOR {token}\n")
+    for last in [0, 5] {
+      heard = if last == 0 {
+        send("ann", in_nanoseconds(["WINDOW 20s 32s 40s 1000 *"]))
+      } else {
+        _ = send("olga", "SEEK 0\n")
+        send("ann", "")
+      }
+
+      expect heard == in_nanoseconds([
+        if last == 0 { "OK" } else { "SEEK 20s" },
+        "MSG {last + 1} a 20s B b1",
+        "MSG {last + 2} a 30s A a2",
+        "MSG {last + 3} b 30s A a3",
+        "LIVE 32s",
+        "MSG {last + 4} a 32s A a4",
+        "MSG {last + 5} b 34s B b2",
+        "END {last + 5}",
+      ])
     }
 
-    expect not write_bytes("ann", "", 100ms).is_closed()
+    _ = send("olga", in_nanoseconds(["SEEK 33s"]))
+    expect send("ann", "")
+      == in_nanoseconds(["SEEK 33s", "LIVE 33s", "MSG 11 b 34s B b2", "END 11"])
+    _ = send("olga", in_nanoseconds(["SEEK 40s"]))
+    expect send("ann", "") == in_nanoseconds(["SEEK 40s", "LIVE 40s", "END 11"])
   })
 }
 
-test "an operator's later lines may have up to 256 bytes" {
-  with_server(() => {
-    command = "PAUSE".pad_end(256)
-    expect send("olga", "OPERATOR {token}\n{command}\n") == "OK\nOK\n"
-    reply = write_bytes("olga", "{command} \n", 1s)
-    expect reply.bytes() == "ERROR the line is too long\n" and reply.is_closed()
+test "a resume keeps its window, and gets LIVE again unless it was past the warm-up" {
+  with_small_day(() => {
+    id = id_in(send_until("ann", in_nanoseconds([rehearsal]), "END"))
+    expect exchange("bob", "RESUME {id} 2\n") == "OK {id}\n" + in_nanoseconds(opening[1..])
+    expect_after("bob", 1s, ending)
+    expect exchange("cat", "RESUME {id} 1\n")
+      == "OK {id}\n" + in_nanoseconds(warm_up[1..] + opening)
+    expect_after("cat", 1s, ending)
+    expect exchange("dan", "RESUME {id} 0\n") == "OK {id}\n" + in_nanoseconds(warm_up + opening)
+    expect_after("dan", 1s, ending)
   })
 }
 
-test "an operator and a subscriber may both be quiet for a week" {
-  with_server(() => {
-    // The operator falls silent either between commands or in the middle of one.
-    (start, rest) = each(("", "RESUME\n"), ("RES", "UME\n"))
-    expect send("olga", "OPERATOR {token}\nPAUSE\n{start}") == "OK\nOK\n"
-    expect send("ann", "SUBSCRIBE 1 IBM\n") == "OK\n"
+// Adding an instrument
+// --------------------
+
+test "an added instrument is numbered with the others, and only for the subscriber that added it" {
+  with_small_day_paused(() => {
+    expect send("ann", "SUBSCRIBE 1000 A\nADD B\n") == in_nanoseconds(["OK", "ADDED B 10s"])
+    expect send("bob", "SUBSCRIBE 1000 A\n") == "OK\n"
+    _ = send("olga", "RESUME\n")
+    expect send("ann", "") == stream(1, "a1 b1 a2 a3 a4 b2 a5")
+    expect send("bob", "") == stream(1, "a1 a2 a3 a4 a5")
+  })
+}
+
+test "an instrument is added from where a seek landed, and the next seek brings all of it" {
+  with_small_day_paused(() => {
+    _ = send("ann", "SUBSCRIBE 1000 A\n")
+    _ = send("olga", in_nanoseconds(["SEEK 25s"]))
+    expect send("ann", "") == in_nanoseconds(["SEEK 25s"])
+    expect send("ann", "ADD B\n") == in_nanoseconds(["ADDED B 25s"])
+    _ = send("olga", "RESUME\n")
+    expect send("ann", "") == stream(1, "a2 a3 a4 b2 a5")
+    _ = send("olga", "SEEK 0\n")
+    expect send("ann", "") == in_nanoseconds(["SEEK 10s"]) + stream(6, "a1 b1 a2 a3 a4 b2 a5")
+  })
+}
+
+test "a window's times apply to an added instrument, which has a warm-up only after a seek" {
+  with_small_day_paused(() => {
+    expect send("ann", in_nanoseconds(["WINDOW 0 30s 40s 1000 B"]))
+      == in_nanoseconds(["OK", "MSG 1 a 20s B b1", "LIVE 30s"])
+    expect send("ann", "ADD A\n") == in_nanoseconds(["ADDED A 30s"])
+    _ = send("olga", "RESUME\n")
+    expect send("ann", "") == stream(2, "a2 a3 a4 b2")
+    _ = send("olga", "SEEK 0\n")
+    expect send("ann", "")
+      == in_nanoseconds(["SEEK 10s", "MSG 6 a 10s A a1", "MSG 7 a 20s B b1", "LIVE 30s"])
+        + stream(8, "a2 a3 a4 b2")
+  })
+}
+
+test "each request is answered in turn, and any other line is ignored" {
+  with_small_day_paused(() => {
+    _ = send("ann", "SUBSCRIBE 1000 A\n")
+    expect send("ann", "ADD Z\nADD *\nADD\nADD A B\nHELLO\n{"x".repeat(100_000)}\nADD A\n")
+      == in_nanoseconds(["UNKNOWN Z", "UNKNOWN *", "ADDED A 10s"])
+    expect write_bytes("ann", concat(["ADD ", [0xff], "\n"]), 100ms).bytes()
+      == concat(["UNKNOWN ", [0xff], "\n"])
+    _ = send("olga", "RESUME\n")
+    expect send("ann", "") == stream(1, "a1 a2 a3 a4 a5")
+  })
+}
+
+test "a subscriber to everything has whatever it adds, and may take a week over the line" {
+  with_small_day_paused(() => {
+    expect send("ann", "SUBSCRIBE 1000 *\nAD") == "OK\n"
     wait(7 * 24h)
-    expect send("olga", rest) == "OK\n"
-    expect send("ann", "") == "MSG 1 nyse 1000000000 IBM a\n"
+    expect send("ann", "D B\n") == in_nanoseconds(["ADDED B 10s"])
+    _ = send("olga", "RESUME\n")
+    expect send("ann", "") == stream(1, "a1 b1 a2 a3 a4 b2 a5")
+  })
+}
+
+test "an added instrument stays on another connection, which may add one with its first line" {
+  with_small_day(() => {
+    id = id_in(exchange("ann", "SUBSCRIBE 10 A\n"))
+    wait(1400ms)
+    answer = send_until("ann", "ADD B\n", "END").lines()[0]
+    expect answer.starts_with("ADDED B 25")
+    expect without_id(send_until("bob", "RESUME {id} 0\n", "END"))
+      == "OK\n" + stream(1, "a1 a2 a3 a4 b2 a5")
+    expect without_id(send_until("cat", "RESUME {id} 0\nADD B\n", "END"))
+      == "OK\n{answer}\n" + stream(1, "a1 a2 a3 a4 b2 a5")
+  })
+}
+
+test "a SEEK that a resume repeats doesn't bring all of an added instrument, but a new one does" {
+  with_feeds(["f"], [("f", "10 A a1\n20 B b1\n30 A a2\n")], () => {
+    pause()
+    id = id_in(exchange("ann", "SUBSCRIBE 1 A\n"))
+    _ = send("olga", "SEEK 15\nRESUME\n")
+    expect send("ann", "") == "SEEK 15\nMSG 1 f 30 A a2\nEND 1\n"
+    expect send("ann", "ADD B\n").words().list() is ["ADDED", "B", start, "END", "1"]
+      and start.to_int() is some(time)
+      and time > 30
+    expect exchange("bob", "RESUME {id} 0\n") == "OK {id}\nSEEK 15\nMSG 1 f 30 A a2\nEND 1\n"
+    _ = send("olga", "SEEK 15\n")
+    expect send("bob", "") == "SEEK 15\nMSG 2 f 20 B b1\nMSG 3 f 30 A a2\nEND 3\n"
+  })
+}
+
+test "an ADD on a connection that has been taken over changes nothing" {
+  with_feeds(["feed"], [("feed", feed_with_backlogs([1]) + "20000000000 B\n")], () => {
+    id = start_stalled("old")
+    expect send("new", "RESUME {id} 1\n") == "OK\n"
+    expect send_until("old", "ADD B\nADD Z\n", "ERROR")
+      .ends_with("x\nERROR resumed on another connection\n")
+    wait(1m)
+    expect send("new", "") == "MSG 2 feed 10000000000 A\nEND 2\n"
+  })
+}
+
+// When memory is short
+// --------------------
+
+type Happening = add_a | add_b | add_z | memory_fills | memory_empties | seek
+
+test "however short memory is, each ADD gets its answer and the stream carries on" (
+  happenings: [Happening; 8],
+) {
+  set_time_limit(120s)
+  with_small_day_paused(() => {
+    _ = send("ann", "SUBSCRIBE 1000 A\n")
+    var is_short = false, has_b = false
+    for happening in happenings {
+      match happening {
+        :add_a => expect send("ann", "ADD A\n") == in_nanoseconds(["ADDED A 10s"])
+        :add_b => {
+          has_b = has_b or not is_short
+          expect send("ann", "ADD B\n")
+            == in_nanoseconds([if has_b { "ADDED B 10s" } else { "FULL B" }])
+        }
+        :add_z => expect send("ann", "ADD Z\n") == "UNKNOWN Z\n"
+        :memory_fills | :memory_empties => {
+          is_short = happening is :memory_fills
+          runtime.simulate_memory_shortage(is_short)
+        }
+        :seek => {
+          _ = send("olga", "SEEK 0\n")
+          expect send("ann", "") == in_nanoseconds(["SEEK 10s"])
+        }
+      }
+    }
+
+    _ = send("olga", "RESUME\n")
+    expect send("ann", "")
+      == stream(1, if has_b { "a1 b1 a2 a3 a4 b2 a5" } else { "a1 a2 a3 a4 a5" })
+  })
+}
+
+test "FULL isn't followed by another END" {
+  with_small_day(() => {
+    _ = send_until("ann", "SUBSCRIBE 1000 A\n", "END")
+    runtime.simulate_memory_shortage(true)
+    expect send("ann", "ADD B\n") == "FULL B\n"
+  })
+}
+
+test "when memory is short, a new subscription is refused before a resume is" {
+  with_server(() => {
+    id = subscribe_for_id("ann")
+    runtime.simulate_memory_shortage(true)
+    reply = write_bytes("bob", "{each("SUBSCRIBE", "WINDOW 0 0 0")} 1 IBM\n", 1s)
+    expect reply.bytes() == "ERROR the server is full\n" and reply.is_closed()
+    expect send("cat", "RESUME {id} 0\n") == "OK\nMSG 1 nyse 1000000000 IBM a\n"
+  })
+}
+
+// Shutting down
+// -------------
+
+test "a shutdown tells subscribers, and doesn't wait for their replays" {
+  with_server(() => {
+    expect send("ann", "SUBSCRIBE 0.001 GE\n") == "OK\n"
+    expect_prompt_shutdown()
+    expect send("ann", "") == "ERROR the server is stopping\n"
+  })
+}
+
+test "a shutdown doesn't wait for a subscriber that has had its last line" {
+  with_server(() => {
+    id = subscribe_for_id("old")
+    expect send("new", "RESUME {id} 1\n") == "OK\n"
+    expect_prompt_shutdown()
+    expect send("old", "") == "ERROR resumed on another connection\n"
+  })
+}
+
+test "a shutdown tells an operator" {
+  with_server(() => {
+    expect send("olga", "OPERATOR {token}\nPAUSE\n") == "OK\nOK\n"
+    send_sigterm()
+    expect send("olga", "") == "ERROR the server is stopping\n"
+  })
+}
+
+test "a shutdown tells a subscriber that's partway through a request" {
+  with_small_day_paused(() => {
+    _ = send("ann", "SUBSCRIBE 1 A\n")
+    expect send("ann", "ADD B\nADD") == in_nanoseconds(["ADDED B 10s"])
+    expect_prompt_shutdown()
+    expect send("ann", "") == "ERROR the server is stopping\n"
   })
 }
 
@@ -566,304 +888,5 @@ test "a shutdown lets a subscriber finish its message, and doesn't wait for its 
     )
 
     expect heard.ends_with("x\nERROR the server is stopping\n")
-  })
-}
-
-// Writes out each word such as `30s` as a timestamp.
-fn in_nanoseconds(line: Str) -> Text {
-  words = line.words().map(word => {
-    if word.strip_suffix("s")?.to_int() is some(seconds) { "{seconds}000000000" } else { copy word }
-  })
-
-  words.join(" ")
-}
-
-fn with_window_feeds(scene: fn()) {
-  a = lines(["10s A a1", "20s B b1", "30s A a2", "32s A a4", "40s A a5"])
-  b = lines(["30s A a3", "34s B b2"])
-  with_feeds(["a", "b"], [("a", a), ("b", b)], scene)
-}
-
-fn lines(texts: [Str]) -> Text { texts.map(text => "{in_nanoseconds(text)}\n").join("") }
-
-// Expects these lines after a delay, and nothing sooner. An exchange has just taken 100 ms of it.
-fn expect_after(connection: Str, delay: Duration, expected: [Str]) {
-  expect write_bytes(connection, "", delay - 110ms).bytes().is_empty()
-  expect write_bytes(connection, "", 20ms).bytes().utf8_lossy() == lines(expected)
-}
-
-const rehearsal = "WINDOW 0 30s 40s 2 A"
-const warm_up: List<Str> = ["MSG 1 a 10s A a1", "LIVE 30s"]
-const opening: List<Str> = ["MSG 2 a 30s A a2", "MSG 3 b 30s A a3"]
-const ending: List<Str> = ["MSG 4 a 32s A a4", "END 4"]
-
-test "a window's warm-up comes at once, and the rest at its speed" {
-  with_window_feeds(() => {
-    expect send("ann", lines([rehearsal])) == "OK\n" + lines(warm_up + opening)
-    expect_after("ann", 1s, ending)
-    wait(1m)
-    expect send("ann", "") == ""
-  })
-}
-
-test "a window may be all warm-up, have none, or be empty" {
-  with_window_feeds(() => {
-    expect send("ann", lines(["WINDOW 20s 40s 40s 0.001 *"])) == lines([
-      "OK",
-      "MSG 1 a 20s B b1",
-      "MSG 2 a 30s A a2",
-      "MSG 3 b 30s A a3",
-      "MSG 4 a 32s A a4",
-      "MSG 5 b 34s B b2",
-      "LIVE 40s",
-      "END 5",
-    ])
-    expect send("bob", lines(["WINDOW 40s 40s 41s 1 *"]))
-      == lines(["OK", "LIVE 40s", "MSG 1 a 40s A a5", "END 1"])
-    expect send("cat", lines(["WINDOW 0 0 10s 1 A"])) == lines(["OK", "LIVE 10s", "END 0"])
-  })
-}
-
-test "a pause holds a window's clock, but not its warm-up or LIVE" {
-  with_window_feeds(() => {
-    _ = send("olga", "OPERATOR {token}\nPAUSE\n")
-    expect send("ann", lines([rehearsal])) == "OK\n" + lines(warm_up)
-    expect write_bytes("ann", "", 5s).bytes().is_empty()
-    (_, heard) = tasks.all(() => send("olga", "SPEED 1\nRESUME\n"), () => send("ann", ""))
-    expect heard == lines(opening)
-    expect_after("ann", 2s, ending)
-  })
-}
-
-test "a seek repeats as much of a window as is left, and never widens it" {
-  with_window_feeds(() => {
-    _ = send("olga", "OPERATOR {token}\n")
-    for last in [0, 5] {
-      heard = if last == 0 {
-        send("ann", lines(["WINDOW 20s 32s 40s 1000 *"]))
-      } else {
-        _ = send("olga", "SEEK 0\n")
-        send("ann", "")
-      }
-
-      expect heard == lines([
-        if last == 0 { "OK" } else { "SEEK 20s" },
-        "MSG {last + 1} a 20s B b1",
-        "MSG {last + 2} a 30s A a2",
-        "MSG {last + 3} b 30s A a3",
-        "LIVE 32s",
-        "MSG {last + 4} a 32s A a4",
-        "MSG {last + 5} b 34s B b2",
-        "END {last + 5}",
-      ])
-    }
-
-    _ = send("olga", lines(["SEEK 33s"]))
-    expect send("ann", "") == lines(["SEEK 33s", "LIVE 33s", "MSG 11 b 34s B b2", "END 11"])
-    _ = send("olga", lines(["SEEK 40s"]))
-    expect send("ann", "") == lines(["SEEK 40s", "LIVE 40s", "END 11"])
-  })
-}
-
-test "a resume keeps its window, and gets LIVE again unless it was past the warm-up" {
-  with_window_feeds(() => {
-    id = send_until("ann", lines([rehearsal]), "END").words().list()[1]
-    expect exchange("bob", "RESUME {id} 2\n") == "OK {id}\n" + lines(opening[1..])
-    expect_after("bob", 1s, ending)
-    expect exchange("cat", "RESUME {id} 1\n") == "OK {id}\n" + lines(warm_up[1..] + opening)
-    expect_after("cat", 1s, ending)
-    expect exchange("dan", "RESUME {id} 0\n") == "OK {id}\n" + lines(warm_up + opening)
-    expect_after("dan", 1s, ending)
-  })
-}
-
-// All the messages of the window's feeds, in order.
-const whole_day: List<Str> = [
-  "a 10s A a1",
-  "a 20s B b1",
-  "a 30s A a2",
-  "b 30s A a3",
-  "a 32s A a4",
-  "b 34s B b2",
-  "a 40s A a5",
-]
-
-// Returns the lines of the messages with these payloads, numbered from `first`, and then their END.
-fn stream(first: Int, payloads: Str) -> Text {
-  var text = "", sequence = first - 1
-  for payload in payloads.words() {
-    message = whole_day.first_where(line => line.ends_with(payload)) else panic("it's in a feed")
-    sequence += 1
-    text.add(lines(["MSG {sequence} {message}"]))
-  }
-
-  "{text}END {sequence}\n"
-}
-
-fn with_paused_feeds(scene: fn()) {
-  with_window_feeds(() => {
-    _ = send("olga", "OPERATOR {token}\nPAUSE\n")
-    scene()
-  })
-}
-
-test "an added instrument is numbered with the others, and only for the subscriber that added it" {
-  with_paused_feeds(() => {
-    expect send("ann", "SUBSCRIBE 1000 A\nADD B\n") == lines(["OK", "ADDED B 10s"])
-    expect send("bob", "SUBSCRIBE 1000 A\n") == "OK\n"
-    _ = send("olga", "RESUME\n")
-    expect send("ann", "") == stream(1, "a1 b1 a2 a3 a4 b2 a5")
-    expect send("bob", "") == stream(1, "a1 a2 a3 a4 a5")
-  })
-}
-
-test "an instrument is added from where a seek landed, and the next seek brings all of it" {
-  with_paused_feeds(() => {
-    _ = send("ann", "SUBSCRIBE 1000 A\n")
-    _ = send("olga", lines(["SEEK 25s"]))
-    expect send("ann", "") == lines(["SEEK 25s"])
-    expect send("ann", "ADD B\n") == lines(["ADDED B 25s"])
-    _ = send("olga", "RESUME\n")
-    expect send("ann", "") == stream(1, "a2 a3 a4 b2 a5")
-    _ = send("olga", "SEEK 0\n")
-    expect send("ann", "") == lines(["SEEK 10s"]) + stream(6, "a1 b1 a2 a3 a4 b2 a5")
-  })
-}
-
-test "a window's times apply to an added instrument, which has a warm-up only after a seek" {
-  with_paused_feeds(() => {
-    expect send("ann", lines(["WINDOW 0 30s 40s 1000 B"]))
-      == lines(["OK", "MSG 1 a 20s B b1", "LIVE 30s"])
-    expect send("ann", "ADD A\n") == lines(["ADDED A 30s"])
-    _ = send("olga", "RESUME\n")
-    expect send("ann", "") == stream(2, "a2 a3 a4 b2")
-    _ = send("olga", "SEEK 0\n")
-    expect send("ann", "")
-      == lines(["SEEK 10s", "MSG 6 a 10s A a1", "MSG 7 a 20s B b1", "LIVE 30s"])
-        + stream(8, "a2 a3 a4 b2")
-  })
-}
-
-test "each request is answered in turn, and any other line is ignored" {
-  with_paused_feeds(() => {
-    _ = send("ann", "SUBSCRIBE 1000 A\n")
-    expect send("ann", "ADD Z\nADD *\nADD\nADD A B\nHELLO\n{"x".repeat(100_000)}\nADD A\n")
-      == lines(["UNKNOWN Z", "UNKNOWN *", "ADDED A 10s"])
-    expect write_bytes("ann", concat(["ADD ", [0xff], "\n"]), 100ms).bytes()
-      == concat(["UNKNOWN ", [0xff], "\n"])
-    _ = send("olga", "RESUME\n")
-    expect send("ann", "") == stream(1, "a1 a2 a3 a4 a5")
-  })
-}
-
-test "a subscriber to everything has whatever it adds, and may take a week over the line" {
-  with_paused_feeds(() => {
-    expect send("ann", "SUBSCRIBE 1000 *\nAD") == "OK\n"
-    wait(7 * 24h)
-    expect send("ann", "D B\n") == lines(["ADDED B 10s"])
-    _ = send("olga", "RESUME\n")
-    expect send("ann", "") == stream(1, "a1 b1 a2 a3 a4 b2 a5")
-  })
-}
-
-test "an added instrument stays on another connection, which may add one with its first line" {
-  with_window_feeds(() => {
-    id = exchange("ann", "SUBSCRIBE 10 A\n").words().list()[1]
-    wait(1400ms)
-    answer = send_until("ann", "ADD B\n", "END").lines()[0]
-    expect answer.starts_with("ADDED B 25")
-    expect without_id(send_until("bob", "RESUME {id} 0\n", "END"))
-      == "OK\n" + stream(1, "a1 a2 a3 a4 b2 a5")
-    expect without_id(send_until("cat", "RESUME {id} 0\nADD B\n", "END"))
-      == "OK\n{answer}\n" + stream(1, "a1 a2 a3 a4 b2 a5")
-  })
-}
-
-test "a SEEK that a resume repeats doesn't bring all of an added instrument, but a new one does" {
-  with_feeds(["f"], [("f", "10 A a1\n20 B b1\n30 A a2\n")], () => {
-    _ = send("olga", "OPERATOR {token}\nPAUSE\n")
-    id = exchange("ann", "SUBSCRIBE 1 A\n").words().list()[1]
-    _ = send("olga", "SEEK 15\nRESUME\n")
-    expect send("ann", "") == "SEEK 15\nMSG 1 f 30 A a2\nEND 1\n"
-    expect send("ann", "ADD B\n").words().list() is ["ADDED", "B", start, "END", "1"]
-      and start.to_int() is some(time)
-      and time > 30
-    expect exchange("bob", "RESUME {id} 0\n") == "OK {id}\nSEEK 15\nMSG 1 f 30 A a2\nEND 1\n"
-    _ = send("olga", "SEEK 15\n")
-    expect send("bob", "") == "SEEK 15\nMSG 2 f 20 B b1\nMSG 3 f 30 A a2\nEND 3\n"
-  })
-}
-
-test "a shutdown tells a subscriber that's partway through a request" {
-  with_paused_feeds(() => {
-    _ = send("ann", "SUBSCRIBE 1 A\n")
-    expect send("ann", "ADD B\nADD") == lines(["ADDED B 10s"])
-    since = checkpoint()
-    send_sigterm()
-    expect since.exit_codes() == [0] and checkpoint().at - since.at < 1000
-    expect send("ann", "") == "ERROR the server is stopping\n"
-  })
-}
-
-test "an ADD on a connection that has been taken over changes nothing" {
-  with_feeds(["feed"], [("feed", feed_with_backlogs([1]) + "20000000000 B\n")], () => {
-    id = start_stalled("old")
-    expect send("new", "RESUME {id} 1\n") == "OK\n"
-    expect send_until("old", "ADD B\nADD Z\n", "ERROR")
-      .ends_with("x\nERROR resumed on another connection\n")
-    wait(1m)
-    expect send("new", "") == "MSG 2 feed 10000000000 A\nEND 2\n"
-  })
-}
-
-type Happening = add_a | add_b | add_z | memory_fills | memory_empties | seek
-
-test "however short memory is, each ADD gets its answer and the stream carries on" (
-  happenings: [Happening; 8],
-) {
-  set_time_limit(120s)
-  with_paused_feeds(() => {
-    _ = send("ann", "SUBSCRIBE 1000 A\n")
-    var is_short = false, has_b = false
-    for happening in happenings {
-      match happening {
-        :add_a => expect send("ann", "ADD A\n") == lines(["ADDED A 10s"])
-        :add_b => {
-          has_b = has_b or not is_short
-          expect send("ann", "ADD B\n") == lines([if has_b { "ADDED B 10s" } else { "FULL B" }])
-        }
-        :add_z => expect send("ann", "ADD Z\n") == "UNKNOWN Z\n"
-        :memory_fills | :memory_empties => {
-          is_short = happening is :memory_fills
-          runtime.simulate_memory_shortage(is_short)
-        }
-        :seek => {
-          _ = send("olga", "SEEK 0\n")
-          expect send("ann", "") == lines(["SEEK 10s"])
-        }
-      }
-    }
-
-    _ = send("olga", "RESUME\n")
-    expect send("ann", "")
-      == stream(1, if has_b { "a1 b1 a2 a3 a4 b2 a5" } else { "a1 a2 a3 a4 a5" })
-  })
-}
-
-test "FULL isn't followed by another END" {
-  with_window_feeds(() => {
-    _ = send_until("ann", "SUBSCRIBE 1000 A\n", "END")
-    runtime.simulate_memory_shortage(true)
-    expect send("ann", "ADD B\n") == "FULL B\n"
-  })
-}
-
-test "when memory is short, a new subscription is refused before a resume is" {
-  with_server(() => {
-    id = subscribe_for_id("ann")
-    runtime.simulate_memory_shortage(true)
-    reply = write_bytes("bob", "{each("SUBSCRIBE", "WINDOW 0 0 0")} 1 IBM\n", 1s)
-    expect reply.bytes() == "ERROR the server is full\n" and reply.is_closed()
-    expect send("cat", "RESUME {id} 0\n") == "OK\nMSG 1 nyse 1000000000 IBM a\n"
   })
 }

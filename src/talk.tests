@@ -9,9 +9,7 @@ import system { FakeEnv }
 import tasks
 import test_peers { Client, PeerEvent, Step, send, with_peers }
 import server/config
-import ./helpers { tape_of, without_id }
-
-const token = "0123456789abcdef"
+import ./helpers { small_day_from, tape_of, token, without_id }
 
 // Without this, a test's server is told to stop after 100 seconds.
 data NoSignal {}
@@ -657,20 +655,10 @@ test "a backtest of a rare instrument reaches a subscriber that has closed its s
     == ["1 OK"] + messages + ["1 LIVE 30000000000", "1 END 4", "1 (ended)"]
 }
 
-const hedged_day = """
-  10000000000 A a1
-  20000000000 B b1
-  30000000000 A a2
-  30000000000 A a3
-  32000000000 A a4
-  34000000000 B b2
-  40000000000 A a5
-  """
-
 test "an instrument that's added partway through comes from then on, and on time" {
   var ann = subscriber("ann", 1000, "10 A")
   ann.steps.push(send(1500, "ADD B\n"))
-  expect timeline(run(hedged_day, [ann]), "ann") == [
+  expect timeline(run(small_day_from(["a", "b"]), [ann]), "ann") == [
     "1000 OK",
     "1000 MSG 1 feed0 10000000000 A a1",
     "2500 ADDED B 25000000001",
@@ -686,7 +674,7 @@ test "an instrument that's added partway through comes from then on, and on time
 test "an ADD after the end is followed by what's left, and by the end again" {
   var ann = subscriber("ann", 1000, "10 B")
   ann.steps += [send(2401, "ADD A\n"), send(999, "ADD Z\n"), send(100, "ADD A\n")]
-  expect timeline(run(hedged_day, [ann]), "ann") == [
+  expect timeline(run(small_day_from(["a", "b"]), [ann]), "ann") == [
     "1000 OK",
     "2000 MSG 1 feed0 20000000000 B b1",
     "3400 MSG 2 feed0 34000000000 B b2",
