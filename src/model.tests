@@ -205,11 +205,18 @@ test "a subscription agrees with the model" (
   compare_with_model(rest + [first], none, events)
 }
 
-test "it agrees through a long run of events" (recorded: [Recorded; 12], events: [Event; 40]) {
+test "a subscription agrees with the model through a long run of events" (
+  recorded: [Recorded; 12],
+  events: [Event; 40],
+) {
   compare_with_model(recorded, none, events)
 }
 
-test "so does a window" (recorded: [Recorded; 12], edges: [Edge; 3], events: [Event; 40]) {
+test "a window agrees with the model through a long run of events" (
+  recorded: [Recorded; 12],
+  edges: [Edge; 3],
+  events: [Event; 40],
+) {
   compare_with_model(recorded, window_of(edges), events)
 }
 
@@ -218,7 +225,7 @@ fn window_of(edges: [Edge; 3]) -> Window {
   Window { from: times[0], start: times[1], until: times[2] }
 }
 
-test "it agrees when its messages are further apart than one call searches" (
+test "a subscription agrees with the model over gaps that one call can't search" (
   recorded: [Recorded; 5],
   events: [Event; 16],
 ) {
@@ -226,7 +233,7 @@ test "it agrees when its messages are further apart than one call searches" (
   compare_with_model(padded(recorded), none, events)
 }
 
-test "so does a window over such gaps" (
+test "a window agrees with the model over gaps that one call can't search" (
   recorded: [Recorded; 5],
   edges: [Edge; 3],
   events: [Event; 16],

@@ -255,11 +255,16 @@ fn count_in_order(heard: [Heard], client: Str) -> Int {
   messages.size
 }
 
-// Returns the lines that a client got, other than messages. A backlog's size is left out.
-fn notices(heard: [Heard], client: Str) -> List<Text> {
+// Returns the lines that a client got. A backlog's size is left out.
+fn lines_of(heard: [Heard], client: Str) -> List<Text> {
   heard
-    .filter(each => each.client == client and not each.line.starts_with("MSG"))
+    .filter(each => each.client == client)
     .map(each => if each.line.starts_with("SLOW ") { "SLOW" } else { each.line })
+}
+
+// Returns those of its lines that aren't messages.
+fn notices(heard: [Heard], client: Str) -> List<Text> {
+  lines_of(heard, client).filter(line => not line.starts_with("MSG"))
 }
 
 test "a subscriber that stops reading is warned and then cut off, and holds up nobody else" {
@@ -317,19 +322,35 @@ test "a subscriber that closes its sending side is sent what's due, however long
 }
 
 // A subscriber that checks each message, and reconnects whenever its connection ends.
-type Harness { id: Text = "", sequence: Int = 0, cut_count: Int = 0, has_ended: Bool = false }
+type Follower {
+  wants_b: Bool,  // If so, it asks for B on each new connection until it's answered.
+  id: Text = "",
+  times: List<Int> = [],  // Of the messages that it has had.
+  a_count: Int = 0,
+  b_start: Int? = none,
+  has_asked_again: Bool = false,
+  is_resuming: Bool = false,
+  cut_count: Int = 0,
+  has_ended: Bool = false,
+}
 
-fn Harness.hear(edit self, line: Str) -> List<Step> {
+fn Follower.hear(edit self, line: Str) -> List<Step> {
   match line.words().list() {
-    ["OK", id] => @id = id
-    ["MSG", sequence, _, _, _, index, payload] => {
-      expect sequence == "{@sequence + 1}" and index == "{@sequence}" and payload.size == 1000
-      @sequence += 1
+    ["OK", id] => {
+      @id = id
+      @is_resuming = false
     }
+    ["MSG", sequence, _, time, "A", index, payload] => {
+      expect index == "{@a_count}" and payload.size == 1000
+      @a_count += 1
+      @count_message(sequence, time)
+    }
+    ["MSG", sequence, _, time, "B"] if @wants_b => @count_message(sequence, time)
+    ["ADDED", "B", start] if @wants_b => @b_start = @b_start else start.to_int()
     ["SLOW", _] => {}
-    ["LIVE", time] => expect time == "{@sequence * 1_000_000}"
+    ["LIVE", time] => expect time == "{@times.size * 1_000_000}"
     ["CUT", sequence] => {
-      expect sequence == "{@sequence}"
+      expect sequence == "{@times.size}"
       @cut_count += 1
     }
     ["END", _] => @has_ended = true
@@ -340,7 +361,21 @@ fn Harness.hear(edit self, line: Str) -> List<Step> {
   []
 }
 
-fn Harness.reconnect(self) -> List<Step> { [dial(0), send(0, "RESUME {@id} {@sequence}\n")] }
+fn Follower.count_message(edit self, sequence: Str, time: Str) {
+  @times.push(time.to_int() else panic("that's a timestamp"))
+  expect sequence == "{@times.size}"
+}
+
+fn Follower.reconnect(edit self) -> List<Step> {
+  @is_resuming = true
+  var steps: List<Step> = [dial(0), send(0, "RESUME {@id} {@times.size}\n")]
+  if @wants_b and @b_start is none {
+    steps.push(send(0, "ADD B\n"))
+    @has_asked_again = true
+  }
+
+  steps
+}
 
 type Gap = Int where 1 <= it <= 200
 type Command = pause | resume | half_speed | top_speed
@@ -352,6 +387,39 @@ table command_line(command: Command) -> Str {
   :top_speed  => "SPEED 1000000"
 }
 
+// Returns an operator that sends each command after its gap in milliseconds, and then resumes.
+fn meddling_operator(commands: [(Gap, Command)]) -> Client {
+  var script = List<(Int, Str)>(), at_ms = 100
+  for (gap, command) in commands {
+    at_ms += gap
+    script.push((at_ms, command_line(command)))
+  }
+
+  operator_sending(script + [(at_ms + 1, "RESUME")])
+}
+
+// Runs an operator and followers on a choppy network, and returns the followers by name. Each one
+// abandons its connection for a new one at any `:wake` in its steps.
+fn run_followers(feed: Str, clients: [Client], wants_b: Bool) -> Map<Text, Follower> {
+  var followers = Map<Text, Follower>()
+  choppy = Faults { short_io_per_1000: 200, max_delay_ms: 5, hang_ups_per_1000: 0 }
+  run_reacting(feed, clients, choppy, (event, input) => {
+    var steps = List<Step>()
+    if event.peer == "operator" { return steps }
+    edit follower = followers.get_or_insert(event.peer, Follower { wants_b })
+    for line in take_lines(event, edit input) { steps.append(follower.hear(line)) }
+
+    // It may hold part of a line from the last connection.
+    if event.kind is :opened { input.clear() }
+
+    // Two resumes at once may arrive in either order, and the abandoned one could then take over.
+    if event.kind is :timer and not follower.is_resuming { steps.append(follower.reconnect()) }
+    steps
+  })
+
+  followers
+}
+
 test "subscribers that stall and lose their connections get everything once, whatever the operator does" (
   commands: [(Gap, Command); 6],
   break_ms: Gap,
@@ -360,7 +428,7 @@ test "subscribers that stall and lose their connections get everything once, wha
   run_unreliable("SUBSCRIBE 1 A", 700, commands, break_ms)
 }
 
-test "so do those that ask for a window, and each LIVE comes just after the warm-up" (
+test "windows that stall and lose their connections get everything once, and LIVE after the warm-up" (
   commands: [(Gap, Command); 6],
   break_ms: Gap,
 ) {
@@ -372,12 +440,6 @@ test "so do those that ask for a window, and each LIVE comes just after the warm
 
 // Expects three subscribers that make this request to get the first 700 messages of a bulky feed.
 fn run_unreliable(request: Str, feed_size: Size, commands: [(Gap, Command)], break_ms: Gap) {
-  var script = List<(Int, Str)>(), at_ms = 100
-  for (gap, command) in commands {
-    at_ms += gap
-    script.push((at_ms, command_line(command)))
-  }
-
   // The flaky one reads slowly, so that it abandons its connection with messages on their way.
   flaky: List<Step> = [
     dial(1),
@@ -389,25 +451,12 @@ fn run_unreliable(request: Str, feed_size: Size, commands: [(Gap, Command)], bre
     requesting("prompt", 1, request),
     stalling_subscriber("stuck", 5000, request),
     Client { name: "flaky", steps: flaky },
-    operator_sending(script + [(at_ms + 1, "RESUME")]),
+    meddling_operator(commands),
   ]
 
-  var harnesses = Map<Text, Harness>()
-  choppy = Faults { short_io_per_1000: 200, max_delay_ms: 5, hang_ups_per_1000: 0 }
-  run_reacting(bulky_feed(feed_size, 1ms), clients, choppy, (event, input) => {
-    var steps = List<Step>()
-    if event.peer == "operator" { return steps }
-    edit harness = harnesses.get_or_insert(event.peer, Harness {})
-    for line in take_lines(event, edit input) { steps.append(harness.hear(line)) }
-
-    // It may hold part of a line from the last connection.
-    if event.kind is :opened { input.clear() }
-    if event.kind is :timer { steps.append(harness.reconnect()) }
-    steps
-  })
-
-  expect harnesses.size == 3 and harnesses.all((_, each) => each.sequence == 700 and each.has_ended)
-  expect harnesses.get("stuck")?.cut_count != 0
+  followers = run_followers(bulky_feed(feed_size, 1ms), clients, wants_b: false)
+  expect followers.size == 3 and followers.all((_, each) => each.a_count == 700 and each.has_ended)
+  expect followers.get("stuck")?.cut_count != 0
 }
 
 test "a subscriber to a rare instrument gets it on time" {
@@ -514,20 +563,27 @@ fn run_on_socket<R: Owned, E>(
   )
 }
 
-// Sends a reply for each line that it reads, as a program with one thread and blocking calls would.
-// Returns the lines that it got, up to an END, the end of its connection or a failed write.
+// Returns the lines that Ann gets, with their times since `start`. It stops at an END, at the end
+// of the connection, or when `after_line` returns false.
+fn read_stream(socket: net.Conn, start: MonotonicTime, after_line: fn() -> Bool) -> List<Heard> {
+  var heard = List<Heard>(), reader = LineReader.new(2000)
+  while socket.next_line(edit reader) {
+    line = without_id(reader.line().utf8_lossy())
+    heard.push(Heard { client: "ann", at_ms: (Clock.monotonic() - start).ms(), line })
+    if line.starts_with("END") or not after_line() { break }
+  }
+
+  heard
+}
+
+// Sends a reply for each line that it reads, as a program with one thread and blocking calls would,
+// and stops if one can't be written.
 fn run_replying(message_count: Size, reply: Str, delay: Duration) -> List<Heard> {
   run_on_socket(message_count, "SUBSCRIBE 1000 A", socket => {
-    var heard = List<Heard>(), reader = LineReader.new(2000)
-    while socket.next_line(edit reader) catch _ { false } {
-      line = without_id(reader.line().utf8_lossy())
-      heard.push(Heard { client: "ann", at_ms: 0, line })
-      if line.starts_with("END") { break }
+    read_stream(socket, Clock.monotonic(), () => {
       _ = tasks.sleep(delay)
-      if Net.write(socket, reply) is not :sent { break }
-    }
-
-    heard
+      Net.write(socket, reply) is :sent
+    })
   })
 }
 
@@ -605,14 +661,7 @@ fn run_after_stall<E>(stall: fn() fails E) -> List<Heard> {
   run_on_socket(1101, "WINDOW 0 1000000000 99000000000 1 A", socket => {
     start = Clock.monotonic()
     stall()
-    var heard = List<Heard>(), reader = LineReader.new(2000)
-    while socket.next_line(edit reader) {
-      line = without_id(reader.line().utf8_lossy())
-      heard.push(Heard { client: "ann", at_ms: (Clock.monotonic() - start).ms(), line })
-      if line.starts_with("END") { break }
-    }
-
-    heard
+    read_stream(socket, start, () => true)
   })
 }
 
@@ -705,8 +754,7 @@ fn asking_in_stall(texts: [(Int, Str)]) -> Client {
 
 // Returns what Ann got, without the messages of A.
 fn all_but_a(heard: [Heard]) -> List<Text> {
-  notices_and_b = heard.filter(each => each.client == "ann" and not each.line.ends_with("xxx"))
-  notices_and_b.map(each => if each.line.starts_with("SLOW ") { "SLOW" } else { each.line })
+  lines_of(heard, "ann").filter(line => not line.ends_with("xxx"))
 }
 
 // Its first 150 messages fill a socket at once.
@@ -780,45 +828,13 @@ test "a flood of requests in a stall is answered in order, and changes nothing f
   expect timeline(heard, "bob") == timeline(run(feed_that_stalls(), [bob]), "bob")
 }
 
-// A subscriber to A that asks for B on each connection until it's answered, and notes what it gets.
-type Hedger {
-  harness: Harness = Harness {},
-  start: Int? = none,
-  times: List<Int> = [],
-  has_asked_again: Bool = false,
-  is_resuming: Bool = false,
-}
-
-fn Hedger.hear(edit self, line: Str) -> List<Step> {
-  if line.starts_with("OK ") { @is_resuming = false }
-  match line.words().list() {
-    ["ADDED", "B", start] => {
-      if @start is none { @start = start.to_int() }
-    }
-    ["MSG", sequence, _, time, ..] => {
-      @harness.sequence += 1
-      expect sequence == "{@harness.sequence}"
-      @times.push(time.to_int() else panic("that's a timestamp"))
-    }
-    else => return @harness.hear(line)
-  }
-
-  []
-}
-
 test "subscribers that add at once, stall and reconnect get all that they were promised, once" (
   commands: [(Gap, Command); 4],
   add_ms: [Gap; 3],
   break_ms: Gap,
 ) {
   set_time_limit(120s)
-  var script = List<(Int, Str)>(), at_ms = 100
-  for (gap, command) in commands {
-    at_ms += gap
-    script.push((at_ms, command_line(command)))
-  }
-
-  var clients: List<Client> = [operator_sending(script + [(at_ms + 1, "RESUME")])]
+  var clients: List<Client> = [meddling_operator(commands)]
   for i, rate in [1 << 20, 5000, 500] {
     clients.push(Client {
       name: "{i}",
@@ -834,38 +850,18 @@ test "subscribers that add at once, stall and reconnect get all that they were p
 
   // A has a message at each millisecond, and B has one between each two.
   feed = bulky_feed(700, 1ms) + List.filled_by(699, i => "{i * 1_000_000 + 500_000} B\n").join("")
-  var hedgers = Map<Text, Hedger>()
-  choppy = Faults { short_io_per_1000: 200, max_delay_ms: 5, hang_ups_per_1000: 0 }
-  run_reacting(feed, clients, choppy, (event, input) => {
-    var steps = List<Step>()
-    if event.peer == "operator" { return steps }
-    edit hedger = hedgers.get_or_insert(event.peer, Hedger {})
-    for line in take_lines(event, edit input) { steps.append(hedger.hear(line)) }
-
-    if event.kind is :opened { input.clear() }
-
-    // Two resumes at once may arrive in either order, and the abandoned one could then take over.
-    if event.kind is :timer and not hedger.is_resuming { steps.append(hedger.harness.reconnect()) }
-    if not steps.is_empty() { hedger.is_resuming = true }
-    if not steps.is_empty() and hedger.start is none {
-      steps.push(send(0, "ADD B\n"))
-      hedger.has_asked_again = true
-    }
-
-    steps
-  })
-
-  expect hedgers.size == 3
-  for _, hedger in hedgers {
-    var start = hedger.start else panic("it was never answered")
+  followers = run_followers(feed, clients, wants_b: true)
+  expect followers.size == 3
+  for _, follower in followers {
+    var start = follower.b_start else panic("it was never answered")
 
     // If the first answer was lost, B may have begun before the time that the second one gives.
-    if hedger.has_asked_again
-        and hedger.times.first_where(time => time % 1_000_000 != 0) is some(first) {
+    if follower.has_asked_again
+        and follower.times.first_where(time => time % 1_000_000 != 0) is some(first) {
       start = min(start, first)
     }
 
     all_times = List.filled_by(1399, i => i * 500_000)
-    expect hedger.times == all_times.filter(time => time % 1_000_000 == 0 or time >= start)
+    expect follower.times == all_times.filter(time => time % 1_000_000 == 0 or time >= start)
   }
 }
