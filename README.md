@@ -1,15 +1,21 @@
 # replayer
 
-Replays recorded market feeds to subscribers over TCP, as one stream in timestamp order, at the speed
-that each asks for. An operator can pause, resume, change speed or seek for all of them at once.
+This server lets you rehearse a trading strategy against a recorded market day before it goes live. You
+give it the day's feed files, one for each venue or channel. Your strategy connects over TCP, picks its
+instruments and a speed, and gets one stream of numbered messages in timestamp order. An operator can
+pause, resume, change the speed or seek for all subscribers at once.
 
 **The server is for a trusted network.** Anyone who can reach it can subscribe, and one client can use
 up the connections, memory and resumes that others need.
 
+## Replaying a day
+Build the server, and start it on the two sample feeds:
+
     stet build
     OPERATOR_TOKENS=olga:change-this-token-first tmp/main --listen 127.0.0.1:9000 sample/nyse sample/arca
 
-Then, in bash:
+Then, in bash in another terminal, ask for IBM at twice the recorded speed. This takes three seconds.
+The id after `OK` is random, so yours will differ.
 
     $ exec 3<>/dev/tcp/127.0.0.1/9000; echo 'SUBSCRIBE 2 IBM' >&3; head -n 6 <&3
     OK 5a8dcebcda9701d011a10c0c3f01a260
@@ -49,13 +55,15 @@ With START equal to UNTIL, it's a backtest, with no waiting:
 
 `LIVE` arrives behind whatever the system has buffered, which can be some hundreds of KB or more. Your
 clock starts when the server begins to write that line, so it's already running while you read the last
-of the warm-up. To avoid that, or to start several strategies together, the operator sends `PAUSE`,
-lets each read its `LIVE`, and then sends `RESUME`. `SEEK 0` repeats every rehearsal.
+of the warm-up. If you read that slowly, you can be cut off just after `LIVE`. To avoid that, or to
+start several strategies together, the operator sends `PAUSE`, lets each read its `LIVE`, and then sends
+`RESUME`. `SEEK 0` repeats every rehearsal.
 
 ## Adding an instrument
 Send `ADD INSTRUMENT` at any time after your first line. `ADDED` gives the earliest timestamp that
 wasn't due yet on your clock, and the instrument's messages from then on come with the others. Here GE
-is added two seconds in, so its first message isn't sent:
+is added two seconds in, so its first message isn't sent. The last digits of the time will differ for
+you.
 
     $ exec 3<>/dev/tcp/127.0.0.1/9000
     $ echo 'SUBSCRIBE 1 IBM' >&3; sleep 2; echo 'ADD GE' >&3; head -n 8 <&3
@@ -77,36 +85,46 @@ untouched. Lines end with LF or CR LF, and the server doesn't start if one has a
 timestamps go in the order of their files on the command line, and then of their lines. A folder stands
 for its files, in order of name.
 
-The feeds are held in memory. Ten million messages (440 MB) load in under two seconds, and take
-850 MB, or 1.2 GB while they load. A subscription takes up to a bit for each instrument in the feeds,
-and 10,000 are kept for resumes, so allow another 1.25 GB for each million instruments. Each
-instrument that a subscriber adds takes some tens of bytes more, until the next seek. New subscribers
-and additions are refused once 70% of the memory is in use.
-
-A subscriber's connection takes about 14 KB, and another 64 KB is set aside in case it stalls, or 320 KB
-while it has many requests waiting. New subscribers, additions and reconnects are all refused if that
-would come to over 85% of the memory. So with `STET_MEMORY=256M` and two million messages (92 MB),
-there's room for about 660 subscribers.
-
 | Setting | Meaning |
 |-|-|
 | `--listen HOST:PORT` | Where subscribers and operators connect. Anyone who can reach it can subscribe. |
 | `--max-backlog N` | Cut off a subscriber that's more than N messages behind. The default is 100,000. |
 | `--warn-backlog N` | Warn one that's more than N behind. The default is a tenth of the limit. |
 | `OPERATOR_TOKENS` | `name:token` pairs, with commas between. Without it, there's no operator. Make them long and random, since guesses from a private network aren't slowed. |
+| `STET_MEMORY` | The server's memory limit, such as `256M`. The default is all that the container or the machine has. |
+
+## Memory and connections
+The feeds are held in memory. Ten million messages (440 MB) load in under two seconds, and take
+850 MB, or 1.2 GB while they load. A subscription takes up to a bit for each instrument in the feeds,
+and 10,000 are kept for resumes, so allow another 1.25 GB for each million instruments. Each
+instrument that a subscriber adds takes some tens of bytes more, until the next seek. New subscribers
+and additions are refused once 70% of the memory is in use.
+
+The server takes at most four connections for each MB of its memory limit, which is 1,024 with 256 MB.
+Operators count too. It also uses no more than three quarters of its limit on open files.
+
+Memory may run out before that. A subscriber's connection takes about 14 KB, and another 64 KB is set
+aside in case it stalls, or 320 KB while it has many requests waiting. New subscribers, additions and
+reconnects are all refused if that would come to over 85% of the memory. So with 256 MB and two million
+messages (92 MB), there's room for about 660 subscribers.
 
 ## Protocol
-Everything is a line of text. A client's first line is one of these:
+Everything is a line of text, and commands are written in capitals. A client's first line is one of
+these:
 
 | Line | Meaning |
 |-|-|
-| `SUBSCRIBE SPEED INSTRUMENT...` | Start a replay. A speed is from 0.001 to 1000000, with up to three decimals. `*` is every instrument. |
+| `SUBSCRIBE SPEED INSTRUMENT...` | Start a replay. `*` is every instrument. |
 | `WINDOW FROM START UNTIL SPEED INSTRUMENT...` | Start a replay of part of the day. The first three are timestamps, with FROM ≤ START ≤ UNTIL. |
 | `RESUME ID SEQUENCE` | Carry on after the last message that arrived whole, or 0 if none did. |
 | `OPERATOR TOKEN` | Sign in to give commands. The reply is `OK`. The token is the rest of the line, without the blanks around it. Spaces inside it have to match exactly. |
 
-After that, a subscriber may send `ADD INSTRUMENT`, with one name. Each gets one answer, in order. Any
-other line, or one of over 256 bytes, is ignored. A subscriber is sent these:
+A speed is a number from 0.001 to 1000000, in steps of 0.001, and 1 is real time. It may have a plus
+sign, an exponent or trailing zeros, so `2`, `+2`, `2.`, `2.0000`, `.5` and `1e1` all work. `20x` and
+`1,5` don't.
+
+After its first line, a subscriber may send `ADD INSTRUMENT`, with one name. Each gets one answer, in
+order. Any other line, or one of over 256 bytes, is ignored. A subscriber is sent these:
 
 | Line | Meaning |
 |-|-|
@@ -126,106 +144,58 @@ An operator sends `PAUSE`, `RESUME`, `SPEED SPEED` or `SEEK TIMESTAMP`, and gets
 `ERROR bad command`. NOTES.md has the finer points.
 
 ## What's proved, and what's tested
-**Proved of the merge:**
-- Every line of a feed that isn't blank becomes exactly one message, and there are no others.
-- No message has a CR or an LF in it. Feeds are refused if they have a CR that isn't just before an LF
-  or the end of its file.
-- The messages are in timestamp order, with ties by file and then by line.
-- A new subscriber is signed up for all the messages of the instruments that it named, and no others.
+The proofs cover how the feeds are merged, and what the server decides to send you. They take the time
+and the backlog limits as given, and they don't rule out a hang or a crash. These things are proved:
 
-These start from the files' bytes. Finding the files, accepting good ones, and reading a timestamp
-and an instrument from a line are only tested.
+- **The merge.** Each line of a feed that isn't blank becomes exactly one message, with no CR or LF
+  inside it. The messages are in timestamp order, with ties by file and then by line.
+- **Your stream.** You get the messages of your instruments and no others, in that order, numbered one
+  after another. None is skipped or repeated, unless the operator seeks or you reconnect and ask for it
+  again. You're told of a seek before any message that follows it, and `END` never comes while you're
+  owed a message.
+- **Timing.** No message comes before your replay's clock reaches it. That clock runs at your speed,
+  stands still in a pause or a warm-up, and jumps ahead only in a seek.
+- **Falling behind.** You're warned or cut off only if your backlog is over the limit for that. The
+  warning comes first, and `CUT` gives the number of your last message.
+- **Reconnecting.** A resume needs your exact id, which is random, and a number that you were sent. You
+  carry on just after that number, or from the latest seek if you've had nothing since.
+- **Windows.** You get no message from outside your window, and those before `LIVE` are just the ones
+  before START. Your backlog isn't checked during the warm-up.
+- **Added instruments.** You get each of the instrument's messages in your window from the time that
+  `ADDED` gives, and you lose no other message. Adding one changes nobody else's messages, numbers or
+  clock.
+- **Operators.** A connection gives no command until its token has been accepted, and a command applies
+  to every subscription, connected or not.
 
-The next four groups are about what the server decides to send. Getting those lines to you is only
-tested. The proofs take the time and the backlog limits as given, and don't rule out a hang or
-a crash.
+Take everything else as only tested. That includes:
 
-**Proved of your stream:**
-- Your messages come in that order, numbered one after another. None is skipped or repeated, unless
-  the operator seeks or you reconnect and ask for it again. A pause or a change of speed doesn't move
-  your place.
-- You get `SEEK` before any message that follows the seek, and no `END` while you're owed a message.
-- No message comes before your clock reaches its timestamp. Your clock starts at the first timestamp,
-  or at a window's START if that's later. It runs at the speed, stands still in a pause or a warm-up,
-  and jumps ahead only in a seek.
-- The server never plans to wait past the time when your next message is due.
-- When your backlog is checked, you're warned or cut off if it's over the limit for that, and never
-  otherwise. A long backlog may take several checks to count.
-- You're warned before you're cut off, and not again until you've caught up or reconnected. `CUT` gives
-  the number of your last message.
-- Once the server finds that it's sending you the last of what's due, you're warned afresh the next time,
-  however much more is due by your next turn. That's unless you fall behind in that very write.
-- When you reconnect, you carry on just after the number that you give, with no backlog or warning
-  left over. Each number since the latest seek still stands for the same message.
-- The server searches the feeds for you a few thousand messages at a time, and each turn gets closer.
-  That this keeps others from waiting is only tested, for reconnects and warm-ups.
+- finding the feed files, and reading a timestamp and an instrument from each line
+- reading the options and what clients send, and passing those on to the proved rules
+- checking a token, and keeping tokens and ids out of the log
+- writing the lines to your socket, and that messages come on time and `LIVE` and `END` come at all
+- noticing that you've fallen behind, and giving each `ADD` one answer in the right place
+- that other subscribers' stalls, searches and additions don't hold you up or end your connection
+- time limits, a full server or memory, and shutting down
 
-Waits, backlogs and catching up are measured from the server's last look at your clock. That it looks
-again each time is only tested. So it's proved that a message is never early, but only tested that it
-comes on time and that a subscriber who falls behind is noticed.
+The tests compare a subscription with a plain model, and script clients on a simulated network. The
+scripts in test/ run millions of messages, and crowds of up to 1,000 stalled subscribers, through the
+built server. Nothing checks how late a message is when the machine is overloaded, or how long a new
+client then waits to be let in.
 
-**Proved of a window:**
-- It begins with your first message at or after FROM. You get none from outside it, and no command or
-  reconnect changes its times. You get no `END` before `LIVE`, or while one of its messages is left.
-- The messages before `LIVE` are just those before START. You never wait for them or for `LIVE`, even
-  in a pause.
-- Your backlog isn't checked during the warm-up, and none of its messages counts as backlog later. But
-  it ends when the server sends `LIVE`, and not when you read that. So you can fall behind, and even be
-  cut off, while you read the last of it.
-- `LIVE` gives the latest of START, the first timestamp and the latest seek. Your clock stands at that
-  time until the server has decided to send the line, and is let go before you next wait. That it stands
-  until the server begins to write the line is only tested.
-- A seek to before FROM or the first timestamp goes to the later of the two. After any seek, you're
-  owed another `LIVE`. You're owed one after a reconnect too, unless your number is of a message since
-  both the latest `LIVE` and the latest seek. `SUBSCRIBE` never gets `LIVE`.
-
-**Proved of an added instrument:**
-- From the time that `ADDED` gives, its messages come like your others: in order, once, not early, and
-  within any window.
-- That time isn't due yet. It's your clock's time or a nanosecond later, and which of the two is only
-  tested. If you had already added the instrument from a later time, it's that time again.
-- You gain no other message and lose none. If you had the instrument, you gain none at all. Your
-  numbers and your clock aren't disturbed.
-- It stays added. After the operator's next seek, you have it as if you had asked for it at the start.
-- An `ADD` adds nothing once its connection has been taken over.
-- Your `ADD` changes nobody else's messages, numbers or clock. But it uses memory that everyone shares.
-- It gets `FULL` only if there's no room and you don't have the instrument. Your subscription is then
-  still yours, with the same messages, numbers and clock. Telling whether there's room is only tested.
-
-**Proved of all the subscriptions together:**
-- A command applies to every one, connected or not. A pause lasts until the operator's `RESUME`, and
-  also holds those that are made during it.
-- An id is made of at least 16 random bytes. If there's room, a reconnect is accepted if it has the exact
-  id and a number that has been sent, and never otherwise. The old connection then loses the subscription.
-- Other subscriptions have no bearing on what you're sent next, or on why a reconnect is refused, unless
-  the server is full.
-- Nobody gets a subscription or resumes one unless a check of the memory has found room for its
-  connection, and that's then set aside. That it's enough, so that others' stalls and additions end no
-  connection, is only tested.
-- A subscription is forgotten only once it has been left, and 10,000 others have been left since.
-- A connection gives no command until its token has been accepted. The check of the token is
-  Stet's own.
-
-**Only tested:** reading the options and their defaults, parsing what clients send, carrying each
-request to the rules and waking subscribers after it, noticing a full socket or a connection's end,
-writing the lines, that `LIVE` and `END` come, that each `ADD` gets one answer and where that comes in
-the stream, ignoring a subscriber's other input, the time limits on connections, what a connection
-keeps in memory, a full server or memory, a shutdown, and keeping ids and tokens out of the log and of
-refusals. The tests compare a subscription with a plain model, script clients on a simulated network,
-and run a million messages, a backtest of four million, the longest first lines, floods of `ADD`, a
-subscriber that falls behind twice among fifty others, and crowds of resumes, warm-ups and up to 1,000
-stalls through the built server. Which tokens can sign in is tested with drawn ones.
-
-**Neither:** how late a message is when the machine is overloaded, and how long a new client then
-waits to be let in.
+To check all of this, run `stet prove --thorough` and `stet test --thorough --scripts`.
 
 ## The code
 | In src/ | Job |
 |-|-|
 | feed_files, tape | Read the feeds, and merge them |
-| pace, window, subscription, replay | The rules: a clock, a part of the day, one subscriber's stream, and all the subscriptions |
-| clock_task | The one task that owns that state |
-| room | The memory that's set aside for connections |
-| talk, subscriber, operator | The connections |
-| outbox | The lines that a connection is writing, a piece at a time |
-| requests, inbox | Find a subscriber's `ADD` lines, and carry them out |
+| pace, window, rehearsal | A replay's clock, a part of the day, and that part's warm-up |
+| subscription, and its parts in subscription/ | The rules for one subscriber's stream |
+| replay, clock_task | All the subscriptions, and the one task that owns them |
+| room | The memory that's set aside for each connection |
+| talk, subscriber, operator | Accept a connection, and serve it as a subscriber or an operator |
+| requests, inbox | Read a subscriber's `ADD` lines, and carry them out |
+| lines, outbox, stall | Spell the stream's lines, write them, and wait while the socket is full |
+
+A module's tests are in the .tests file of the same name. main.tests runs the whole server, and
+model.tests has the model. The clients in talk.tests, timing.tests, stall.tests and reconnects.tests are
+scripted with the helpers in peers.tests.
