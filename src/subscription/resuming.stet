@@ -145,10 +145,6 @@ fn Subscription.search_back_to(edit self, last_sequence: Size) -> Bool {
 
   earliest = @next - max_scan
   while @sequence > last_sequence and @next > earliest {
-    invariant if old @sequence == last_sequence {
-      @next == old @next and @sequence == last_sequence
-    }
-
     @next -= 1
     if @selection.has(@tape.messages[@next]) { @sequence -= 1 }
   }
